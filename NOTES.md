@@ -1,0 +1,20 @@
+# Notes
+
+## Open questions about the spec
+- **Should untested ore get a guessed grade?** The spec says only that it's reported separately. No
+  guess is made: expected gold is that of the tested ore, with the untested kilograms beside it.
+- **What if a loader weighs more than the record has within its reach?** The dig is refused, and the
+  refusal says how much is there. The plant can report it again with a longer reach.
+- **Does all dug ore go to the mill?** It's taken to. Moving ore from one pile to another isn't
+  recorded, and a tip or a dig can't be taken back.
+- **Who keeps the record across a restart?** The plant, which already keeps the weighings. The
+  library saves nothing, and the same calls in the same order rebuild the same record.
+
+## Rules that must always hold
+1. Every kilogram that I tipped is either still in a pile or in exactly one dig.
+2. Untested ore is shown to me separately, and never lowers a grade as if it were barren.
+3. A laboratory result changes the piles and digs that contain its load, and no others. I'm told of
+   every earlier dig that it changes.
+4. A dig takes the weight that I reported, from the top, and only from where the loader could reach.
+5. The dig that I was shown in advance is the dig that I get.
+6. A report that's refused changes nothing, and one that I send twice isn't counted twice.
