@@ -1,0 +1,107 @@
+// The ore that stands on one cell of a pile's grid. A pile has one density and one size of cell, so
+// a height is measured by the kilograms below it. That keeps every cut exact.
+
+import ./mix { LoadId, Mix }
+
+pub data Layer { load: LoadId, bottom: Int, top: Int } where 0 <= bottom < top
+
+// The layers run from the ground up, with no gaps.
+pub type Column { pub readonly layers: List<Layer> = [] }
+  claim is_stacked(@layers)
+
+spec fn is_stacked(layers: [Layer]) -> Bool {
+  every i, layer in layers {
+    layer.bottom == if i == 0 { 0 } else { layers[i - 1].top }
+  }
+}
+
+// The kilograms of a load that lie above a level.
+pub spec fn kg_above(layers: [Layer], level: Int, load: LoadId) -> Int {
+  claim result >= 0
+
+  layers.sum(layer => {
+    if layer.load == load { max(0, layer.top - max(layer.bottom, level)) } else { 0 }
+  })
+}
+
+pub spec fn Column.kg_of(self, load: LoadId) -> Int { kg_above(@layers, 0, load) }
+
+pub fn Column.new() -> Column { Column {} }
+
+pub fn Column.height(self) -> Int {
+  if @layers.last() is some(last) { last.top } else { 0 }
+}
+
+pub fn Column.add_layer(edit self, load: LoadId, kg: Int) {
+  require kg > 0
+  claim every id: LoadId {
+    @kg_of(id) == (old self).kg_of(id) + (if id == load { kg } else { 0 })
+  }
+
+  claim @height() == (old self).height() + kg
+
+  bottom = @height()
+  @layers.push(Layer { load, bottom, top: bottom + kg })
+}
+
+// Adds the ore that lies above a level to `found`, and leaves it in place.
+pub fn Column.collect_above(self, level: Int, edit found: Mix) {
+  require level >= 0
+  claim every id: LoadId {
+    found.kg_of(id) == (old found).kg_of(id) + kg_above(@layers, level, id)
+  }
+
+  claim found.total_kg() == (old found).total_kg() + max(0, @height() - level)
+
+  for at, layer in reverse @layers {
+    invariant every id: LoadId {
+      found.kg_of(id) == (old found).kg_of(id) + kg_above(@layers[at..], level, id)
+    }
+
+    invariant found.total_kg() - (old found).total_kg()
+      == max(@height(), level) - max(if at == 0 { 0 } else { @layers[at - 1].top }, level)
+
+    if layer.top <= level {
+      prove every id: LoadId {
+        kg_above(@layers, level, id) == kg_above(@layers[at + 1..], level, id)
+      } by {
+        nothing_above(@layers[..at + 1], level, id)
+      }
+
+      break
+    }
+
+    found.add(layer.load, layer.top - max(layer.bottom, level))
+  }
+}
+
+pub fn Column.remove_above(edit self, level: Int) {
+  require level >= 0
+  claim every id: LoadId {
+    @kg_of(id) == (old self).kg_of(id) - kg_above(old @layers, level, id)
+  }
+
+  claim @height() == min((old self).height(), level)
+
+  while @height() > level {
+    invariant is_stacked(@layers)
+    invariant every id: LoadId {
+      kg_above(@layers, 0, id) - kg_above(@layers, level, id)
+        == (old self).kg_of(id) - kg_above(old @layers, level, id)
+    }
+
+    layer = @layers.pop() else panic("a column with a height has a layer")
+    if layer.bottom < level { @layers.push(Layer { ..layer, top: level }) }
+  }
+
+  prove every id: LoadId { kg_above(@layers, level, id) == 0 } by {
+    nothing_above(@layers, level, id)
+  }
+}
+
+proof fn nothing_above(layers: [Layer], level: Int, load: LoadId) {
+  require is_stacked(layers), layers.is_empty() or layers[layers.size - 1].top <= level
+  claim kg_above(layers, level, load) == 0
+
+  if not layers.is_empty() { nothing_above(layers[..layers.size - 1], level, load) }
+}

@@ -1,0 +1,34 @@
+// A quantity of ore, as the kilograms that each truckload contributes to it.
+
+// The plant's own number for a truckload, such as its weighbridge ticket.
+pub type LoadId = Int
+
+pub type Mix { pub readonly parts: Map<LoadId, Int> = Map() }
+  claim every _, kg in @parts { kg > 0 }
+
+pub fn Mix.new() -> Mix { Mix {} }
+
+pub fn Mix.kg_of(self, load: LoadId) -> Int { @parts.get(load) else 0 }
+
+pub spec fn Mix.total_kg(self) -> Int { @parts.values().sum() }
+
+pub fn Mix.add(edit self, load: LoadId, kg: Int) {
+  require kg > 0
+  claim every id: LoadId {
+    @kg_of(id) == (old self).kg_of(id) + (if id == load { kg } else { 0 })
+  }
+
+  claim @total_kg() == (old self).total_kg() + kg
+
+  @parts[load] = @kg_of(load) + kg
+}
+
+pub fn Mix.subtract(edit self, part: Mix) {
+  proved require every id: LoadId { part.kg_of(id) <= @kg_of(id) }
+  claim every id: LoadId { @kg_of(id) == (old self).kg_of(id) - part.kg_of(id) }
+
+  for load, kg in part.parts {
+    left = @kg_of(load) - kg
+    if left == 0 { @parts.swap_remove(load) } else { @parts[load] = left }
+  }
+}
