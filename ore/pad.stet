@@ -1,0 +1,106 @@
+// The ground that a pile stands on, which is a rectangle of square cells.
+
+// A place on a pile, measured along its two sides from the corner of its first cell.
+pub data Point { x_mm: Int, y_mm: Int }
+
+// The grid of a pile, and the kind of ore that's tipped on it.
+pub data PileSpec {
+  // The number of cells along each side, from 1 to `max_cells_per_side`.
+  cells_x: Int,
+  cells_y: Int,
+  // The width of a cell, from 1 to `max_cell_mm`.
+  cell_mm: Int,
+  // The density of the loose ore, from 1 to `max_kg_per_m3`.
+  kg_per_m3: Int,
+  // The slope at which the ore comes to rest, from 1 to 89.
+  repose_degrees: Int,
+}
+
+// This holds an empty grid to about 400 MB.
+export const max_cells_per_side = 4000
+
+// These are beyond any real pile, and keep its distances and slopes within 64 bits.
+export const max_cell_mm = 100_000
+export const max_kg_per_m3 = 25_000
+
+// Cells are numbered row by row, with x changing fastest.
+pub type Cell = Size
+
+pub type Pad { pub readonly plan: PileSpec } where is_valid(plan)
+
+fn is_valid(plan: PileSpec) -> Bool {
+  1 <= plan.cells_x <= max_cells_per_side
+    and 1 <= plan.cells_y <= max_cells_per_side
+    and 1 <= plan.cell_mm <= max_cell_mm
+    and 1 <= plan.kg_per_m3 <= max_kg_per_m3
+    and 1 <= plan.repose_degrees <= 89
+}
+
+pub fn Pad.of(plan: PileSpec) -> Pad? {
+  if is_valid(plan) { Pad { plan } } else { none }
+}
+
+pub fn Pad.cell_count(self) -> Size { @plan.cells_x * @plan.cells_y }
+
+pub fn Pad.has(self, point: Point) -> Bool {
+  0 <= point.x_mm < @plan.cells_x * @plan.cell_mm
+    and 0 <= point.y_mm < @plan.cells_y * @plan.cell_mm
+}
+
+pub fn Pad.cell_at(self, point: Point) -> Cell {
+  require @has(point)
+  claim result < @cell_count()
+
+  point.y_mm / @plan.cell_mm * @plan.cells_x + point.x_mm / @plan.cell_mm
+}
+
+// The square of the distance from a point to the center of a cell.
+fn Pad.squared_mm(self, point: Point, cell: Cell) -> Int {
+  dx = cell % @plan.cells_x * @plan.cell_mm + @plan.cell_mm / 2 - point.x_mm
+  dy = cell / @plan.cells_x * @plan.cell_mm + @plan.cell_mm / 2 - point.y_mm
+  dx * dx + dy * dy
+}
+
+pub fn Pad.distance_mm(self, point: Point, cell: Cell) -> F64 {
+  F64(@squared_mm(point, cell)).sqrt()
+}
+
+// What a column weighs for each millimeter of its height.
+pub fn Pad.kg_per_mm(self) -> F64 { F64(@plan.cell_mm * @plan.cell_mm * @plan.kg_per_m3) / 1e9 }
+
+// How much lighter the columns of a cone of ore get with each millimeter from its peak.
+pub fn Pad.slope_kg_per_mm(self) -> F64 {
+  F64(@plan.repose_degrees).to_radians().tan() * @kg_per_mm()
+}
+
+// Visits the cells that share a side with this one.
+pub fn Pad.each_neighbor(self, cell: Cell, visit: fn(Cell)) {
+  width = @plan.cells_x
+  if cell % width > 0 { visit(cell - 1) }
+  if cell % width < width - 1 { visit(cell + 1) }
+  if cell >= width { visit(cell - width) }
+  if cell + width < @cell_count() { visit(cell + width) }
+}
+
+// A loader reaches the cell that it digs at, and each cell whose center is within its reach.
+pub fn Pad.is_in_reach(self, point: Point, reach_mm: Int, cell: Cell) -> Bool {
+  cell == @cell_at(point) or @squared_mm(point, cell) <= i128(reach_mm) * reach_mm
+}
+
+pub fn Pad.cells_in_reach(self, point: Point, reach_mm: Int) -> List<Cell> {
+  require @has(point), reach_mm >= 0
+  claim every cell in result { cell < @cell_count() and @is_in_reach(point, reach_mm, cell) }
+  claim every i in 1..result.size { result[i - 1] < result[i] }
+
+  span = min(reach_mm / @plan.cell_mm, max_cells_per_side) + 1
+  (x, y) = (point.x_mm / @plan.cell_mm, point.y_mm / @plan.cell_mm)
+  var cells = List<Cell>()
+  for row in max(y - span, 0)..min(y + span + 1, @plan.cells_y) {
+    for across in max(x - span, 0)..min(x + span + 1, @plan.cells_x) {
+      cell = row * @plan.cells_x + across
+      if @is_in_reach(point, reach_mm, cell) { cells.push(cell) }
+    }
+  }
+
+  cells
+}
