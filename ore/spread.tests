@@ -1,0 +1,103 @@
+import ./pad { PileSpec }
+
+fn pad_of(cells_x: Int, cells_y: Int, kg_per_m3: Int, repose_degrees: Int) -> Pad {
+  Pad.of(PileSpec { cells_x, cells_y, cell_mm: 1000, kg_per_m3, repose_degrees })
+    else panic("the plan is valid")
+}
+
+// Returns the kilograms that each cell receives.
+fn spread_over(pad: Pad, heights: [Int], point: Point, kg: Int) -> List<Int> {
+  columns = heights.map(height => {
+    var column = Column()
+    if height > 0 { column.add_layer(1, height) }
+    column
+  })
+
+  var received = List.filled(heights.size, 0)
+  for deposit in spread(pad, columns, point, kg) { received[deposit.cell] += deposit.kg }
+  received
+}
+
+// Tips on a single row of cells, where a slope comes to rest at 10 kg from one cell to the next.
+fn spread_in_row(heights: [Int], cell: Int, kg: Int) -> List<Int> {
+  point = Point { x_mm: cell * 1000 + 500, y_mm: 500 }
+  spread_over(pad_of(heights.size, 1, 10, 45), heights, point, kg)
+}
+
+test "a load makes a cone on level ground" {
+  expect spread_in_row([0, 0, 0, 0, 0, 0, 0], 3, 90) == [0, 10, 20, 30, 20, 10, 0]
+}
+
+test "a load on a heap covers its sides" {
+  expect spread_in_row([0, 10, 20, 10, 0], 2, 15) == [3, 3, 3, 3, 3]
+}
+
+test "the edge of the pad holds the ore in" {
+  expect spread_in_row([0, 0, 0], 0, 360) == [130, 120, 110]
+}
+
+test "ore that's tipped at the top of a face runs down to its foot" {
+  expect spread_in_row([100, 100, 0, 0, 0], 1, 30) == [0, 0, 20, 10, 0]
+}
+
+test "ore passes a ridge only once it has filled up to it" {
+  expect spread_in_row([0, 50, 0], 0, 60) == [60, 0, 0]
+  expect spread_in_row([0, 50, 0], 0, 75) == [60, 0, 15]
+  expect spread_in_row([0, 50, 0], 0, 106) == [62, 2, 42]
+}
+
+test "a truckload has the height and width of a real cone" {
+  // 200 t at 1.8 t/m³ and 37° is a cone that's 3.92 m high and 5.20 m in radius.
+  received =
+    spread_over(pad_of(21, 21, 1800, 37), [0; 441], Point { x_mm: 10_500, y_mm: 10_500 }, 200_000)
+  expect (F64(received[220]) / 1800.0 - 3.92).abs() < 0.02
+  expect received[225] > 0 and received[226] == 0
+}
+
+// The plain version. Each kilogram in turn goes to the lowest cell that the ore has reached, after
+// the ore has run on to any neighbor that's no higher.
+fn spread_by_kilograms(heights: [Int], point: Point, kg: Int) -> List<Int> {
+  var received = List.filled(20, 0)
+  var reached: List<Int> = [point.y_mm / 1000 * 5 + point.x_mm / 1000]
+  floors = List.filled_by(20, cell => {
+    mm = F64(cell % 5 * 1000 + 500 - point.x_mm).hypot(F64(cell / 5 * 1000 + 500 - point.y_mm))
+    heights[cell]
+      + ((mm * 0.007 * 40.0.to_radians().tan()).round().to_int() else panic("it's small"))
+  })
+
+  while received.sum() < kg {
+    lowest = reached.min_by(cell => floors[cell] + received[cell]) else panic("one is reached")
+    next = List
+      .filled_by(20, cell => cell)
+      .filter(cell => not reached.has(cell))
+      .filter(
+        cell => reached.any(
+          other => (cell % 5 - other % 5).abs() + (cell / 5 - other / 5).abs() == 1
+        )
+      )
+      .min_by(cell => floors[cell])
+
+    if next is some(cell) and floors[cell] <= floors[lowest] + received[lowest] {
+      reached.push(cell)
+    } else {
+      received[lowest] += 1
+    }
+  }
+
+  received
+}
+
+type Height = Int where 0 <= it <= 30
+type SmallLoad = Int where 1 <= it <= 500
+
+test "a load ends up as if it were poured a kilogram at a time" (
+  ground: [Height; 20],
+  x: u16,
+  y: u16,
+  kg: SmallLoad,
+) {
+  heights = ground.map(height => Int(height))
+  point = Point { x_mm: x % 5000, y_mm: y % 4000 }
+  expect spread_over(pad_of(5, 4, 7, 40), heights, point, kg)
+    == spread_by_kilograms(heights, point, kg)
+}
