@@ -1,0 +1,50 @@
+// Decides how deep a dig goes into each column that the loader can reach.
+
+// Returns the heights that are left once `kg` has been taken from the highest columns first.
+pub fn heights_after(heights: [Int], kg: Int) -> List<Int> {
+  require every height in heights { height >= 0 }
+  require 0 < kg <= heights.sum()
+  claim result.size == heights.size and result.sum() == heights.sum() - kg
+  claim every i, height in result { 0 <= height <= heights[i] }
+
+  // No column is cut while another stands more than a kilogram above it.
+  claim every i, height in result {
+    height == heights[i] or every other in result { other <= height + 1 }
+  }
+
+  // Cutting at `high` takes too little, and cutting at `low` takes enough.
+  var low = 0, high = heights.max() else panic("there's ore to dig")
+  while high - low > 1 {
+    invariant 0 <= low < high and excess(heights, high) < kg <= excess(heights, low)
+
+    middle = low + (high - low) / 2
+    if kg_over(heights, middle) < kg { high = middle } else { low = middle }
+  }
+
+  // The first columns give a kilogram more each, to make up the weight.
+  var after = List<Int>(), odd_kg = kg - kg_over(heights, high)
+  for at, height in heights {
+    invariant 0 <= odd_kg <= excess(heights[at..], low) - excess(heights[at..], high)
+    invariant after.sum() == heights[..at].sum() - (kg - odd_kg - excess(heights[at..], high))
+    invariant after.size == at and every i, left in after {
+      left == min(heights[i], high) or (left == low and heights[i] >= high)
+    }
+
+    if height >= high and odd_kg > 0 {
+      after.push(low)
+      odd_kg -= 1
+    } else {
+      after.push(min(height, high))
+    }
+  }
+
+  after
+}
+
+spec fn excess(heights: [Int], level: Int) -> Int { heights.sum(height => max(height - level, 0)) }
+
+fn kg_over(heights: [Int], level: Int) -> Int {
+  claim result == excess(heights, level)
+
+  heights.sum(height => max(height - level, 0))
+}

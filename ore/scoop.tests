@@ -1,0 +1,24 @@
+test heights_after {
+  [50, 80, 20], 10  => [50, 70, 20]
+  [50, 80, 20], 40  => [45, 45, 20]
+  [50, 80, 20], 41  => [44, 45, 20]
+  [50, 80, 20], 149 => [0, 0, 1]
+  [50, 80, 20], 150 => [0, 0, 0]
+  [0, 1, 0], 1      => [0, 0, 0]
+}
+
+test "a dig ends up as if each kilogram came from the highest column" (
+  ground: [u8; 6],
+  wanted: u16,
+) {
+  var heights = ground.map(height => Int(height))
+  heights[0] += 1
+  kg = wanted % heights.sum() + 1
+  after = heights_after(heights, kg)
+
+  for _ in 0..kg {
+    heights[heights.find_max_by(height => height) else panic("it has six")] -= 1
+  }
+
+  expect after == heights
+}
