@@ -26,6 +26,15 @@ pub spec fn kg_above(layers: [Layer], level: Int, load: LoadId) -> Int {
 
 pub spec fn Column.kg_of(self, load: LoadId) -> Int { kg_above(@layers, 0, load) }
 
+// Whether this is `whole` with none, some or all of its top taken off.
+pub spec fn Column.is_base_of(self, whole: Column) -> Bool { is_base(@layers, whole.layers) }
+
+spec fn is_base(layers: [Layer], whole: [Layer]) -> Bool {
+  layers.size <= whole.size and every i, layer in layers {
+    layer.load == whole[i].load and layer.bottom == whole[i].bottom and layer.top <= whole[i].top
+  }
+}
+
 pub fn Column.new() -> Column { Column {} }
 
 pub fn Column.height(self) -> Int {
@@ -81,10 +90,10 @@ pub fn Column.remove_above(edit self, level: Int) {
     @kg_of(id) == (old self).kg_of(id) - kg_above(old @layers, level, id)
   }
 
-  claim @height() == min((old self).height(), level)
+  claim @height() == min((old self).height(), level) and @is_base_of(old self)
 
   while @height() > level {
-    invariant is_stacked(@layers)
+    invariant is_stacked(@layers) and is_base(@layers, old @layers)
     invariant every id: LoadId {
       kg_above(@layers, 0, id) - kg_above(@layers, level, id)
         == (old self).kg_of(id) - kg_above(old @layers, level, id)

@@ -1,0 +1,160 @@
+// One stockpile, as a grid of layered columns.
+
+import ./column { Column, kg_above }
+import ./mix { LoadId, Mix }
+import ./pad { Cell, Pad, Point }
+import ./scoop
+import ./spread
+
+pub type Pile {
+  pub readonly pad: Pad,
+  pub readonly columns: List<Column>,
+  // All the ore in the columns, so that an estimate needn't visit every layer.
+  pub readonly mix: Mix,
+}
+  claim @columns.size == @pad.cell_count()
+  claim every id: LoadId { @mix.kg_of(id) == kg_in(@columns, id) }
+
+pub spec fn kg_in(columns: [Column], load: LoadId) -> Int {
+  claim result >= 0
+
+  columns.sum(column => column.kg_of(load))
+}
+
+// The level that a dig takes one column down to.
+data Cut { cell: Cell, level: Int } where level >= 0
+
+pub fn Pile.new(pad: Pad) -> Pile {
+  claim result.mix.parts.is_empty()
+
+  Pile { pad, columns: List.filled(pad.cell_count(), Column()), mix: Mix() }
+}
+
+pub fn Pile.tip(edit self, load: LoadId, point: Point, kg: Int) {
+  require @pad.has(point), kg > 0
+  claim every id: LoadId {
+    @mix.kg_of(id) == (old @mix).kg_of(id) + (if id == load { kg } else { 0 })
+  }
+
+  deposits = spread.spread(@pad, @columns, point, kg)
+  for at, deposit in deposits {
+    invariant every id: LoadId {
+      kg_in(@columns, id) - kg_in(old @columns, id)
+        == if id == load { deposits[..at].sum(done => done.kg) } else { 0 }
+    }
+
+    @columns[deposit.cell].add_layer(load, deposit.kg)
+  }
+
+  @mix.add(load, kg)
+}
+
+pub fn Pile.kg_in_reach(self, point: Point, reach_mm: Int) -> Int {
+  @heights(@pad.cells_in_reach(point, reach_mm)).sum()
+}
+
+// Returns what `dig` would take.
+pub fn Pile.preview(self, point: Point, reach_mm: Int, kg: Int) -> Mix {
+  claim result.total_kg() == kg
+
+  @ore_above(@plan(point, reach_mm, kg))
+}
+
+pub fn Pile.dig(edit self, point: Point, reach_mm: Int, kg: Int) -> Mix {
+  claim identical(result, (old self).preview(point, reach_mm, kg)) and result.total_kg() == kg
+  claim every id: LoadId { @mix.kg_of(id) + result.kg_of(id) == (old @mix).kg_of(id) }
+
+  // Ore is never taken from under other ore, or from beyond the loader's reach.
+  claim every cell, column in @columns { column.is_base_of((old @columns)[cell]) }
+  claim every cell, column in @columns {
+    identical(column, (old @columns)[cell]) or @pad.is_in_reach(point, reach_mm, cell)
+  }
+
+  cuts = @plan(point, reach_mm, kg)
+  taken = @ore_above(cuts)
+  make_cuts(edit @columns, cuts)
+  @mix.subtract(taken)
+  taken
+}
+
+fn Pile.heights(self, cells: [Cell]) -> List<Int> { cells.map(cell => @columns[cell].height()) }
+
+fn Pile.plan(self, point: Point, reach_mm: Int, kg: Int) -> List<Cut> {
+  claim fits(result, @columns)
+  claim every cut in result { @pad.is_in_reach(point, reach_mm, cut.cell) }
+  claim result.sum(cut => depth(cut, @columns)) == kg
+
+  cells = @pad.cells_in_reach(point, reach_mm)
+  heights = @heights(cells)
+  levels = scoop.heights_after(heights, kg)
+
+  var cuts = List<Cut>()
+  for at, cell in cells {
+    invariant cuts.size == at and every i, cut in cuts { cut.cell == cells[i] }
+    invariant cuts.sum(cut => depth(cut, @columns)) == heights[..at].sum() - levels[..at].sum()
+
+    cuts.push(Cut { cell, level: levels[at] })
+  }
+
+  cuts
+}
+
+fn Pile.ore_above(self, cuts: [Cut]) -> Mix {
+  proved require fits(cuts, @columns)
+  claim every id: LoadId { result.kg_of(id) == kg_cut(cuts, @columns, id) }
+  claim result.total_kg() == cuts.sum(cut => depth(cut, @columns))
+
+  var found = Mix()
+  for at, cut in cuts {
+    invariant every id: LoadId { found.kg_of(id) == kg_cut(cuts[..at], @columns, id) }
+    invariant found.total_kg() == cuts[..at].sum(done => depth(done, @columns))
+
+    @columns[cut.cell].collect_above(cut.level, edit found)
+  }
+
+  found
+}
+
+fn make_cuts(edit columns: List<Column>, cuts: [Cut]) {
+  proved require fits(cuts, columns)
+  claim columns.size == (old columns).size
+  claim every id: LoadId {
+    kg_in(columns, id) == kg_in(old columns, id) - kg_cut(cuts, old columns, id)
+  }
+
+  claim every cell, column in columns { column.is_base_of((old columns)[cell]) }
+  claim every cell, column in columns {
+    identical(column, (old columns)[cell]) or any cut in cuts { cut.cell == cell }
+  }
+
+  for at, cut in cuts {
+    invariant columns.size == (old columns).size
+    invariant every id: LoadId {
+      kg_in(columns, id) == kg_in(old columns, id) - kg_cut(cuts[..at], old columns, id)
+    }
+
+    invariant every cell, column in columns { column.is_base_of((old columns)[cell]) }
+    invariant every cell, column in columns {
+      identical(column, (old columns)[cell]) or any i in 0..at { cuts[i].cell == cell }
+    }
+
+    columns[cut.cell].remove_above(cut.level)
+  }
+}
+
+// Whether each cut is of a different one of the columns.
+spec fn fits(cuts: [Cut], columns: [Column]) -> Bool {
+  every i, cut in cuts {
+    cut.cell < columns.size and every j in 0..i { cuts[j].cell < cut.cell }
+  }
+}
+
+spec fn depth(cut: Cut, columns: [Column]) -> Int {
+  if cut.cell < columns.size { max(0, columns[cut.cell].height() - cut.level) } else { 0 }
+}
+
+spec fn kg_cut(cuts: [Cut], columns: [Column], load: LoadId) -> Int {
+  cuts.sum(cut => {
+    if cut.cell < columns.size { kg_above(columns[cut.cell].layers, cut.level, load) } else { 0 }
+  })
+}
