@@ -1,0 +1,106 @@
+// Works out the gold in a quantity of ore, from the laboratory's results so far.
+
+import ./mix { LoadId, Mix }
+
+// The grade of pure gold. A part per billion is a microgram in each kilogram, or 0.001 g/t.
+export const max_grade_ppb = 1_000_000_000
+
+pub type Grade = Int where 0 <= it <= max_grade_ppb
+
+// A load that has no entry is untested. One whose grade is 0 was tested, and is barren.
+pub type Grades = Map<LoadId, Grade>
+
+// What's known of some ore. It weighs `tested_kg + untested_kg`.
+pub data Estimate {
+  // The ore from loads that have a laboratory result.
+  tested_kg: Int = 0,
+  // The ore from loads that have none. Its gold is unknown, and isn't in `gold_ug`.
+  untested_kg: Int = 0,
+  // The gold in the tested ore, in micrograms, with no rounding.
+  gold_ug: i128 = 0,
+}
+
+// The gold in the tested ore, in grams.
+export fn Estimate.gold_grams(self) -> F64 { F64(@gold_ug) / 1e6 }
+
+// The grade of the tested ore, or none if none of it is tested.
+export fn Estimate.grams_per_tonne(self) -> F64? {
+  claim (result is none) == (@tested_kg == 0)
+
+  if @tested_kg == 0 { none } else { F64(@gold_ug) / F64(@tested_kg) / 1000.0 }
+}
+
+pub fn Estimate.plus(self, other: Estimate) -> Estimate {
+  Estimate {
+    tested_kg: @tested_kg + other.tested_kg,
+    untested_kg: @untested_kg + other.untested_kg,
+    gold_ug: @gold_ug + other.gold_ug,
+  }
+}
+
+pub fn estimate(mix: Mix, grades: Grades) -> Estimate {
+  claim result.describes(mix, grades)
+  claim result.tested_kg + result.untested_kg == mix.total_kg()
+
+  var total = Estimate {}
+  for load, kg in mix.parts {
+    if grades.get(load) is some(grade) {
+      total.tested_kg += kg
+      total.gold_ug += i128(kg) * grade
+    } else {
+      total.untested_kg += kg
+    }
+  }
+
+  total
+}
+
+pub spec fn Estimate.describes(self, mix: Mix, grades: Grades) -> Bool {
+  @tested_kg == tested_kg(mix, grades)
+    and @untested_kg == untested_kg(mix, grades)
+    and @gold_ug == gold_ug(mix, grades)
+}
+
+pub spec fn tested_kg(mix: Mix, grades: Grades) -> Int {
+  mix.parts.entry_list().sum(part => if grades.has(part.key) { part.value } else { 0 })
+}
+
+pub spec fn untested_kg(mix: Mix, grades: Grades) -> Int {
+  mix.parts.entry_list().sum(part => if grades.has(part.key) { 0 } else { part.value })
+}
+
+pub spec fn gold_ug(mix: Mix, grades: Grades) -> Int {
+  mix.parts.entry_list()
+    .sum(part => if grades.get(part.key) is some(grade) { part.value * grade } else { 0 })
+}
+
+// Untested ore never dilutes a grade. If every tested load in some ore is at least as rich as
+// `poorest`, then so is its estimate, however much of it is untested.
+pub proof fn untested_is_never_barren(mix: Mix, grades: Grades, poorest: Grade) {
+  require every load, _ in mix.parts {
+    if grades.get(load) is some(grade) { grade >= poorest }
+  }
+
+  claim estimate(mix, grades).gold_ug >= poorest * estimate(mix, grades).tested_kg
+
+  parts_are_as_rich(mix.parts.entry_list(), grades, poorest)
+}
+
+proof fn parts_are_as_rich(parts: [MapEntry<LoadId, Int>], grades: Grades, poorest: Grade) {
+  require every part in parts {
+    part.value > 0 and if grades.get(part.key) is some(grade) { grade >= poorest }
+  }
+
+  claim parts.sum(part => if grades.get(part.key) is some(grade) { part.value * grade } else { 0 })
+    >= poorest * parts.sum(part => if grades.has(part.key) { part.value } else { 0 })
+
+  if not parts.is_empty() { parts_are_as_rich(parts[..parts.size - 1], grades, poorest) }
+}
+
+// A load's result has no bearing on ore that has none of that load.
+pub proof fn other_results_are_ignored(mix: Mix, before: Grades, after: Grades, load: LoadId) {
+  require mix.kg_of(load) == 0, every id: LoadId { id == load or before.get(id) == after.get(id) }
+  claim tested_kg(mix, before) == tested_kg(mix, after)
+  claim untested_kg(mix, before) == untested_kg(mix, after)
+  claim gold_ug(mix, before) == gold_ug(mix, after)
+}
