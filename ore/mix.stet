@@ -8,6 +8,8 @@ pub type Mix { pub readonly parts: Map<LoadId, Int> = Map() }
 
 pub fn Mix.new() -> Mix { Mix {} }
 
+pub fn Mix.has(self, load: LoadId) -> Bool { @parts.has(load) }
+
 pub fn Mix.kg_of(self, load: LoadId) -> Int { @parts.get(load) else 0 }
 
 pub spec fn Mix.total_kg(self) -> Int { @parts.values().sum() }
