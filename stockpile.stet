@@ -1,7 +1,9 @@
 // Records the truckloads that are tipped onto ore piles and the digs that take them to the mill,
 // and estimates the gold in both from the laboratory's results.
 
-import ./ore/estimate { Estimate, Grades, estimate }
+import ./ore/estimate {
+  Estimate, Grade, Grades, estimate, max_grade_ppb, same_estimate, other_results_are_ignored,
+}
 import ./ore/mix { LoadId, Mix }
 import ./ore/pad { Pad, PileSpec, Point }
 import ./ore/pile { Pile, kg_in }
@@ -20,11 +22,15 @@ pub data Tip { load: LoadId, pile: PileId, at: Point, kg: Int }
 // centers are within `reach_mm` of that point.
 pub data Scoop { pile: PileId, at: Point, reach_mm: Int, kg: Int }
 
+// How a laboratory result changed what's known of an earlier dig.
+pub data Revision { dig: DigId, time: Int, before: Estimate, after: Estimate }
+
 // Why a call was refused. A call that's refused changes nothing.
 pub type Problem =
   | bad_pile_spec
   | bad_weight
   | bad_reach
+  | bad_grade
   | off_the_pile
   | unknown_pile
   | unknown_load
@@ -41,6 +47,7 @@ export fn Problem.message(self) -> Text {
     :bad_pile_spec => "the pile's size, density or angle of repose is out of range"
     :bad_weight => "the weight is out of range"
     :bad_reach => "the reach is negative"
+    :bad_grade => "the grade is negative, or richer than pure gold"
     :off_the_pile => "that point is outside the pile's grid"
     :unknown_pile => "there's no such pile"
     :unknown_load => "no such load has been tipped"
@@ -61,12 +68,20 @@ pub type Yard {
   tipped: Mix = Mix(),
   digs: Map<DigId, Dig> = Map(),
   grades: Grades = Map(),
+  digs_by_load: Map<LoadId, Set<DigId>> = Map(),
 }
   // Every load's kilograms are exactly divided between what remains and what was removed.
   claim every id: LoadId {
     @tipped.kg_of(id) == remaining_kg(@piles, id) + removed_kg(@digs, id)
   }
   claim every method except [record_tip] { identical(@tipped, old @tipped) }
+  claim every load: LoadId, dig: DigId {
+    is_listed(@digs_by_load, load, dig) == (@digs.get(dig) is some(found) and found.mix.has(load))
+  }
+
+spec fn is_listed(index: Map<LoadId, Set<DigId>>, load: LoadId, dig: DigId) -> Bool {
+  index.get(load) is some(digs) and digs.has(dig)
+}
 
 // This counts the layers themselves, and not the totals that the piles keep.
 spec fn remaining_kg(piles: Map<PileId, Pile>, id: LoadId) -> Int {
@@ -133,8 +148,39 @@ export fn Yard.record_dig(edit self, id: DigId, time: Int, scoop: Scoop) -> Esti
 
   mix = @piles[scoop.pile].dig(scoop.at, scoop.reach_mm, scoop.kg)
   found = estimate(mix, @grades)
+  list_dig(edit @digs_by_load, id, mix)
   @digs[id] = Dig { time, mix }
   found
+}
+
+// Records a load's grade, in place of any earlier one. 2500 parts per billion is 2.5 g/t. It
+// returns the digs whose estimates changed, in the order that they were recorded.
+export fn Yard.record_result(edit self, load: LoadId, grade_ppb: Int) -> List<Revision>
+    fails Problem {
+  claim if fails { identical(self, old self) }
+  claim succeeds == ((old @tipped).has(load) and 0 <= grade_ppb <= max_grade_ppb)
+  claim if succeeds { @grades.get(load) is some(grade) and grade == grade_ppb }
+  claim if succeeds {
+    @only_regrades(old self, load) and @is_reported(old self, result)
+  }
+
+  if not @tipped.has(load) { fail :unknown_load }
+  grade = Grade.of(grade_ppb) else fail :bad_grade
+  @regrade(load, grade)
+}
+
+// Makes a load untested again, as when its sample turns out to have been mislabeled. It returns
+// the digs whose estimates changed.
+export fn Yard.withdraw_result(edit self, load: LoadId) -> List<Revision> fails Problem {
+  claim if fails { identical(self, old self) }
+  claim succeeds == (old @tipped).has(load)
+  claim if succeeds { not @grades.has(load) }
+  claim if succeeds {
+    @only_regrades(old self, load) and @is_reported(old self, result)
+  }
+
+  if not @tipped.has(load) { fail :unknown_load }
+  @regrade(load, none)
 }
 
 // Returns what's known of the ore that's in a pile now.
@@ -163,4 +209,80 @@ fn Yard.check(self, scoop: Scoop) fails Problem {
 
   available = pile.kg_in_reach(scoop.at, scoop.reach_mm)
   if scoop.kg > available { fail :not_enough_ore(available) }
+}
+
+fn list_dig(edit index: Map<LoadId, Set<DigId>>, id: DigId, mix: Mix) {
+  claim every load: LoadId, dig: DigId {
+    is_listed(index, load, dig)
+      == (is_listed(old index, load, dig) or (dig == id and mix.has(load)))
+  }
+
+  for load, _ in mix.parts {
+    invariant every other: LoadId, dig: DigId {
+      is_listed(index, other, dig)
+        == (is_listed(old index, other, dig)
+          or (dig == id and mix.has(other) and not _rest.has(other)))
+    }
+
+    index.get_or_insert(load, Set()).add(id)
+  }
+}
+
+fn Yard.regrade(edit self, load: LoadId, grade: Grade?) -> List<Revision> {
+  claim @grades.get(load) == grade
+  claim @only_regrades(old self, load) and @is_reported(old self, result)
+
+  if @grades.get(load) == grade { return [] }
+
+  ids = if @digs_by_load.get(load) is some(listed) { listed.keys() } else { List<DigId>() }
+  before = ids.map(id => estimate(@digs[id].mix, @grades))
+  if grade is some(ppb) { @grades[load] = ppb } else { @grades.swap_remove(load) }
+
+  var revisions = List<Revision>()
+  for at, id in ids {
+    invariant revisions.size == at and every i, revision in revisions { revision.dig == ids[i] }
+
+    dig = @digs[id]
+    revisions.push(Revision {
+      dig: id,
+      time: dig.time,
+      before: before[at],
+      after: estimate(dig.mix, @grades),
+    })
+  }
+
+  prove every mix: Mix {
+    if not mix.has(load) { same_estimate(mix, old @grades, @grades) }
+  } by {
+    other_results_are_ignored(mix, old @grades, @grades, load)
+  }
+
+  prove every id, dig in @digs {
+    if dig.mix.has(load) { is_listed(@digs_by_load, load, id) and ids.has(id) }
+  }
+
+  revisions
+}
+
+// Whether no ore has moved since `earlier`, and no estimate has changed but those of ore that
+// contains the load.
+spec fn Yard.only_regrades(self, earlier: Yard, load: LoadId) -> Bool {
+  identical(@piles, earlier.piles)
+    and identical(@digs, earlier.digs)
+    and (every id: LoadId { id == load or @grades.get(id) == earlier.grades.get(id) })
+    and every mix: Mix { mix.has(load) or same_estimate(mix, earlier.grades, @grades) }
+}
+
+// Whether the revisions are right, and include each dig whose estimate has changed since `earlier`.
+spec fn Yard.is_reported(self, earlier: Yard, revisions: [Revision]) -> Bool {
+  (every revision in revisions {
+    @digs.get(revision.dig) is some(dig)
+      and revision.time == dig.time
+      and revision.before.describes(dig.mix, earlier.grades)
+      and revision.after.describes(dig.mix, @grades)
+  })
+    and every id, dig in @digs {
+      same_estimate(dig.mix, earlier.grades, @grades)
+        or any revision in revisions { revision.dig == id }
+    }
 }

@@ -65,3 +65,66 @@ test "a pile with a bad plan isn't added" {
   expect yard.add_pile(1, PileSpec { ..row, cell_mm: 0 }) fails :bad_pile_spec
   expect yard.pile_estimate(1) fails :unknown_pile
 }
+
+// Dig 1 is 4 kg of load 2, dig 2 is 6 kg of load 2 and 5 of load 1, and dig 3 is 7 kg of load 1.
+fn dug_yard() -> Yard {
+  var yard = sample_yard()
+  for (id, time, kg) in [(1, 100, 4), (2, 200, 11), (3, 300, 7)] {
+    _ = yard.record_dig(id, time, from_the_middle(kg))
+  }
+
+  yard
+}
+
+test "a result revises the digs and the pile that contain its load, and no others" {
+  var yard = dug_yard()
+  expect yard.record_result(1, 2000) == [
+    Revision {
+      dig: 2,
+      time: 200,
+      before: Estimate { untested_kg: 11 },
+      after: Estimate { tested_kg: 5, untested_kg: 6, gold_ug: 10_000 },
+    },
+    Revision {
+      dig: 3,
+      time: 300,
+      before: Estimate { untested_kg: 7 },
+      after: Estimate { tested_kg: 7, gold_ug: 14_000 },
+    },
+  ]
+
+  expect yard.dig_estimate(1) == Estimate { untested_kg: 4 }
+  expect yard.dig_estimate(3) == Estimate { tested_kg: 7, gold_ug: 14_000 }
+  expect yard.pile_estimate(1) == Estimate { tested_kg: 28, untested_kg: 40, gold_ug: 56_000 }
+  expect yard.pile_estimate(2) == Estimate { untested_kg: 70 }
+}
+
+test "a preview gives the gold of the layers that it would cut" {
+  var yard = sample_yard()
+  expect yard.record_result(1, 2000).is_empty() and yard.record_result(2, 500).is_empty()
+  expect yard.preview_dig(from_the_middle(10)) == Estimate { tested_kg: 10, gold_ug: 5000 }
+  expect yard.preview_dig(from_the_middle(13)) == Estimate { tested_kg: 13, gold_ug: 11_000 }
+}
+
+test "a second result replaces the first, and a repeat of it revises nothing" {
+  var yard = dug_yard()
+  _ = yard.record_result(1, 2000)
+  expect yard.record_result(1, 3000).map(revision => revision.after.gold_ug) == [15_000, 21_000]
+  expect yard.record_result(1, 3000).is_empty()
+}
+
+test "a load whose result is withdrawn is untested, and not barren" {
+  var yard = dug_yard()
+  _ = yard.record_result(1, 2000)
+  expect yard.withdraw_result(1).map(revision => revision.dig) == [2, 3]
+  expect yard.dig_estimate(3) == Estimate { untested_kg: 7 }
+  expect yard.withdraw_result(1).is_empty()
+}
+
+test "a result needs a load that was tipped, and a possible grade" {
+  var yard = dug_yard()
+  expect yard.record_result(9, 2000) fails :unknown_load
+  expect yard.withdraw_result(9) fails :unknown_load
+  expect yard.record_result(1, each(-1, max_grade_ppb + 1)) fails :bad_grade
+  expect yard.dig_estimate(3) == Estimate { untested_kg: 7 }
+}

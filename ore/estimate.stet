@@ -97,10 +97,14 @@ proof fn parts_are_as_rich(parts: [MapEntry<LoadId, Int>], grades: Grades, poore
   if not parts.is_empty() { parts_are_as_rich(parts[..parts.size - 1], grades, poorest) }
 }
 
+pub spec fn same_estimate(mix: Mix, before: Grades, after: Grades) -> Bool {
+  tested_kg(mix, before) == tested_kg(mix, after)
+    and untested_kg(mix, before) == untested_kg(mix, after)
+    and gold_ug(mix, before) == gold_ug(mix, after)
+}
+
 // A load's result has no bearing on ore that has none of that load.
 pub proof fn other_results_are_ignored(mix: Mix, before: Grades, after: Grades, load: LoadId) {
-  require mix.kg_of(load) == 0, every id: LoadId { id == load or before.get(id) == after.get(id) }
-  claim tested_kg(mix, before) == tested_kg(mix, after)
-  claim untested_kg(mix, before) == untested_kg(mix, after)
-  claim gold_ug(mix, before) == gold_ug(mix, after)
+  require not mix.has(load), every id: LoadId { id == load or before.get(id) == after.get(id) }
+  claim same_estimate(mix, before, after)
 }
