@@ -2,7 +2,8 @@
 // and estimates the gold in both from the laboratory's results.
 
 import ./ore/estimate {
-  Estimate, Grade, Grades, estimate, max_grade_ppb, same_estimate, other_results_are_ignored,
+  Estimate, Grade, Grades, estimate, gold_ug, max_grade_ppb, other_results_are_ignored,
+  same_estimate, tested_kg, untested_kg,
 }
 import ./ore/mix { LoadId, Mix }
 import ./ore/pad { Pad, PileSpec, Point }
@@ -24,6 +25,9 @@ pub data Scoop { pile: PileId, at: Point, reach_mm: Int, kg: Int }
 
 // How a laboratory result changed what's known of an earlier dig.
 pub data Revision { dig: DigId, time: Int, before: Estimate, after: Estimate }
+
+// How a load is divided between its pile and the digs.
+pub data Balance { tipped_kg: Int, remaining_kg: Int, removed_kg: Int }
 
 // Why a call was refused. A call that's refused changes nothing.
 pub type Problem =
@@ -199,6 +203,40 @@ export fn Yard.dig_estimate(self, id: DigId) -> Estimate fails Problem {
 
   dig = @digs.get(id) else fail :unknown_dig
   estimate(dig.mix, @grades)
+}
+
+// Returns what's known of the ore that went to the mill at or after `from` and before `until`, by
+// all the results so far.
+export fn Yard.mill_feed(self, from: Int, until: Int) -> Estimate {
+  spec digs = @digs.values().filter(dig => from <= dig.time < until)
+
+  claim result.tested_kg == digs.sum(dig => tested_kg(dig.mix, @grades))
+  claim result.untested_kg == digs.sum(dig => untested_kg(dig.mix, @grades))
+  claim result.gold_ug == digs.sum(dig => gold_ug(dig.mix, @grades))
+
+  var total = Estimate {}
+  for _, dig in @digs {
+    if from <= dig.time < until { total = total.plus(estimate(dig.mix, @grades)) }
+  }
+
+  total
+}
+
+// Returns where a load's ore is now.
+export fn Yard.load_balance(self, load: LoadId) -> Balance fails Problem {
+  claim succeeds == @tipped.has(load)
+  claim if succeeds {
+    result.tipped_kg == @tipped.kg_of(load)
+      and result.remaining_kg == remaining_kg(@piles, load)
+      and result.removed_kg == removed_kg(@digs, load)
+  }
+
+  if not @tipped.has(load) { fail :unknown_load }
+  var remaining = 0
+  for _, pile in @piles { remaining += pile.mix.kg_of(load) }
+
+  tipped_kg = @tipped.kg_of(load)
+  Balance { tipped_kg, remaining_kg: remaining, removed_kg: tipped_kg - remaining }
 }
 
 fn Yard.check(self, scoop: Scoop) fails Problem {

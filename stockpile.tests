@@ -128,3 +128,26 @@ test "a result needs a load that was tipped, and a possible grade" {
   expect yard.record_result(1, each(-1, max_grade_ppb + 1)) fails :bad_grade
   expect yard.dig_estimate(3) == Estimate { untested_kg: 7 }
 }
+
+test "mill feed covers the digs from one time up to another, and follows the results" {
+  var yard = dug_yard()
+  expect yard.mill_feed(100, 300) == Estimate { untested_kg: 15 }
+
+  _ = yard.record_result(1, 2000)
+  expect yard.mill_feed(100, 300) == Estimate { tested_kg: 5, untested_kg: 10, gold_ug: 10_000 }
+  expect yard.mill_feed(101, 301) == Estimate { tested_kg: 12, untested_kg: 6, gold_ug: 24_000 }
+  expect yard.mill_feed(200, 200) == Estimate {} and yard.mill_feed(300, 100) == Estimate {}
+}
+
+test "a dig that's reported late counts at its own time" {
+  var yard = dug_yard()
+  _ = yard.record_dig(4, 50, from_the_middle(2))
+  expect yard.mill_feed(0, 150) == Estimate { untested_kg: 6 }
+}
+
+test "a load is divided between what remains and what was removed" {
+  yard = dug_yard()
+  expect yard.load_balance(1) == Balance { tipped_kg: 40, remaining_kg: 28, removed_kg: 12 }
+  expect yard.load_balance(3) == Balance { tipped_kg: 70, remaining_kg: 70, removed_kg: 0 }
+  expect yard.load_balance(9) fails :unknown_load
+}
