@@ -29,6 +29,12 @@ pub data Revision { dig: DigId, time: Int, before: Estimate, after: Estimate }
 // How a load is divided between its pile and the digs.
 pub data Balance { tipped_kg: Int, remaining_kg: Int, removed_kg: Int }
 
+// The part of a dig that came from one load. An untested load has no grade.
+pub data Origin { load: LoadId, kg: Int, grade_ppb: Grade? }
+
+// A layer of one cell's column, with its heights above the ground.
+pub data Stratum { load: LoadId, kg: Int, grade_ppb: Grade?, bottom_mm: F64, top_mm: F64 }
+
 // Why a call was refused. A call that's refused changes nothing.
 pub type Problem =
   | bad_pile_spec
@@ -237,6 +243,28 @@ export fn Yard.load_balance(self, load: LoadId) -> Balance fails Problem {
 
   tipped_kg = @tipped.kg_of(load)
   Balance { tipped_kg, remaining_kg: remaining, removed_kg: tipped_kg - remaining }
+}
+
+// Returns the loads that a dig took ore from, in order of their numbers.
+export fn Yard.dig_origins(self, id: DigId) -> List<Origin> fails Problem {
+  dig = @digs.get(id) else fail :unknown_dig
+  var origins = dig.mix.parts.map((load, kg) => Origin { load, kg, grade_ppb: @grades.get(load) })
+  origins.sort_by(origin => origin.load)
+  origins
+}
+
+// Returns the layers under a point, from the ground up, as a drill would find them.
+export fn Yard.core(self, id: PileId, at: Point) -> List<Stratum> fails Problem {
+  pile = @piles.get(id) else fail :unknown_pile
+  if not pile.pad.has(at) { fail :off_the_pile }
+
+  pile.columns[pile.pad.cell_at(at)].layers.map(layer => Stratum {
+    load: layer.load,
+    kg: layer.top - layer.bottom,
+    grade_ppb: @grades.get(layer.load),
+    bottom_mm: F64(layer.bottom) / pile.pad.kg_per_mm(),
+    top_mm: F64(layer.top) / pile.pad.kg_per_mm(),
+  })
 }
 
 fn Yard.check(self, scoop: Scoop) fails Problem {

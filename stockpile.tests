@@ -151,3 +151,23 @@ test "a load is divided between what remains and what was removed" {
   expect yard.load_balance(3) == Balance { tipped_kg: 70, remaining_kg: 70, removed_kg: 0 }
   expect yard.load_balance(9) fails :unknown_load
 }
+
+test "a dig remembers its origins" {
+  var yard = dug_yard()
+  _ = yard.record_result(1, 2000)
+  expect yard.dig_origins(2)
+    == [Origin { load: 1, kg: 5, grade_ppb: 2000 }, Origin { load: 2, kg: 6, grade_ppb: none }]
+  expect yard.dig_origins(9) fails :unknown_dig
+}
+
+test "a core shows the layers from the ground up" {
+  var yard = sample_yard()
+  _ = yard.record_result(1, 2000)
+  expect yard.core(1, middle) == [
+    Stratum { load: 1, kg: 20, grade_ppb: 2000, bottom_mm: 0.0, top_mm: 2000.0 },
+    Stratum { load: 2, kg: 10, grade_ppb: none, bottom_mm: 2000.0, top_mm: 3000.0 },
+  ]
+
+  expect yard.core(9, middle) fails :unknown_pile
+  expect yard.core(1, outside) fails :off_the_pile
+}
