@@ -1,0 +1,184 @@
+// Runs the yard beside a model that keeps every kilogram separately, and compares all that a
+// caller can see. The model takes the shape of each tip from the yard, since ore/spread.tests has
+// its own model for that.
+
+import /ore/estimate { Estimate }
+import /ore/pad { PileSpec, Point }
+import /stockpile { Balance, Revision, Scoop, Tip, Yard }
+
+// Each of the two piles has four cells by three.
+const plan = PileSpec { cells_x: 4, cells_y: 3, cell_mm: 1000, kg_per_m3: 6, repose_degrees: 37 }
+
+type PileNumber = Int where 0 <= it < 2
+type LoadNumber = Int where 0 <= it < 6
+type Weight = Int where 1 <= it <= 60
+
+data Place { pile: PileNumber, x: u8, y: u8 }
+
+type Step = tip(LoadNumber, Place, Weight) | dig(Place, u8, Weight) | assay(LoadNumber, u16?)
+
+// A kilogram is written as the number of its load.
+type Model {
+  columns: List<List<List<Int>>> = List.filled(2, List.filled(12, List<Int>())),
+  digs: List<List<Int>> = [],
+  tipped: Map<Int, Int> = Map(),
+  grades: Map<Int, Int> = Map(),
+}
+
+fn Place.point(self) -> Point {
+  Point { x_mm: Int(@x) * 250 % 4000, y_mm: Int(@y) * 250 % 3000 }
+}
+
+fn center(cell: Int) -> Point {
+  Point { x_mm: cell % 4 * 1000 + 500, y_mm: cell / 4 * 1000 + 500 }
+}
+
+fn drilled(yard: Yard, pile: Int, cell: Int) -> List<Int> {
+  yard.core(pile, center(cell)).flat_map(stratum => List.filled(stratum.kg, stratum.load))
+}
+
+fn Model.estimate(self, ore: [Int]) -> Estimate {
+  Estimate {
+    tested_kg: ore.count(load => @grades.has(load)),
+    untested_kg: ore.count(load => not @grades.has(load)),
+    gold_ug: ore.filter_map(load => @grades.get(load)).sum(),
+  }
+}
+
+fn Model.tip(edit self, edit yard: Yard, tip: Tip) {
+  if @tipped.has(tip.load) {
+    expect yard.record_tip(tip) fails :duplicate_load
+    return
+  }
+
+  yard.record_tip(tip)
+  @tipped[tip.load] = tip.kg
+  for cell in 0..12 {
+    added = drilled(yard, tip.pile, cell).count(load => load == tip.load)
+    @columns[tip.pile][cell].grow_by(added, tip.load)
+  }
+}
+
+fn Model.dig(edit self, edit yard: Yard, scoop: Scoop) {
+  edit columns = @columns[scoop.pile]
+  in_reach = List.filled_by(12, cell => cell).filter(cell => {
+    (dx, dy) = (center(cell).x_mm - scoop.at.x_mm, center(cell).y_mm - scoop.at.y_mm)
+    is_under = -500 < dx <= 500 and -500 < dy <= 500
+    is_under or dx * dx + dy * dy <= scoop.reach_mm * scoop.reach_mm
+  })
+
+  id = @digs.size
+  available = in_reach.sum(cell => columns[cell].size)
+  if scoop.kg > available {
+    expect yard.record_dig(id, id, scoop) fails :not_enough_ore(kg) and kg == available
+    return
+  }
+
+  var ore = List<Int>()
+  for _ in 0..scoop.kg {
+    highest = in_reach.max_by(cell => columns[cell].size) else panic("a cell is in reach")
+    ore.push(columns[highest].pop() else panic("there's enough"))
+  }
+
+  expect yard.preview_dig(scoop) == @estimate(ore)
+  expect yard.record_dig(id, id, scoop) == @estimate(ore)
+  @digs.push(ore)
+}
+
+fn Model.assay(edit self, edit yard: Yard, load: Int, grade: u16?) {
+  if not @tipped.has(load) {
+    expect yard.record_result(load, 1) fails :unknown_load
+    return
+  }
+
+  before = @digs.map(ore => @estimate(ore))
+  if grade is some(ppb) { @grades[load] = ppb } else { @grades.swap_remove(load) }
+
+  var changed = List<Revision>()
+  for id, ore in @digs {
+    after = @estimate(ore)
+    if after != before[id] {
+      changed.push(Revision { dig: id, time: id, before: before[id], after })
+    }
+  }
+
+  revisions = if grade is some(ppb) {
+    yard.record_result(load, ppb)
+  } else {
+    yard.withdraw_result(load)
+  }
+
+  expect revisions == changed
+}
+
+fn Model.expect_same(self, yard: Yard) {
+  for pile, columns in @columns {
+    for cell, column in columns { expect drilled(yard, pile, cell) == column }
+    expect yard.pile_estimate(pile) == @estimate(joined(columns))
+  }
+
+  for id, ore in @digs {
+    expect yard.dig_estimate(id) == @estimate(ore)
+    expect yard.dig_origins(id).flat_map(origin => List.filled(origin.kg, origin.load))
+      == ore.sorted()
+    expect yard.mill_feed(0, id + 1) == @estimate(joined(@digs[..id + 1]))
+  }
+
+  for load, tipped_kg in @tipped {
+    remaining_kg = joined(joined(@columns)).count(other => other == load)
+    removed_kg = joined(@digs).count(other => other == load)
+    expect remaining_kg + removed_kg == tipped_kg
+    expect yard.load_balance(load) == Balance { tipped_kg, remaining_kg, removed_kg }
+  }
+}
+
+fn joined<T: Copy + Owned>(lists: [List<T>]) -> List<T> { lists.flat_map(list => copy list) }
+
+test "the yard agrees with a model that follows every kilogram" (steps: [Step; 30]) {
+  var yard = Yard(), model = Model {}
+  for pile in 0..2 { yard.add_pile(pile, plan) }
+
+  for step in steps {
+    match step {
+      :tip(load, place, kg) =>
+        model.tip(edit yard, Tip { load, pile: place.pile, at: place.point(), kg: kg * 3 })
+      :dig(place, reach, kg) => {
+        model.dig(edit yard, Scoop {
+          pile: place.pile,
+          at: place.point(),
+          reach_mm: Int(reach) * 250 % 4000,
+          kg,
+        })
+      }
+      :assay(load, grade) => model.assay(edit yard, load, grade)
+    }
+
+    model.expect_same(yard)
+  }
+}
+
+test "no numbers from a caller can stop a call" (
+  odd: PileSpec,
+  at: Point,
+  reach_mm: Int,
+  kg: Int,
+  grade: Int,
+) {
+  var yard = Yard()
+  yard.add_pile(1, PileSpec {
+    ..odd,
+    cells_x: odd.cells_x % 20,
+    cells_y: odd.cells_y % 20,
+  }) catch :bad_pile_spec {
+    yard.add_pile(1, plan)
+  }
+
+  yard.record_tip(Tip { load: 1, pile: 1, at: Point { x_mm: 0, y_mm: 0 }, kg: 1000 })
+  yard.record_tip(Tip { load: 2, pile: 1, at, kg }) catch _ {}
+  _ = yard.record_dig(1, kg, Scoop { pile: 1, at, reach_mm, kg }) catch _ {}
+  _ = yard.record_result(1, grade) catch _ {}
+  _ = yard.core(1, at) catch _ {}
+
+  balance = yard.load_balance(1)
+  expect balance.remaining_kg + balance.removed_kg == 1000
+}
