@@ -1,0 +1,211 @@
+// A small caller. It reads a plant's journal from standard input, makes the call that each line
+// stands for, and prints the answers. week.journal has an example of each command.
+//
+// It exits with 1 if a line couldn't be read. A call that the library refuses is only reported.
+
+#define _POSIX_C_SOURCE 200809L
+#include "stockpile.h"
+
+#include <errno.h>
+#include <inttypes.h>
+#include <stdio.h>
+#include <stdlib.h>
+#include <string.h>
+
+enum { max_numbers = 7 };
+
+static void print_refusal(const stockpile_Problem *problem) {
+  stockpile_Text message = stockpile_Problem_message(problem);
+  printf("refused: %.*s\n", (int)message.size, message.data);
+  stockpile_drop_Text(&message);
+}
+
+static void print_estimate(const stockpile_Estimate *estimate) {
+  stockpile_F64OrNone grade = stockpile_Estimate_grams_per_tonne(estimate);
+  if (grade.is_some) {
+    printf("%.2f g of gold in %" PRId64 " kg (%.2f g/t)", stockpile_Estimate_gold_grams(estimate),
+           estimate->tested_kg, grade.value);
+  } else {
+    printf("no tested ore");
+  }
+  printf(", %" PRId64 " kg untested\n", estimate->untested_kg);
+}
+
+static void print_answer(stockpile_EstimateOrProblem answer) {
+  if (answer.kind == stockpile_EstimateOrProblem_ok) print_estimate(&answer.ok);
+  else print_refusal(&answer.failed);
+}
+
+static void print_outcome(stockpile_NothingOrProblem outcome) {
+  if (outcome.kind == stockpile_NothingOrProblem_ok) puts("ok");
+  else print_refusal(&outcome.failed);
+}
+
+static void print_revisions(stockpile_RevisionListOrProblem answer) {
+  if (answer.kind != stockpile_RevisionListOrProblem_ok) {
+    print_refusal(&answer.failed);
+    return;
+  }
+
+  printf("digs revised: %zu\n", answer.ok.size);
+  for (size_t i = 0; i < answer.ok.size; i++) {
+    printf("  dig %" PRId64 " is now ", answer.ok.data[i].dig);
+    print_estimate(&answer.ok.data[i].after);
+  }
+  stockpile_drop_RevisionList(&answer.ok);
+}
+
+static void print_part(int64_t load, int64_t kg, stockpile_IntOrNone grade_ppb) {
+  printf("%" PRId64 " kg of load %" PRId64, kg, load);
+  if (grade_ppb.is_some) printf(" at %.2f g/t\n", (double)grade_ppb.value / 1000);
+  else puts(", untested");
+}
+
+static stockpile_Point point_of(const int64_t *n) {
+  return (stockpile_Point){.x_mm = n[0], .y_mm = n[1]};
+}
+
+static stockpile_Scoop scoop_of(const int64_t *n) {
+  return (stockpile_Scoop){.pile = n[0], .at = point_of(n + 1), .reach_mm = n[3], .kg = n[4]};
+}
+
+static void run_pile(stockpile_Yard *yard, const int64_t *n) {
+  stockpile_PileSpec plan = {
+      .cells_x = n[1], .cells_y = n[2], .cell_mm = n[3], .kg_per_m3 = n[4], .repose_degrees = n[5]};
+  print_outcome(stockpile_Yard_add_pile(yard, n[0], &plan));
+}
+
+static void run_tip(stockpile_Yard *yard, const int64_t *n) {
+  stockpile_Tip tip = {.load = n[0], .pile = n[1], .at = point_of(n + 2), .kg = n[4]};
+  print_outcome(stockpile_Yard_record_tip(yard, &tip));
+}
+
+static void run_preview(stockpile_Yard *yard, const int64_t *n) {
+  stockpile_Scoop scoop = scoop_of(n);
+  print_answer(stockpile_Yard_preview_dig(yard, &scoop));
+}
+
+static void run_dig(stockpile_Yard *yard, const int64_t *n) {
+  stockpile_Scoop scoop = scoop_of(n + 2);
+  print_answer(stockpile_Yard_record_dig(yard, n[0], n[1], &scoop));
+}
+
+static void run_result(stockpile_Yard *yard, const int64_t *n) {
+  print_revisions(stockpile_Yard_record_result(yard, n[0], n[1]));
+}
+
+static void run_withdraw(stockpile_Yard *yard, const int64_t *n) {
+  print_revisions(stockpile_Yard_withdraw_result(yard, n[0]));
+}
+
+static void run_stock(stockpile_Yard *yard, const int64_t *n) {
+  print_answer(stockpile_Yard_pile_estimate(yard, n[0]));
+}
+
+static void run_feed(stockpile_Yard *yard, const int64_t *n) {
+  stockpile_Estimate feed = stockpile_Yard_mill_feed(yard, n[0], n[1]);
+  print_estimate(&feed);
+}
+
+static void run_balance(stockpile_Yard *yard, const int64_t *n) {
+  stockpile_BalanceOrProblem answer = stockpile_Yard_load_balance(yard, n[0]);
+  if (answer.kind != stockpile_BalanceOrProblem_ok) {
+    print_refusal(&answer.failed);
+    return;
+  }
+
+  printf("%" PRId64 " kg tipped, %" PRId64 " kg remaining, %" PRId64 " kg removed\n",
+         answer.ok.tipped_kg, answer.ok.remaining_kg, answer.ok.removed_kg);
+}
+
+static void run_origins(stockpile_Yard *yard, const int64_t *n) {
+  stockpile_OriginListOrProblem answer = stockpile_Yard_dig_origins(yard, n[0]);
+  if (answer.kind != stockpile_OriginListOrProblem_ok) {
+    print_refusal(&answer.failed);
+    return;
+  }
+
+  printf("loads: %zu\n", answer.ok.size);
+  for (size_t i = 0; i < answer.ok.size; i++) {
+    const stockpile_Origin *origin = &answer.ok.data[i];
+    printf("  ");
+    print_part(origin->load, origin->kg, origin->grade_ppb);
+  }
+  stockpile_drop_OriginList(&answer.ok);
+}
+
+static void run_core(stockpile_Yard *yard, const int64_t *n) {
+  stockpile_Point at = point_of(n + 1);
+  stockpile_StratumListOrProblem answer = stockpile_Yard_core(yard, n[0], &at);
+  if (answer.kind != stockpile_StratumListOrProblem_ok) {
+    print_refusal(&answer.failed);
+    return;
+  }
+
+  printf("layers: %zu\n", answer.ok.size);
+  for (size_t i = answer.ok.size; i-- > 0;) {
+    const stockpile_Stratum *layer = &answer.ok.data[i];
+    printf("  %.2f to %.2f m: ", layer->bottom_mm / 1000, layer->top_mm / 1000);
+    print_part(layer->load, layer->kg, layer->grade_ppb);
+  }
+  stockpile_drop_StratumList(&answer.ok);
+}
+
+static const struct {
+  const char *name;
+  int number_count;
+  void (*run)(stockpile_Yard *yard, const int64_t *numbers);
+} commands[] = {
+    {"pile", 6, run_pile},       {"tip", 5, run_tip},       {"preview", 5, run_preview},
+    {"dig", 7, run_dig},         {"result", 2, run_result}, {"withdraw", 1, run_withdraw},
+    {"stock", 1, run_stock},     {"feed", 2, run_feed},     {"balance", 1, run_balance},
+    {"origins", 1, run_origins}, {"core", 3, run_core},
+};
+
+// Returns false, having done nothing, if the line isn't a command and the numbers that it takes.
+static bool run_line(stockpile_Yard *yard, char *line) {
+  static const char blanks[] = " \t\r\n";
+  line[strcspn(line, "#")] = '\0';
+  const char *name = strtok(line, blanks);
+  if (!name) return true;
+
+  int64_t numbers[max_numbers];
+  int count = 0;
+  for (char *word, *end; (word = strtok(NULL, blanks));) {
+    if (count == max_numbers) return false;
+    errno = 0;
+    numbers[count++] = strtoll(word, &end, 10);
+    if (errno || *end) return false;
+  }
+
+  for (size_t i = 0; i < sizeof commands / sizeof *commands; i++) {
+    if (strcmp(name, commands[i].name) != 0 || count != commands[i].number_count) continue;
+    printf("%s %" PRId64 ": ", name, numbers[0]);
+    commands[i].run(yard, numbers);
+    return true;
+  }
+  return false;
+}
+
+int main(void) {
+  stockpile_Yard yard;
+  stockpile_Yard_new(&yard);
+
+  int status = 0;
+  char *line = NULL;
+  size_t capacity = 0;
+  for (long number = 1; getline(&line, &capacity, stdin) != -1; number++) {
+    if (run_line(&yard, line)) continue;
+    fprintf(stderr, "can't read line %ld\n", number);
+    status = 1;
+  }
+
+  if (ferror(stdin) || fflush(stdout) != 0) {
+    perror("plant");
+    status = 1;
+  }
+
+  free(line);
+  stockpile_drop_Yard(&yard);
+  return status;
+}

@@ -1,0 +1,19 @@
+#!/bin/sh
+# Builds the library for C, and tests it through its callers. It runs in the package's folder.
+set -eu
+
+stet build --lib c stockpile.stet -o dist/c
+
+compile() {
+  cc -O2 -Wall -Wextra -Werror -iquote dist/c "$@" dist/c/libstockpile.a -pthread -lm
+}
+
+compile hosts/c/plant.c -o dist/plant
+dist/plant < hosts/c/week.journal > dist/week.out
+diff hosts/c/week.expected dist/week.out
+
+# A line that can't be read is reported, and makes no call.
+status=0
+printf 'tip 1 1\nfeed 0 1x\nfeed 0 99999999999999999999\nblast 1\n' | dist/plant > dist/bad.out 2>&1 || status=$?
+test "$status" -eq 1
+printf "can't read line %s\n" 1 2 3 4 | diff - dist/bad.out
