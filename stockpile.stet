@@ -85,6 +85,13 @@ pub type Yard {
     @tipped.kg_of(id) == remaining_kg(@piles, id) + removed_kg(@digs, id)
   }
   claim every method except [record_tip] { identical(@tipped, old @tipped) }
+  // Only the laboratory gives a load a grade, and a dig's origins are never rewritten.
+  claim every load, _ in @grades { @tipped.has(load) }
+  claim every pub method except [record_result, withdraw_result] { identical(@grades, old @grades) }
+  claim every method {
+    every id, dig in old @digs { identical(@digs.get(id), dig) }
+  }
+  // The index lists just the digs that contain each load.
   claim every load: LoadId, dig: DigId {
     is_listed(@digs_by_load, load, dig) == (@digs.get(dig) is some(found) and found.mix.has(load))
   }
@@ -122,7 +129,11 @@ export fn Yard.record_tip(edit self, tip: Tip) fails Problem {
       and 1 <= tip.kg <= max_load_kg
       and (old @piles).get(tip.pile) is some(pile)
       and pile.pad.has(tip.at))
-  claim if succeeds { @tipped.kg_of(tip.load) == tip.kg }
+  claim if succeeds {
+    @tipped.kg_of(tip.load) == tip.kg and not @grades.has(tip.load)
+  }
+
+  claim @only_changes_pile(old self, tip.pile)
   claim every id: LoadId {
     id == tip.load or @tipped.kg_of(id) == (old @tipped).kg_of(id)
   }
@@ -138,6 +149,7 @@ export fn Yard.record_tip(edit self, tip: Tip) fails Problem {
 
 // Returns what a dig would contain if it were made now.
 export fn Yard.preview_dig(self, scoop: Scoop) -> Estimate fails Problem {
+  claim succeeds == @can_dig(scoop)
   claim if succeeds { result.tested_kg + result.untested_kg == scoop.kg }
 
   @check(scoop)
@@ -148,8 +160,16 @@ export fn Yard.preview_dig(self, scoop: Scoop) -> Estimate fails Problem {
 // that the plant likes, such as Unix seconds.
 export fn Yard.record_dig(edit self, id: DigId, time: Int, scoop: Scoop) -> Estimate fails Problem {
   claim if fails { identical(self, old self) }
-  claim if (old @digs).has(id) { fails }
-  claim if succeeds { @digs.has(id) and @digs[id].mix.total_kg() == scoop.kg }
+  claim succeeds == (not (old @digs).has(id) and (old self).can_dig(scoop))
+  claim @only_changes_pile(old self, scoop.pile)
+  claim if succeeds {
+    @piles[scoop.pile].is_dug_from((old @piles)[scoop.pile], scoop.at, scoop.reach_mm)
+  }
+
+  claim if succeeds {
+    @digs.has(id) and @digs[id].time == time and @digs[id].mix.total_kg() == scoop.kg
+  }
+
   claim if succeeds { result.describes(@digs[id].mix, @grades) }
   claim if succeeds { (old self).preview_dig(scoop) == result }
 
@@ -267,6 +287,19 @@ export fn Yard.core(self, id: PileId, at: Point) -> List<Stratum> fails Problem 
   })
 }
 
+spec fn Yard.only_changes_pile(self, earlier: Yard, pile: PileId) -> Bool {
+  every id: PileId {
+    id == pile or identical(@piles.get(id), earlier.piles.get(id))
+  }
+}
+
+fn Yard.can_dig(self, scoop: Scoop) -> Bool {
+  @piles.get(scoop.pile) is some(pile)
+    and pile.pad.has(scoop.at)
+    and scoop.reach_mm >= 0
+    and 1 <= scoop.kg <= pile.kg_in_reach(scoop.at, scoop.reach_mm)
+}
+
 fn Yard.check(self, scoop: Scoop) fails Problem {
   pile = @piles.get(scoop.pile) else fail :unknown_pile
   if not pile.pad.has(scoop.at) { fail :off_the_pile }
@@ -295,6 +328,7 @@ fn list_dig(edit index: Map<LoadId, Set<DigId>>, id: DigId, mix: Mix) {
 }
 
 fn Yard.regrade(edit self, load: LoadId, grade: Grade?) -> List<Revision> {
+  proved require @tipped.has(load)
   claim @grades.get(load) == grade
   claim @only_regrades(old self, load) and @is_reported(old self, result)
 

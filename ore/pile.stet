@@ -63,18 +63,21 @@ pub fn Pile.preview(self, point: Point, reach_mm: Int, kg: Int) -> Mix {
 pub fn Pile.dig(edit self, point: Point, reach_mm: Int, kg: Int) -> Mix {
   claim identical(result, (old self).preview(point, reach_mm, kg)) and result.total_kg() == kg
   claim every id: LoadId { @mix.kg_of(id) + result.kg_of(id) == (old @mix).kg_of(id) }
-
-  // Ore is never taken from under other ore, or from beyond the loader's reach.
-  claim every cell, column in @columns { column.is_base_of((old @columns)[cell]) }
-  claim every cell, column in @columns {
-    identical(column, (old @columns)[cell]) or @pad.is_in_reach(point, reach_mm, cell)
-  }
+  claim @is_dug_from(old self, point, reach_mm)
 
   cuts = @plan(point, reach_mm, kg)
   taken = @ore_above(cuts)
   make_cuts(edit @columns, cuts)
   @mix.subtract(taken)
   taken
+}
+
+// Whether no ore has been taken from under other ore, or from beyond the loader's reach.
+pub spec fn Pile.is_dug_from(self, earlier: Pile, point: Point, reach_mm: Int) -> Bool {
+  @pad == earlier.pad and every cell, column in @columns {
+    column.is_base_of(earlier.columns[cell])
+      and (identical(column, earlier.columns[cell]) or @pad.is_in_reach(point, reach_mm, cell))
+  }
 }
 
 fn Pile.heights(self, cells: [Cell]) -> List<Int> { cells.map(cell => @columns[cell].height()) }
