@@ -18,3 +18,15 @@
 4. A dig takes the weight that I reported, from the top, and only from where the loader could reach.
 5. The dig that I was shown in advance is the dig that I get.
 6. A report that's refused changes nothing, and one that I send twice isn't counted twice.
+
+## Other rules
+- A load has one grade throughout, and a pile has one density and one angle of repose.
+- The edge of a pile's grid holds ore in, as a wall would. Make the grid larger than the pile.
+- A face that a loader leaves doesn't slump, however steep it is. Later loads run down it.
+- A loader always reaches the cell that it digs at, even with a reach of 0.
+- Tips and digs take effect in the order that they're reported. A dig's time only decides which
+  period's mill feed it's in, and a period includes its start and not its end.
+- A later result for a load replaces the earlier one. The same result again revises nothing.
+- A result for a load that hasn't been tipped is refused, and has to be sent again after the tip.
+- A grade of 0 means tested and barren. Ore that's all untested has no grade.
+- A load may weigh up to a million tonnes, so a pile that's already standing can be entered as one.

@@ -1,3 +1,113 @@
 # stockpile
 
 A three-dimensional record of the truckloads tipped onto ore piles, as a library for a C program.
+You tell it where each load was tipped and where the loaders dug. It tells you the gold in a pile, a
+proposed dig or a shift's mill feed, and revises those as the laboratory's results arrive.
+
+Each pile is a grid of columns, and each column is a stack of layers from different loads. A load
+spreads at the ore's angle of repose, and a dig takes from the highest columns in its reach.
+
+## Try it
+
+    stet release stockpile.stet --lib c -o dist/c
+    cc -O2 -iquote dist/c hosts/c/plant.c dist/c/libstockpile.a -pthread -lm -o dist/plant
+    dist/plant < hosts/c/week.journal
+
+[plant.c](hosts/c/plant.c) is a small caller, which runs a journal of
+[a few days at a plant](hosts/c/week.journal) and prints [these answers](hosts/c/week.expected).
+
+## Call it
+
+Build this as you did plant.c. It prints `1 dig revised: 75.6 g of gold, 0 kg untested`.
+
+```c
+#include "stockpile.h"
+#include <stdio.h>
+
+static int refuse(const stockpile_Problem *problem) {
+  stockpile_Text message = stockpile_Problem_message(problem);
+  fprintf(stderr, "%.*s\n", (int)message.size, message.data);
+  stockpile_drop_Text(&message);
+  return 1;
+}
+
+static int run(stockpile_Yard *yard) {
+  stockpile_PileSpec plan = {
+      .cells_x = 40, .cells_y = 20, .cell_mm = 1000, .kg_per_m3 = 1800, .repose_degrees = 37};
+  stockpile_NothingOrProblem done = stockpile_Yard_add_pile(yard, 1, &plan);
+  if (done.kind != stockpile_NothingOrProblem_ok) return refuse(&done.failed);
+
+  stockpile_Point at = {.x_mm = 10000, .y_mm = 10000};
+  done = stockpile_Yard_record_tip(yard, &(stockpile_Tip){.load = 101, .pile = 1, .at = at, .kg = 90000});
+  if (done.kind != stockpile_NothingOrProblem_ok) return refuse(&done.failed);
+
+  // Dig 1, at hour 32, comes before the load is tested.
+  stockpile_Scoop scoop = {.pile = 1, .at = at, .reach_mm = 2000, .kg = 18000};
+  stockpile_EstimateOrProblem dug = stockpile_Yard_record_dig(yard, 1, 32, &scoop);
+  if (dug.kind != stockpile_EstimateOrProblem_ok) return refuse(&dug.failed);
+
+  // The laboratory reports 4.2 g/t.
+  stockpile_RevisionListOrProblem revised = stockpile_Yard_record_result(yard, 101, 4200);
+  if (revised.kind != stockpile_RevisionListOrProblem_ok) return refuse(&revised.failed);
+
+  stockpile_Estimate feed = stockpile_Yard_mill_feed(yard, 24, 48);
+  printf("%zu dig revised: %.1f g of gold, %lld kg untested\n", revised.ok.size,
+         stockpile_Estimate_gold_grams(&feed), (long long)feed.untested_kg);
+  stockpile_drop_RevisionList(&revised.ok);
+  return 0;
+}
+
+int main(void) {
+  stockpile_Yard yard;
+  stockpile_Yard_new(&yard);
+  int status = run(&yard);
+  stockpile_drop_Yard(&yard);
+  return status;
+}
+```
+
+| `stockpile_Yard_…` | What it does |
+|-|-|
+| `add_pile` | Adds an empty pile, with its grid, density and angle of repose |
+| `record_tip` | Spreads a weighed load over a pile |
+| `preview_dig` | Estimates a proposed dig, and changes nothing |
+| `record_dig` | Takes a weighed dig to the mill, and estimates it |
+| `record_result`, `withdraw_result` | Sets or clears a load's grade, and lists the earlier digs that this revises |
+| `pile_estimate`, `dig_estimate`, `mill_feed` | Estimates a pile, an earlier dig, or the digs of a period |
+| `load_balance` | Says how much of a load remains, and how much was removed |
+| `dig_origins`, `core` | Lists the loads in a dig, or the layers under a point |
+
+- **Units** are whole kilograms, millimeters from the pile's corner, and parts per billion. You choose
+  the numbers of piles, loads and digs, and the unit of time.
+- **An estimate** has `tested_kg`, `untested_kg` and the exact gold in the tested part. Read that with
+  `stockpile_Estimate_gold_grams` or `stockpile_Estimate_grams_per_tonne`.
+- **A bad number** gets a `Problem` back. dist/c/stockpile.h documents each call and its limits.
+- **Free** each list and message that you're given. Nothing else may use a yard while a call changes
+  it. Running out of memory aborts the process, unless you use `stockpile_TRY`.
+- **Nothing is saved.** After a restart, replay your journal in the same order.
+
+A year of 100,000 loads and 720,000 digs, each previewed first, takes about 25 seconds and 470 MB.
+
+## What's proved
+
+These hold for every call that returns.
+
+- Every load's kilograms are exactly divided between the piles' layers and the digs, and
+  `load_balance` reports that division.
+- An estimate's untested weight is exactly the ore that has no result, and its gold is exactly each
+  tested load's kilograms times its grade. That covers piles, digs and mill feed.
+- A result moves no ore, and changes no estimate of ore that has none of its load. Its revisions
+  include every dig that changed, with the right figures for before and after.
+- A dig takes exactly its weight, from the tops of columns in its reach on its own pile. Working out
+  which cells are in reach is only tested.
+- A dig that's made straight after its preview has the same estimate.
+- A refused call changes nothing, and no pile, load or dig is recorded twice. A valid tip, dig or
+  result is always accepted.
+
+## What's only tested
+
+- The shape that a load takes, and that a dig takes the highest columns first, against models that
+  move one kilogram at a time. Neither has been compared with a survey of a real pile.
+- `dig_origins`, `core`, and the conversions to grams and grams per tonne.
+- That no input stops a call. Indexes and sums are checked at run time.
+- The C callers, which also run a year's ore and the largest grid.
