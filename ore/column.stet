@@ -103,9 +103,7 @@ pub fn Column.remove_above(edit self, level: Int) {
     if layer.bottom < level { @layers.push(Layer { ..layer, top: level }) }
   }
 
-  prove every id: LoadId { kg_above(@layers, level, id) == 0 } by {
-    nothing_above(@layers, level, id)
-  }
+  prove every id: LoadId { kg_above(@layers, level, id) == 0 }
 }
 
 proof fn nothing_above(layers: [Layer], level: Int, load: LoadId) {

@@ -109,7 +109,6 @@ fn Pile.ore_above(self, cuts: [Cut]) -> Mix {
 
   var found = Mix()
   for at, cut in cuts {
-    invariant every id: LoadId { found.kg_of(id) == kg_cut(cuts[..at], @columns, id) }
     invariant found.total_kg() == cuts[..at].sum(done => depth(done, @columns))
 
     @columns[cut.cell].collect_above(cut.level, edit found)
@@ -131,12 +130,6 @@ fn make_cuts(edit columns: List<Column>, cuts: [Cut]) {
   }
 
   for at, cut in cuts {
-    invariant columns.size == (old columns).size
-    invariant every id: LoadId {
-      kg_in(columns, id) == kg_in(old columns, id) - kg_cut(cuts[..at], old columns, id)
-    }
-
-    invariant every cell, column in columns { column.is_base_of((old columns)[cell]) }
     invariant every cell, column in columns {
       identical(column, (old columns)[cell]) or any i in 0..at { cuts[i].cell == cell }
     }

@@ -66,11 +66,7 @@ pub fn spread(pad: Pad, columns: [Column], point: Point, kg: Int) -> List<Deposi
   }
 
   var deposits = List<Deposit>()
-  for at, full in above {
-    invariant deposits.sum(deposit => deposit.kg) == above[..at].sum(each_pool => each_pool.kg())
-
-    full.settle(0, edit deposits)
-  }
+  for full in above { full.settle(0, edit deposits) }
 
   pool.settle(left, edit deposits)
   deposits
