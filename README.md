@@ -99,7 +99,7 @@ These hold for every call that returns.
 - A result moves no ore, and changes no estimate of ore that has none of its load. Its revisions
   include every dig that changed, with the right figures for before and after.
 - A dig takes exactly its weight, from the tops of columns in its reach on its own pile. Working out
-  which cells are in reach is only tested.
+  which cells are in reach, and how much ore they offer, is only tested.
 - A dig that's made straight after its preview has the same estimate.
 - A refused call changes nothing, and no pile, load or dig is recorded twice. A valid tip, dig or
   result is always accepted.
