@@ -1,9 +1,11 @@
 // Records the truckloads that are tipped onto ore piles and the digs that take them to the mill,
 // and estimates the gold in both from the laboratory's results.
 
+part proofs/books
+
 import ./ore/estimate {
-  Estimate, Grade, Grades, estimate, gold_ug, max_grade_ppb, other_results_are_ignored,
-  same_estimate, tested_kg, untested_kg,
+  Estimate, Grade, Grades, estimate, gold_ug, max_grade_ppb, new_result_is_seen,
+  other_results_are_ignored, same_estimate, tested_kg, untested_kg,
 }
 import ./ore/mix { LoadId, Mix }
 import ./ore/pad { Pad, PileSpec, Point }
@@ -91,13 +93,14 @@ pub type Yard {
   claim every method {
     every id, dig in old @digs { identical(@digs.get(id), dig) }
   }
-  // The index lists just the digs that contain each load.
-  claim every load: LoadId, dig: DigId {
-    is_listed(@digs_by_load, load, dig) == (@digs.get(dig) is some(found) and found.mix.has(load))
+  // The index lists just the digs that contain each load, in the order that they were recorded.
+  claim every load: LoadId {
+    listed(@digs_by_load, load)
+      == @digs.entry_list().filter(dig => dig.value.mix.has(load)).map(dig => dig.key)
   }
 
-spec fn is_listed(index: Map<LoadId, Set<DigId>>, load: LoadId, dig: DigId) -> Bool {
-  index.get(load) is some(digs) and digs.has(dig)
+spec fn listed(index: Map<LoadId, Set<DigId>>, load: LoadId) -> [DigId] {
+  if index.get(load) is some(digs) { digs.keys() } else { [] }
 }
 
 // This counts the layers themselves, and not the totals that the piles keep.
@@ -170,6 +173,8 @@ export fn Yard.record_dig(edit self, id: DigId, time: Int, scoop: Scoop) -> Esti
     @digs.has(id) and @digs[id].time == time and @digs[id].mix.total_kg() == scoop.kg
   }
 
+  // The digs are kept in the order that they were recorded, whatever their numbers and times.
+  claim if succeeds { @digs.keys() == (old @digs).keys() + [id] }
   claim if succeeds { result.describes(@digs[id].mix, @grades) }
   claim if succeeds { (old self).preview_dig(scoop) == result }
 
@@ -311,16 +316,20 @@ fn Yard.check(self, scoop: Scoop) fails Problem {
 }
 
 fn list_dig(edit index: Map<LoadId, Set<DigId>>, id: DigId, mix: Mix) {
-  claim every load: LoadId, dig: DigId {
-    is_listed(index, load, dig)
-      == (is_listed(old index, load, dig) or (dig == id and mix.has(load)))
+  proved require every load: LoadId { not listed(index, load).has(id) }
+  claim every load: LoadId {
+    listed(index, load)
+      == if mix.has(load) { listed(old index, load) + [id] } else { listed(old index, load) }
   }
 
   for load, _ in mix.parts {
-    invariant every other: LoadId, dig: DigId {
-      is_listed(index, other, dig)
-        == (is_listed(old index, other, dig)
-          or (dig == id and mix.has(other) and not _rest.has(other)))
+    invariant every other: LoadId {
+      listed(index, other)
+        == if mix.has(other) and not _rest.has(other) {
+          listed(old index, other) + [id]
+        } else {
+          listed(old index, other)
+        }
     }
 
     index.get_or_insert(load, Set()).add(id)
@@ -334,7 +343,7 @@ fn Yard.regrade(edit self, load: LoadId, grade: Grade?) -> List<Revision> {
 
   if @grades.get(load) == grade { return [] }
 
-  ids = if @digs_by_load.get(load) is some(listed) { listed.keys() } else { List<DigId>() }
+  ids = if @digs_by_load.get(load) is some(digs) { digs.keys() } else { List<DigId>() }
   before = ids.map(id => estimate(@digs[id].mix, @grades))
   if grade is some(ppb) { @grades[load] = ppb } else { @grades.swap_remove(load) }
 
@@ -357,9 +366,18 @@ fn Yard.regrade(edit self, load: LoadId, grade: Grade?) -> List<Revision> {
     other_results_are_ignored(mix, old @grades, @grades, load)
   }
 
-  prove every id, dig in @digs {
-    if dig.mix.has(load) { is_listed(@digs_by_load, load, id) and ids.has(id) }
+  prove every mix: Mix {
+    if mix.has(load) { not same_estimate(mix, old @grades, @grades) }
+  } by {
+    new_result_is_seen(mix, old @grades, @grades, load)
   }
+
+  prove revisions.map(revision => revision.dig) == ids
+  proof filter_same(
+    @digs.entry_list(),
+    dig => dig.value.mix.has(load),
+    dig => not same_estimate(dig.value.mix, old @grades, @grades),
+  )
 
   revisions
 }
@@ -373,7 +391,8 @@ spec fn Yard.only_regrades(self, earlier: Yard, load: LoadId) -> Bool {
     and every mix: Mix { mix.has(load) or same_estimate(mix, earlier.grades, @grades) }
 }
 
-// Whether the revisions are right, and include each dig whose estimate has changed since `earlier`.
+// Whether the revisions are right, and are of just the digs whose estimates have changed since
+// `earlier`, once each and in the order that they were recorded.
 spec fn Yard.is_reported(self, earlier: Yard, revisions: [Revision]) -> Bool {
   (every revision in revisions {
     @digs.get(revision.dig) is some(dig)
@@ -381,8 +400,8 @@ spec fn Yard.is_reported(self, earlier: Yard, revisions: [Revision]) -> Bool {
       and revision.before.describes(dig.mix, earlier.grades)
       and revision.after.describes(dig.mix, @grades)
   })
-    and every id, dig in @digs {
-      same_estimate(dig.mix, earlier.grades, @grades)
-        or any revision in revisions { revision.dig == id }
-    }
+    and revisions.map(revision => revision.dig)
+      == @digs.entry_list()
+        .filter(dig => not same_estimate(dig.value.mix, earlier.grades, @grades))
+        .map(dig => dig.key)
 }

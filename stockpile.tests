@@ -99,6 +99,29 @@ test "a result revises the digs and the pile that contain its load, and no other
   expect yard.pile_estimate(2) == Estimate { untested_kg: 70 }
 }
 
+test "revisions come in the order of recording, and not of the digs' numbers or times" {
+  var yard = sample_yard()
+  for (id, time) in [(5, 200), (-3, 300), (9, 100), (2, 200)] {
+    _ = yard.record_dig(id, time, from_the_middle(2))
+  }
+
+  expect yard.record_result(2, 500).map(revision => revision.dig) == [5, -3, 9, 2]
+  expect yard.withdraw_result(2).map(revision => revision.time) == [200, 300, 100, 200]
+}
+
+test "a dig that cuts a load in several columns is revised once" {
+  var yard = sample_yard()
+  _ = yard.record_dig(1, 0, Scoop { ..from_the_middle(90), reach_mm: 2000 })
+  expect yard.record_result(2, 0) == [
+    Revision {
+      dig: 1,
+      time: 0,
+      before: Estimate { untested_kg: 90 },
+      after: Estimate { tested_kg: 50, untested_kg: 40 },
+    },
+  ]
+}
+
 test "a preview gives the gold of the layers that it would cut" {
   var yard = sample_yard()
   expect yard.record_result(1, 2000).is_empty() and yard.record_result(2, 500).is_empty()

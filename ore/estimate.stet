@@ -108,3 +108,24 @@ pub proof fn other_results_are_ignored(mix: Mix, before: Grades, after: Grades, 
   require not mix.has(load), every id: LoadId { id == load or before.get(id) == after.get(id) }
   claim same_estimate(mix, before, after)
 }
+
+// A load's new result always shows in ore that has some of that load.
+pub proof fn new_result_is_seen(mix: Mix, before: Grades, after: Grades, load: LoadId) {
+  require mix.has(load), every id: LoadId { (before.get(id) == after.get(id)) == (id != load) }
+  claim not same_estimate(mix, before, after)
+
+  parts = mix.parts.entry_list()
+  at = mix.parts.position(load) else return
+  sum_differs_at(
+    parts,
+    at,
+    part => if before.has(part.key) { part.value } else { 0 },
+    part => if after.has(part.key) { part.value } else { 0 },
+  )
+  sum_differs_at(
+    parts,
+    at,
+    part => if before.get(part.key) is some(grade) { part.value * grade } else { 0 },
+    part => if after.get(part.key) is some(grade) { part.value * grade } else { 0 },
+  )
+}
