@@ -13,14 +13,24 @@ type PileNumber = Int where 0 <= it < 2
 type LoadNumber = Int where 0 <= it < 6
 type Weight = Int where 1 <= it <= 60
 
+// These are few, so that digs often share a number or a time. Neither follows the order of
+// recording.
+type DigNumber = Int where -8 <= it < 8
+type Time = Int where -2 <= it < 2
+
 data Place { pile: PileNumber, x: u8, y: u8 }
 
-type Step = tip(LoadNumber, Place, Weight) | dig(Place, u8, Weight) | assay(LoadNumber, u16?)
+type Step =
+  | tip(LoadNumber, Place, Weight)
+  | dig(DigNumber, Time, Place, u8, Weight)
+  | assay(LoadNumber, u16?)
+
+data Dug { id: Int, time: Int, ore: List<Int> }
 
 // A kilogram is written as the number of its load.
 type Model {
   columns: List<List<List<Int>>> = List.filled(2, List.filled(12, List<Int>())),
-  digs: List<List<Int>> = [],
+  digs: List<Dug> = [],
   tipped: Map<Int, Int> = Map(),
   grades: Map<Int, Int> = Map(),
 }
@@ -45,6 +55,10 @@ fn Model.estimate(self, ore: [Int]) -> Estimate {
   }
 }
 
+fn Model.fed(self, from: Int, until: Int) -> List<Int> {
+  @digs.filter(dug => from <= dug.time < until).flat_map(dug => copy dug.ore)
+}
+
 fn Model.tip(edit self, edit yard: Yard, tip: Tip) {
   if @tipped.has(tip.load) {
     expect yard.record_tip(tip) fails :duplicate_load
@@ -59,7 +73,12 @@ fn Model.tip(edit self, edit yard: Yard, tip: Tip) {
   }
 }
 
-fn Model.dig(edit self, edit yard: Yard, scoop: Scoop) {
+fn Model.dig(edit self, edit yard: Yard, id: Int, time: Int, scoop: Scoop) {
+  if @digs.any(dug => dug.id == id) {
+    expect yard.record_dig(id, time, scoop) fails :duplicate_dig
+    return
+  }
+
   edit columns = @columns[scoop.pile]
   in_reach = List.filled_by(12, cell => cell).filter(cell => {
     (dx, dy) = (center(cell).x_mm - scoop.at.x_mm, center(cell).y_mm - scoop.at.y_mm)
@@ -67,10 +86,9 @@ fn Model.dig(edit self, edit yard: Yard, scoop: Scoop) {
     is_under or dx * dx + dy * dy <= scoop.reach_mm * scoop.reach_mm
   })
 
-  id = @digs.size
   available = in_reach.sum(cell => columns[cell].size)
   if scoop.kg > available {
-    expect yard.record_dig(id, id, scoop) fails :not_enough_ore(kg) and kg == available
+    expect yard.record_dig(id, time, scoop) fails :not_enough_ore(kg) and kg == available
     return
   }
 
@@ -81,8 +99,8 @@ fn Model.dig(edit self, edit yard: Yard, scoop: Scoop) {
   }
 
   expect yard.preview_dig(scoop) == @estimate(ore)
-  expect yard.record_dig(id, id, scoop) == @estimate(ore)
-  @digs.push(ore)
+  expect yard.record_dig(id, time, scoop) == @estimate(ore)
+  @digs.push(Dug { id, time, ore })
 }
 
 fn Model.assay(edit self, edit yard: Yard, load: Int, grade: u16?) {
@@ -91,14 +109,14 @@ fn Model.assay(edit self, edit yard: Yard, load: Int, grade: u16?) {
     return
   }
 
-  before = @digs.map(ore => @estimate(ore))
+  before = @digs.map(dug => @estimate(dug.ore))
   if grade is some(ppb) { @grades[load] = ppb } else { @grades.swap_remove(load) }
 
   var changed = List<Revision>()
-  for id, ore in @digs {
-    after = @estimate(ore)
-    if after != before[id] {
-      changed.push(Revision { dig: id, time: id, before: before[id], after })
+  for at, dug in @digs {
+    after = @estimate(dug.ore)
+    if after != before[at] {
+      changed.push(Revision { dig: dug.id, time: dug.time, before: before[at], after })
     }
   }
 
@@ -117,16 +135,22 @@ fn Model.expect_same(self, yard: Yard) {
     expect yard.pile_estimate(pile) == @estimate(joined(columns))
   }
 
-  for id, ore in @digs {
-    expect yard.dig_estimate(id) == @estimate(ore)
-    expect yard.dig_origins(id).flat_map(origin => List.filled(origin.kg, origin.load))
-      == ore.sorted()
-    expect yard.mill_feed(0, id + 1) == @estimate(joined(@digs[..id + 1]))
+  for dug in @digs {
+    expect yard.dig_estimate(dug.id) == @estimate(dug.ore)
+    origins = yard.dig_origins(dug.id)
+    expect origins.flat_map(origin => List.filled(origin.kg, origin.load)) == dug.ore.sorted()
+    expect origins.all(origin => origin.grade_ppb == @grades.get(origin.load))
+  }
+
+  for from in -2..=2 {
+    for until in -2..=2 {
+      expect yard.mill_feed(from, until) == @estimate(@fed(from, until))
+    }
   }
 
   for load, tipped_kg in @tipped {
     remaining_kg = joined(joined(@columns)).count(other => other == load)
-    removed_kg = joined(@digs).count(other => other == load)
+    removed_kg = @digs.sum(dug => dug.ore.count(other => other == load))
     expect remaining_kg + removed_kg == tipped_kg
     expect yard.load_balance(load) == Balance { tipped_kg, remaining_kg, removed_kg }
   }
@@ -142,8 +166,8 @@ test "the yard agrees with a model that follows every kilogram" (steps: [Step; 3
     match step {
       :tip(load, place, kg) =>
         model.tip(edit yard, Tip { load, pile: place.pile, at: place.point(), kg: kg * 3 })
-      :dig(place, reach, kg) => {
-        model.dig(edit yard, Scoop {
+      :dig(id, time, place, reach, kg) => {
+        model.dig(edit yard, id, time, Scoop {
           pile: place.pile,
           at: place.point(),
           reach_mm: Int(reach) * 250 % 4000,
