@@ -136,6 +136,10 @@ export fn Yard.record_tip(edit self, tip: Tip) fails Problem {
     @tipped.kg_of(tip.load) == tip.kg and not @grades.has(tip.load)
   }
 
+  claim if succeeds {
+    @piles[tip.pile].is_topped_with((old @piles)[tip.pile], tip.load)
+  }
+
   claim @only_changes_pile(old self, tip.pile)
   claim every id: LoadId {
     id == tip.load or @tipped.kg_of(id) == (old @tipped).kg_of(id)

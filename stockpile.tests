@@ -183,6 +183,14 @@ test "a dig remembers its origins" {
   expect yard.dig_origins(9) fails :unknown_dig
 }
 
+test "a tip on a dug face leaves the layers below it as they were" {
+  var yard = dug_yard()
+  below = yard.core(1, middle)
+  yard.record_tip(Tip { load: 4, pile: 1, at: middle, kg: 5 })
+  expect yard.core(1, middle)
+    == below + [Stratum { load: 4, kg: 5, grade_ppb: none, bottom_mm: 800.0, top_mm: 1300.0 }]
+}
+
 test "a core shows the layers from the ground up" {
   var yard = sample_yard()
   _ = yard.record_result(1, 2000)

@@ -35,6 +35,13 @@ spec fn is_base(layers: [Layer], whole: [Layer]) -> Bool {
   }
 }
 
+// Whether this is `base` as it was, with nothing on top of it but the load.
+pub spec fn Column.is_topped_with(self, base: Column, load: LoadId) -> Bool {
+  base.layers.size <= @layers.size and every i, layer in @layers {
+    if i < base.layers.size { layer == base.layers[i] } else { layer.load == load }
+  }
+}
+
 pub fn Column.new() -> Column { Column {} }
 
 pub fn Column.height(self) -> Int {
@@ -48,6 +55,7 @@ pub fn Column.add_layer(edit self, load: LoadId, kg: Int) {
   }
 
   claim @height() == (old self).height() + kg
+  claim @is_topped_with(old self, load)
 
   bottom = @height()
   @layers.push(Layer { load, bottom, top: bottom + kg })

@@ -36,8 +36,11 @@ pub fn Pile.tip(edit self, load: LoadId, point: Point, kg: Int) {
     @mix.kg_of(id) == (old @mix).kg_of(id) + (if id == load { kg } else { 0 })
   }
 
+  claim @is_topped_with(old self, load)
+
   deposits = spread.spread(@pad, @columns, point, kg)
   for at, deposit in deposits {
+    invariant every cell, column in @columns { column.is_topped_with((old @columns)[cell], load) }
     invariant every id: LoadId {
       kg_in(@columns, id) - kg_in(old @columns, id)
         == if id == load { deposits[..at].sum(done => done.kg) } else { 0 }
@@ -47,6 +50,12 @@ pub fn Pile.tip(edit self, load: LoadId, point: Point, kg: Int) {
   }
 
   @mix.add(load, kg)
+}
+
+// Whether every layer is where it was, and nothing has been added but the load, on top.
+pub spec fn Pile.is_topped_with(self, earlier: Pile, load: LoadId) -> Bool {
+  @pad == earlier.pad
+    and every cell, column in @columns { column.is_topped_with(earlier.columns[cell], load) }
 }
 
 pub fn Pile.kg_in_reach(self, point: Point, reach_mm: Int) -> Int {
