@@ -117,7 +117,12 @@ export fn Yard.new() -> Yard { Yard {} }
 // Adds an empty pile.
 export fn Yard.add_pile(edit self, id: PileId, plan: PileSpec) fails Problem {
   claim if fails { identical(self, old self) }
-  claim if (old @piles).has(id) { fails }
+  claim succeeds == (not (old @piles).has(id) and plan.is_within_limits())
+  claim if succeeds {
+    @piles.get(id) is some(pile) and pile.pad.plan == plan and pile.is_bare()
+  }
+
+  claim @only_changes_pile(old self, id)
 
   if @piles.has(id) { fail :duplicate_pile }
   pad = Pad.of(plan) else fail :bad_pile_spec

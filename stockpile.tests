@@ -66,6 +66,17 @@ test "a pile with a bad plan isn't added" {
   expect yard.pile_estimate(1) fails :unknown_pile
 }
 
+test "a new pile is empty, and leaves the others as they were" {
+  var yard = sample_yard()
+  layers = yard.core(1, middle)
+  id = each(0, 3, Int.min_value())
+  yard.add_pile(id, row)
+  expect yard.pile_estimate(id) == Estimate {} and yard.core(id, middle).is_empty()
+  expect yard.core(1, middle) == layers
+  expect yard.pile_estimate(1) == Estimate { untested_kg: 90 }
+  expect yard.pile_estimate(2) == Estimate { untested_kg: 70 }
+}
+
 // Dig 1 is 4 kg of load 2, dig 2 is 6 kg of load 2 and 5 of load 1, and dig 3 is 7 kg of load 1.
 fn dug_yard() -> Yard {
   var yard = sample_yard()

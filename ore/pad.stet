@@ -36,7 +36,20 @@ fn is_valid(plan: PileSpec) -> Bool {
     and 1 <= plan.repose_degrees <= 89
 }
 
+// The limits that callers are promised. They're written out, so that a slip in `is_valid` or in a
+// constant can't move them.
+pub spec fn PileSpec.is_within_limits(self) -> Bool {
+  1 <= @cells_x <= 4000
+    and 1 <= @cells_y <= 4000
+    and 1 <= @cell_mm <= 100_000
+    and 1 <= @kg_per_m3 <= 25_000
+    and 1 <= @repose_degrees <= 89
+}
+
 pub fn Pad.of(plan: PileSpec) -> Pad? {
+  claim (result is not none) == plan.is_within_limits()
+  claim if result is some(pad) { pad.plan == plan }
+
   if is_valid(plan) { Pad { plan } } else { none }
 }
 

@@ -25,9 +25,13 @@ pub spec fn kg_in(columns: [Column], load: LoadId) -> Int {
 data Cut { cell: Cell, level: Int } where level >= 0
 
 pub fn Pile.new(pad: Pad) -> Pile {
-  claim result.mix.parts.is_empty()
+  claim result.pad == pad and result.is_bare()
 
   Pile { pad, columns: List.filled(pad.cell_count(), Column()), mix: Mix() }
+}
+
+pub spec fn Pile.is_bare(self) -> Bool {
+  @mix.parts.is_empty() and every column in @columns { column.layers.is_empty() }
 }
 
 pub fn Pile.tip(edit self, load: LoadId, point: Point, kg: Int) {
