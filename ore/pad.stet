@@ -55,7 +55,23 @@ pub fn Pad.of(plan: PileSpec) -> Pad? {
 
 pub fn Pad.cell_count(self) -> Size { @plan.cells_x * @plan.cells_y }
 
+// Whether a point is on a cell's square, which includes its near edges and not its far ones.
+pub spec fn Pad.covers(self, cell: Int, point: Point) -> Bool {
+  (across, row) = (cell % @plan.cells_x, cell / @plan.cells_x)
+  cell >= 0
+    and row < @plan.cells_y
+    and across * @plan.cell_mm <= point.x_mm < (across + 1) * @plan.cell_mm
+    and row * @plan.cell_mm <= point.y_mm < (row + 1) * @plan.cell_mm
+}
+
 pub fn Pad.has(self, point: Point) -> Bool {
+  claim result == any cell in 0..@cell_count() { @covers(cell, point) }
+
+  prove if 0 <= point.x_mm < @plan.cells_x * @plan.cell_mm
+      and 0 <= point.y_mm < @plan.cells_y * @plan.cell_mm {
+    @covers(point.y_mm / @plan.cell_mm * @plan.cells_x + point.x_mm / @plan.cell_mm, point)
+  }
+
   0 <= point.x_mm < @plan.cells_x * @plan.cell_mm
     and 0 <= point.y_mm < @plan.cells_y * @plan.cell_mm
 }
@@ -63,6 +79,8 @@ pub fn Pad.has(self, point: Point) -> Bool {
 pub fn Pad.cell_at(self, point: Point) -> Cell {
   require @has(point)
   claim result < @cell_count()
+  claim @covers(result, point)
+  claim every cell in 0..@cell_count() { cell == result or not @covers(cell, point) }
 
   point.y_mm / @plan.cell_mm * @plan.cells_x + point.x_mm / @plan.cell_mm
 }
