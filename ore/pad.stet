@@ -113,25 +113,94 @@ pub fn Pad.each_neighbor(self, cell: Cell, visit: fn(Cell)) {
   if cell + width < @cell_count() { visit(cell + width) }
 }
 
-// A loader reaches the cell that it digs at, and each cell whose center is within its reach.
-pub fn Pad.is_in_reach(self, point: Point, reach_mm: Int, cell: Cell) -> Bool {
+// A loader reaches the cell that it digs at, and each cell whose center is within its reach. A
+// center is rounded down to a whole millimeter.
+pub spec fn Pad.reaches(self, point: Point, reach_mm: Int, cell: Int) -> Bool {
+  dx = cell % @plan.cells_x * @plan.cell_mm + @plan.cell_mm / 2 - point.x_mm
+  dy = cell / @plan.cells_x * @plan.cell_mm + @plan.cell_mm / 2 - point.y_mm
+  @covers(cell, point) or dx * dx + dy * dy <= reach_mm * reach_mm
+}
+
+fn Pad.is_in_reach(self, point: Point, reach_mm: Int, cell: Cell) -> Bool {
+  claim result == @reaches(point, reach_mm, cell)
+
   cell == @cell_at(point) or @squared_mm(point, cell) <= i128(reach_mm) * reach_mm
 }
 
 pub fn Pad.cells_in_reach(self, point: Point, reach_mm: Int) -> List<Cell> {
   require @has(point), reach_mm >= 0
-  claim every cell in result { cell < @cell_count() and @is_in_reach(point, reach_mm, cell) }
+  claim every cell in result { cell < @cell_count() and @reaches(point, reach_mm, cell) }
+  claim every cell in 0..@cell_count() {
+    if @reaches(point, reach_mm, cell) { result.has(cell) }
+  }
+
   claim every i in 1..result.size { result[i - 1] < result[i] }
 
   span = min(reach_mm / @plan.cell_mm, max_cells_per_side) + 1
   (x, y) = (point.x_mm / @plan.cell_mm, point.y_mm / @plan.cell_mm)
+  prove every cell in 0..@cell_count() {
+    if @reaches(point, reach_mm, cell) {
+      x - span <= cell % @plan.cells_x <= x + span and y - span <= cell / @plan.cells_x <= y + span
+    }
+  } by {
+    reach_is_within_span(self, point, reach_mm, cell)
+  }
+
   var cells = List<Cell>()
   for row in max(y - span, 0)..min(y + span + 1, @plan.cells_y) {
+    invariant every cell in cells { cell < row * @plan.cells_x }
+    invariant every cell in 0..@cell_count() {
+      if @reaches(point, reach_mm, cell) and cell / @plan.cells_x < row { cells.has(cell) }
+    }
+
     for across in max(x - span, 0)..min(x + span + 1, @plan.cells_x) {
+      invariant every cell in cells { cell < row * @plan.cells_x + across }
+      invariant every cell in 0..@cell_count() {
+        if @reaches(point, reach_mm, cell)
+            and (cell / @plan.cells_x < row
+              or (cell / @plan.cells_x == row and cell % @plan.cells_x < across)) {
+          cells.has(cell)
+        }
+      }
+
       cell = row * @plan.cells_x + across
       if @is_in_reach(point, reach_mm, cell) { cells.push(cell) }
     }
   }
 
   cells
+}
+
+// The square that `cells_in_reach` searches is large enough.
+proof fn reach_is_within_span(pad: Pad, point: Point, reach_mm: Int, cell: Int) {
+  spec width = pad.plan.cell_mm
+  spec span = min(reach_mm / width, max_cells_per_side) + 1
+  spec across = cell % pad.plan.cells_x
+  spec row = cell / pad.plan.cells_x
+
+  require pad.has(point),
+    reach_mm >= 0,
+    0 <= cell < pad.cell_count(),
+    pad.reaches(point, reach_mm, cell)
+
+  claim -span <= across - point.x_mm / width <= span and -span <= row - point.y_mm / width <= span
+
+  if not pad.covers(cell, point) {
+    dx = across * width + width / 2 - point.x_mm
+    dy = row * width + width / 2 - point.y_mm
+    side_is_within_radius(dx, dy, reach_mm)
+    side_is_within_radius(dy, dx, reach_mm)
+    center_is_few_cells_away(width, point.x_mm, across, reach_mm)
+    center_is_few_cells_away(width, point.y_mm, row, reach_mm)
+  }
+}
+
+proof fn side_is_within_radius(side: Int, other: Int, radius: Int) {
+  require radius >= 0, side * side + other * other <= radius * radius
+  claim -radius <= side <= radius
+}
+
+proof fn center_is_few_cells_away(width: Int, mm: Int, index: Int, reach_mm: Int) {
+  require width > 0, mm >= 0, -reach_mm <= index * width + width / 2 - mm <= reach_mm
+  claim -(reach_mm / width + 1) <= index - mm / width <= reach_mm / width + 1
 }

@@ -89,7 +89,7 @@ pub fn Pile.dig(edit self, point: Point, reach_mm: Int, kg: Int) -> Mix {
 pub spec fn Pile.is_dug_from(self, earlier: Pile, point: Point, reach_mm: Int) -> Bool {
   @pad == earlier.pad and every cell, column in @columns {
     column.is_base_of(earlier.columns[cell])
-      and (identical(column, earlier.columns[cell]) or @pad.is_in_reach(point, reach_mm, cell))
+      and (identical(column, earlier.columns[cell]) or @pad.reaches(point, reach_mm, cell))
   }
 }
 
@@ -97,7 +97,7 @@ fn Pile.heights(self, cells: [Cell]) -> List<Int> { cells.map(cell => @columns[c
 
 fn Pile.plan(self, point: Point, reach_mm: Int, kg: Int) -> List<Cut> {
   claim fits(result, @columns)
-  claim every cut in result { @pad.is_in_reach(point, reach_mm, cut.cell) }
+  claim every cut in result { @pad.reaches(point, reach_mm, cut.cell) }
   claim result.sum(cut => depth(cut, @columns)) == kg
 
   cells = @pad.cells_in_reach(point, reach_mm)
