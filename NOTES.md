@@ -24,6 +24,7 @@
 - The edge of a pile's grid holds ore in, as a wall would. Make the grid larger than the pile.
 - A face that a loader leaves doesn't slump, however steep it is. Later loads run down it.
 - A loader always reaches the cell that it digs at, even with a reach of 0.
+- The center of a cell whose width is odd is rounded down to a whole millimeter.
 - Tips and digs take effect in the order that they're reported. A dig's time only decides which
   period's mill feed it's in, and a period includes its start and not its end.
 - A later result for a load replaces the earlier one. The same result again revises nothing.

@@ -162,6 +162,7 @@ export fn Yard.record_tip(edit self, tip: Tip) fails Problem {
 // Returns what a dig would contain if it were made now.
 export fn Yard.preview_dig(self, scoop: Scoop) -> Estimate fails Problem {
   claim succeeds == @can_dig(scoop)
+  claim if fails :not_enough_ore(kg) { @falls_short(scoop, kg) }
   claim if succeeds { result.tested_kg + result.untested_kg == scoop.kg }
 
   @check(scoop)
@@ -173,6 +174,7 @@ export fn Yard.preview_dig(self, scoop: Scoop) -> Estimate fails Problem {
 export fn Yard.record_dig(edit self, id: DigId, time: Int, scoop: Scoop) -> Estimate fails Problem {
   claim if fails { identical(self, old self) }
   claim succeeds == (not (old @digs).has(id) and (old self).can_dig(scoop))
+  claim if fails :not_enough_ore(kg) { @falls_short(scoop, kg) }
   claim @only_changes_pile(old self, scoop.pile)
   claim if succeeds {
     @piles[scoop.pile].is_dug_from((old @piles)[scoop.pile], scoop.at, scoop.reach_mm)
@@ -307,11 +309,18 @@ spec fn Yard.only_changes_pile(self, earlier: Yard, pile: PileId) -> Bool {
   }
 }
 
-fn Yard.can_dig(self, scoop: Scoop) -> Bool {
+spec fn Yard.can_dig(self, scoop: Scoop) -> Bool {
   @piles.get(scoop.pile) is some(pile)
     and pile.pad.has(scoop.at)
     and scoop.reach_mm >= 0
-    and 1 <= scoop.kg <= pile.kg_in_reach(scoop.at, scoop.reach_mm)
+    and 1 <= scoop.kg <= pile.kg_reached(scoop.at, scoop.reach_mm)
+}
+
+// Whether `kg` is all the ore in the scoop's reach, and is too little.
+spec fn Yard.falls_short(self, scoop: Scoop, kg: Int) -> Bool {
+  @piles.get(scoop.pile) is some(pile)
+    and kg == pile.kg_reached(scoop.at, scoop.reach_mm)
+    and kg < scoop.kg
 }
 
 fn Yard.check(self, scoop: Scoop) fails Problem {

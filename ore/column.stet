@@ -45,6 +45,9 @@ pub spec fn Column.is_topped_with(self, base: Column, load: LoadId) -> Bool {
 pub fn Column.new() -> Column { Column {} }
 
 pub fn Column.height(self) -> Int {
+  claim result == @layers.sum(layer => layer.top - layer.bottom)
+
+  proof stack_adds_up(@layers)
   if @layers.last() is some(last) { last.top } else { 0 }
 }
 
@@ -119,4 +122,12 @@ proof fn nothing_above(layers: [Layer], level: Int, load: LoadId) {
   claim kg_above(layers, level, load) == 0
 
   if not layers.is_empty() { nothing_above(layers[..layers.size - 1], level, load) }
+}
+
+proof fn stack_adds_up(layers: [Layer]) {
+  require is_stacked(layers)
+  claim layers.sum(layer => layer.top - layer.bottom)
+    == if layers.last() is some(last) { last.top } else { 0 }
+
+  if not layers.is_empty() { stack_adds_up(layers[..layers.size - 1]) }
 }

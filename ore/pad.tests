@@ -51,6 +51,12 @@ test "a reach takes in the cells whose centers it covers" {
   expect small_pad().cells_in_reach(Point { x_mm: 0, y_mm: 0 }, 0) == [0]
 }
 
+test "the center of a cell of odd width is rounded down" {
+  pad = Pad.of(PileSpec { ..plan, cell_mm: 1001 }) else panic("the plan is valid")
+  expect pad.cells_in_reach(Point { x_mm: 1000, y_mm: 500 }, 500) == [0]
+  expect pad.cells_in_reach(Point { x_mm: 1000, y_mm: 500 }, 501) == [0, 1]
+}
+
 test "no cell in reach is missed" (x: u16, y: u16, reach: u16) {
   pad = small_pad()
   point = Point { x_mm: x % 10_000, y_mm: y % 6000 }

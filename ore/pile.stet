@@ -62,8 +62,23 @@ pub spec fn Pile.is_topped_with(self, earlier: Pile, load: LoadId) -> Bool {
     and every cell, column in @columns { column.is_topped_with(earlier.columns[cell], load) }
 }
 
+// All the ore on the cells that a loader reaches. This looks at every cell of the grid.
+pub spec fn Pile.kg_reached(self, point: Point, reach_mm: Int) -> Int {
+  range_list(0, @pad.cell_count())
+    .filter(cell => @pad.reaches(point, reach_mm, cell))
+    .sum(cell => height_at(@columns, cell))
+}
+
+spec fn height_at(columns: [Column], cell: Int) -> Int {
+  if 0 <= cell < columns.size { columns[cell].height() } else { 0 }
+}
+
 pub fn Pile.kg_in_reach(self, point: Point, reach_mm: Int) -> Int {
-  @heights(@pad.cells_in_reach(point, reach_mm)).sum()
+  claim result == @kg_reached(point, reach_mm)
+
+  cells = @pad.cells_in_reach(point, reach_mm)
+  proof is_every_reached_cell(cells, @pad, point, reach_mm)
+  @heights(cells).sum()
 }
 
 // Returns what `dig` would take.
@@ -166,4 +181,23 @@ spec fn kg_cut(cuts: [Cut], columns: [Column], load: LoadId) -> Int {
   cuts.sum(cut => {
     if cut.cell < columns.size { kg_above(columns[cut.cell].layers, cut.level, load) } else { 0 }
   })
+}
+
+proof fn is_every_reached_cell(cells: [Int], pad: Pad, point: Point, reach_mm: Int) {
+  spec all = range_list(0, pad.cell_count())
+  spec reached = all.filter(cell => pad.reaches(point, reach_mm, cell))
+
+  require every cell in cells { 0 <= cell < all.size and pad.reaches(point, reach_mm, cell) }
+  require every cell in 0..all.size {
+    if pad.reaches(point, reach_mm, cell) { cells.has(cell) }
+  }
+
+  require every i in 1..cells.size { cells[i - 1] < cells[i] }
+
+  claim cells == reached
+
+  filter_is(all, cell => pad.reaches(point, reach_mm, cell))
+  prove every cell in cells { all[cell] == cell and reached.has(cell) }
+  prove every cell in reached { cells.has(cell) }
+  same_members_sorted(cells, reached, (a, b) => a < b)
 }
