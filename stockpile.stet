@@ -181,6 +181,10 @@ export fn Yard.record_dig(edit self, id: DigId, time: Int, scoop: Scoop) -> Esti
   }
 
   claim if succeeds {
+    @piles[scoop.pile].is_dug_highest_first((old @piles)[scoop.pile], scoop.at, scoop.reach_mm)
+  }
+
+  claim if succeeds {
     @digs.has(id) and @digs[id].time == time and @digs[id].mix.total_kg() == scoop.kg
   }
 

@@ -92,6 +92,7 @@ pub fn Pile.dig(edit self, point: Point, reach_mm: Int, kg: Int) -> Mix {
   claim identical(result, (old self).preview(point, reach_mm, kg)) and result.total_kg() == kg
   claim every id: LoadId { @mix.kg_of(id) + result.kg_of(id) == (old @mix).kg_of(id) }
   claim @is_dug_from(old self, point, reach_mm)
+  claim @is_dug_highest_first(old self, point, reach_mm)
 
   cuts = @plan(point, reach_mm, kg)
   taken = @ore_above(cuts)
@@ -108,12 +109,30 @@ pub spec fn Pile.is_dug_from(self, earlier: Pile, point: Point, reach_mm: Int) -
   }
 }
 
+// Whether no column has been cut while another in reach stands more than a kilogram above it.
+pub spec fn Pile.is_dug_highest_first(self, earlier: Pile, point: Point, reach_mm: Int) -> Bool {
+  every cell, column in @columns {
+    column.height() == height_at(earlier.columns, cell) or every other, standing in @columns {
+      if @pad.reaches(point, reach_mm, other) { standing.height() <= column.height() + 1 }
+    }
+  }
+}
+
 fn Pile.heights(self, cells: [Cell]) -> List<Int> { cells.map(cell => @columns[cell].height()) }
 
 fn Pile.plan(self, point: Point, reach_mm: Int, kg: Int) -> List<Cut> {
   claim fits(result, @columns)
   claim every cut in result { @pad.reaches(point, reach_mm, cut.cell) }
   claim result.sum(cut => depth(cut, @columns)) == kg
+  claim every cell in 0..@columns.size {
+    if @pad.reaches(point, reach_mm, cell) {
+      any cut in result { cut.cell == cell }
+    }
+  }
+
+  claim every cut in result {
+    depth(cut, @columns) == 0 or every other in result { other.level <= cut.level + 1 }
+  }
 
   cells = @pad.cells_in_reach(point, reach_mm)
   heights = @heights(cells)
@@ -121,7 +140,8 @@ fn Pile.plan(self, point: Point, reach_mm: Int, kg: Int) -> List<Cut> {
 
   var cuts = List<Cut>()
   for at, cell in cells {
-    invariant cuts.size == at and every i, cut in cuts { cut.cell == cells[i] }
+    invariant cuts.size == at
+      and every i, cut in cuts { cut.cell == cells[i] and cut.level == levels[i] }
     invariant cuts.sum(cut => depth(cut, @columns)) == heights[..at].sum() - levels[..at].sum()
 
     cuts.push(Cut { cell, level: levels[at] })
@@ -157,7 +177,15 @@ fn make_cuts(edit columns: List<Column>, cuts: [Cut]) {
     identical(column, (old columns)[cell]) or any cut in cuts { cut.cell == cell }
   }
 
+  claim every cut in cuts {
+    columns[cut.cell].height() == min((old columns)[cut.cell].height(), cut.level)
+  }
+
   for at, cut in cuts {
+    invariant every i in 0..at {
+      columns[cuts[i].cell].height() == min((old columns)[cuts[i].cell].height(), cuts[i].level)
+    }
+
     invariant every cell, column in columns {
       identical(column, (old columns)[cell]) or any i in 0..at { cuts[i].cell == cell }
     }
