@@ -3,6 +3,7 @@
 
 part proofs/books
 
+import ./ore/column { Layer }
 import ./ore/estimate {
   Estimate, Grade, Grades, estimate, gold_ug, max_grade_ppb, new_result_is_seen,
   other_results_are_ignored, same_estimate, tested_kg, untested_kg,
@@ -287,6 +288,10 @@ export fn Yard.load_balance(self, load: LoadId) -> Balance fails Problem {
 
 // Returns the loads that a dig took ore from, in order of their numbers.
 export fn Yard.dig_origins(self, id: DigId) -> List<Origin> fails Problem {
+  claim succeeds == @digs.has(id)
+  claim if succeeds { @are_origins(result, @digs[id].mix) }
+  claim if succeeds { result.sum(origin => origin.kg) == @digs[id].mix.total_kg() }
+
   dig = @digs.get(id) else fail :unknown_dig
   var origins = dig.mix.parts.map((load, kg) => Origin { load, kg, grade_ppb: @grades.get(load) })
   origins.sort_by(origin => origin.load)
@@ -295,6 +300,13 @@ export fn Yard.dig_origins(self, id: DigId) -> List<Origin> fails Problem {
 
 // Returns the layers under a point, from the ground up, as a drill would find them.
 export fn Yard.core(self, id: PileId, at: Point) -> List<Stratum> fails Problem {
+  claim succeeds == (@piles.get(id) is some(pile) and pile.pad.has(at))
+  claim if succeeds {
+    every cell, column in @piles[id].columns {
+      if @piles[id].pad.covers(cell, at) { @are_strata(result, column.layers, @piles[id].pad) }
+    }
+  }
+
   pile = @piles.get(id) else fail :unknown_pile
   if not pile.pad.has(at) { fail :off_the_pile }
 
@@ -305,6 +317,29 @@ export fn Yard.core(self, id: PileId, at: Point) -> List<Stratum> fails Problem 
     bottom_mm: F64(layer.bottom) / pile.pad.kg_per_mm(),
     top_mm: F64(layer.top) / pile.pad.kg_per_mm(),
   })
+}
+
+// Whether the origins are just the loads in the mix, once each and in order, with their weights and
+// their grades as of now.
+spec fn Yard.are_origins(self, origins: [Origin], mix: Mix) -> Bool {
+  (every origin in origins {
+    mix.parts.get(origin.load) == origin.kg and origin.grade_ppb == @grades.get(origin.load)
+  })
+    and (every load, _ in mix.parts {
+      any origin in origins { origin.load == load }
+    })
+    and every i in 1..origins.size { origins[i - 1].load < origins[i].load }
+}
+
+// Whether the strata are just the layers, in order, with their grades as of now.
+spec fn Yard.are_strata(self, strata: [Stratum], layers: [Layer], pad: Pad) -> Bool {
+  strata.size == layers.size and every i, layer in layers {
+    strata[i].load == layer.load
+      and strata[i].kg == layer.top - layer.bottom
+      and strata[i].grade_ppb == @grades.get(layer.load)
+      and identical(strata[i].bottom_mm, F64(layer.bottom) / pad.kg_per_mm())
+      and identical(strata[i].top_mm, F64(layer.top) / pad.kg_per_mm())
+  }
 }
 
 spec fn Yard.only_changes_pile(self, earlier: Yard, pile: PileId) -> Bool {

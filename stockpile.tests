@@ -213,3 +213,18 @@ test "a core shows the layers from the ground up" {
   expect yard.core(9, middle) fails :unknown_pile
   expect yard.core(1, outside) fails :off_the_pile
 }
+
+test "a core's heights follow its own pile's cells and density" {
+  var yard = sample_yard()
+
+  // On one cell of 4 square meters, 7.2 tonnes of this ore stand a meter high.
+  yard.add_pile(3, PileSpec { ..row, cells_x: 1, cell_mm: 2000, kg_per_m3: 1800 })
+  corner = Point { x_mm: 0, y_mm: 0 }
+  yard.record_tip(Tip { load: 5, pile: 3, at: corner, kg: 7200 })
+  yard.record_tip(Tip { load: 4, pile: 3, at: corner, kg: 3600 })
+  _ = yard.record_result(4, 0)
+  expect yard.core(3, Point { x_mm: 1999, y_mm: 1999 }) == [
+    Stratum { load: 5, kg: 7200, grade_ppb: none, bottom_mm: 0.0, top_mm: 1000.0 },
+    Stratum { load: 4, kg: 3600, grade_ppb: 0, bottom_mm: 1000.0, top_mm: 1500.0 },
+  ]
+}
