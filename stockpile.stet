@@ -87,9 +87,12 @@ pub type Yard {
   claim every id: LoadId {
     @tipped.kg_of(id) == remaining_kg(@piles, id) + removed_kg(@digs, id)
   }
-  claim every method except [record_tip] { identical(@tipped, old @tipped) }
-  // Only the laboratory gives a load a grade, and a dig's origins are never rewritten.
+  // Only a load that has been tipped has a grade.
   claim every load, _ in @grades { @tipped.has(load) }
+  // Only a tip adds a load, only the laboratory gives it a grade, and a dig is never rewritten.
+  // These three are proved of each method, though the C header says that they aren't. So each call
+  // also claims them for itself.
+  claim every method except [record_tip] { identical(@tipped, old @tipped) }
   claim every pub method except [record_result, withdraw_result] { identical(@grades, old @grades) }
   claim every method {
     every id, dig in old @digs { identical(@digs.get(id), dig) }
@@ -124,6 +127,9 @@ export fn Yard.add_pile(edit self, id: PileId, plan: PileSpec) fails Problem {
   }
 
   claim @only_changes_pile(old self, id)
+  claim identical(@tipped, old @tipped)
+    and identical(@digs, old @digs)
+    and identical(@grades, old @grades)
 
   if @piles.has(id) { fail :duplicate_pile }
   pad = Pad.of(plan) else fail :bad_pile_spec
@@ -147,6 +153,7 @@ export fn Yard.record_tip(edit self, tip: Tip) fails Problem {
   }
 
   claim @only_changes_pile(old self, tip.pile)
+  claim identical(@digs, old @digs) and identical(@grades, old @grades)
   claim every id: LoadId {
     id == tip.load or @tipped.kg_of(id) == (old @tipped).kg_of(id)
   }
@@ -177,6 +184,8 @@ export fn Yard.record_dig(edit self, id: DigId, time: Int, scoop: Scoop) -> Esti
   claim succeeds == (not (old @digs).has(id) and (old self).can_dig(scoop))
   claim if fails :not_enough_ore(kg) { @falls_short(scoop, kg) }
   claim @only_changes_pile(old self, scoop.pile)
+  claim identical(@tipped, old @tipped) and identical(@grades, old @grades)
+  claim every earlier, dig in old @digs { identical(@digs.get(earlier), dig) }
   claim if succeeds {
     @piles[scoop.pile].is_dug_from((old @piles)[scoop.pile], scoop.at, scoop.reach_mm)
   }
@@ -443,6 +452,7 @@ fn Yard.regrade(edit self, load: LoadId, grade: Grade?) -> List<Revision> {
 // contains the load.
 spec fn Yard.only_regrades(self, earlier: Yard, load: LoadId) -> Bool {
   identical(@piles, earlier.piles)
+    and identical(@tipped, earlier.tipped)
     and identical(@digs, earlier.digs)
     and (every id: LoadId { id == load or @grades.get(id) == earlier.grades.get(id) })
     and every mix: Mix { mix.has(load) or same_estimate(mix, earlier.grades, @grades) }
