@@ -8,9 +8,17 @@ pub type Mix { pub readonly parts: Map<LoadId, Int> = Map() }
 
 pub fn Mix.new() -> Mix { Mix {} }
 
-pub fn Mix.has(self, load: LoadId) -> Bool { @parts.has(load) }
+pub fn Mix.has(self, load: LoadId) -> Bool {
+  claim result == (@kg_of(load) > 0)
 
-pub fn Mix.kg_of(self, load: LoadId) -> Int { @parts.get(load) else 0 }
+  @parts.has(load)
+}
+
+pub fn Mix.kg_of(self, load: LoadId) -> Int {
+  claim result == @parts.entry_list().sum(part => if part.key == load { part.value } else { 0 })
+
+  @parts.get(load) else 0
+}
 
 pub spec fn Mix.total_kg(self) -> Int { @parts.values().sum() }
 
