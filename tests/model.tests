@@ -1,9 +1,11 @@
 // Runs the yard beside a model that keeps every kilogram separately, and compares all that a
-// caller can see. The model takes the shape of each tip from the yard, since ore/spread.tests has
-// its own model for that.
+// caller can see. The model takes nothing from the yard. It has `spread` shape each tip over the
+// model's own heights, since ore/spread.tests has another model for that.
 
+import /ore/column { Column }
 import /ore/estimate { Estimate }
-import /ore/pad { PileSpec, Point }
+import /ore/pad { Pad, PileSpec, Point }
+import /ore/spread { spread }
 import /stockpile { Balance, Revision, Scoop, Tip, Yard }
 
 // Each of the two piles has four cells by three.
@@ -67,9 +69,15 @@ fn Model.tip(edit self, edit yard: Yard, tip: Tip) {
 
   yard.record_tip(tip)
   @tipped[tip.load] = tip.kg
-  for cell in 0..12 {
-    added = drilled(yard, tip.pile, cell).count(load => load == tip.load)
-    @columns[tip.pile][cell].grow_by(added, tip.load)
+  ground = @columns[tip.pile].map(ore => {
+    var column = Column()
+    if not ore.is_empty() { column.add_layer(0, ore.size) }
+    column
+  })
+
+  pad = Pad.of(plan) else panic("the plan is valid")
+  for deposit in spread(pad, ground, tip.at, tip.kg) {
+    @columns[tip.pile][deposit.cell].grow_by(deposit.kg, tip.load)
   }
 }
 
