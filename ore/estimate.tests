@@ -23,6 +23,16 @@ test "ore that's all untested has no grade, and barren ore has a grade of 0" {
   expect estimate_of([(2, 4000)]).grams_per_tonne() == 0.0
 }
 
+test "grams and grades are right beyond 64 bits" {
+  found = estimate_of([(4, 1_000_000_000_000), (2, 1_000_000_000_000)])
+  expect found.gold_grams() == 1e15 and found.grams_per_tonne() == 500_000.0
+}
+
+test "a fraction of a part per billion isn't rounded away" {
+  found = estimate_of([(1, 1), (2, 4999)])
+  expect found.gold_grams() == 0.0025 and found.grams_per_tonne() == 0.0005
+}
+
 test "gold is exact beyond 64 bits" {
   expect estimate_of([(4, 1_000_000_000_000), (1, 1)]).gold_ug
     == i128(1_000_000_000_000) * 1_000_000_000 + 2500
