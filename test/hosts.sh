@@ -9,8 +9,10 @@ compile() {
 }
 
 compile hosts/c/plant.c -o dist/plant
-dist/plant < hosts/c/week.journal > dist/week.out
-diff hosts/c/week.expected dist/week.out
+for journal in week refusals; do
+  dist/plant < "hosts/c/$journal.journal" > "dist/$journal.out"
+  diff "hosts/c/$journal.expected" "dist/$journal.out"
+done
 
 # A line that can't be read is reported, and makes no call.
 status=0

@@ -1,0 +1,18 @@
+pile 1: ok
+tip 1: ok
+dig 1: no tested ore, 400 kg untested
+pile 1: refused: that pile already exists
+pile 2: refused: the pile's size, density or angle of repose is out of range
+tip 1: refused: that load has already been tipped
+tip 2: refused: there's no such pile
+tip 2: refused: that point is outside the pile's grid
+tip 2: refused: the weight is out of range
+dig 1: refused: that dig has already been recorded
+dig 2: refused: the reach is negative
+dig 2: refused: only 600 kg is in reach
+result 1: refused: the grade is negative, or richer than pure gold
+result 2: refused: no such load has been tipped
+origins 2: refused: no such dig has been recorded
+stock 1: no tested ore, 600 kg untested
+feed 0: no tested ore, 400 kg untested
+balance 1: 1000 kg tipped, 600 kg remaining, 400 kg removed

@@ -1,0 +1,21 @@
+# Each way that a report can be refused. None of them changes the record.
+pile 1 1 1 1000 1800 37
+tip 1 1 0 0 1000
+dig 1 0 1 0 0 0 400
+
+pile 1 1 1 1000 1800 37
+pile 2 1 1 1000 1800 90
+tip 1 1 0 0 1000
+tip 2 2 0 0 1000
+tip 2 1 1000 0 1000
+tip 2 1 0 0 1000000001
+dig 1 0 1 0 0 0 400
+dig 2 0 1 0 0 -1 400
+dig 2 0 1 0 0 0 601
+result 1 -1
+result 2 2500
+origins 2
+
+stock 1
+feed 0 1
+balance 1
