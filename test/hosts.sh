@@ -20,5 +20,8 @@ printf 'tip 1 1\nfeed 0 1x\nfeed 0 99999999999999999999\nblast 1\n' | dist/plant
 test "$status" -eq 1
 printf "can't read line %s\n" 1 2 3 4 | diff - dist/bad.out
 
+compile hosts/c/readers.c -o dist/readers
+dist/readers
+
 compile hosts/c/full_size.c -o dist/full_size
 dist/full_size
