@@ -439,11 +439,6 @@ fn Yard.regrade(edit self, load: LoadId, grade: Grade?) -> List<Revision> {
   }
 
   prove revisions.map(revision => revision.dig) == ids
-  proof filter_same(
-    @digs.entry_list(),
-    dig => dig.value.mix.has(load),
-    dig => not same_estimate(dig.value.mix, old @grades, @grades),
-  )
 
   revisions
 }

@@ -148,13 +148,12 @@ pub fn Pad.cells_in_reach(self, point: Point, reach_mm: Int) -> List<Cell> {
 
   var cells = List<Cell>()
   for row in max(y - span, 0)..min(y + span + 1, @plan.cells_y) {
-    invariant every cell in cells { cell < row * @plan.cells_x }
+    // Every cell in reach in the earlier rows has been found.
     invariant every cell in 0..@cell_count() {
       if @reaches(point, reach_mm, cell) and cell / @plan.cells_x < row { cells.has(cell) }
     }
 
     for across in max(x - span, 0)..min(x + span + 1, @plan.cells_x) {
-      invariant every cell in cells { cell < row * @plan.cells_x + across }
       invariant every cell in 0..@cell_count() {
         if @reaches(point, reach_mm, cell)
             and (cell / @plan.cells_x < row
@@ -190,6 +189,8 @@ proof fn reach_is_within_span(pad: Pad, point: Point, reach_mm: Int, cell: Int) 
     dy = row * width + width / 2 - point.y_mm
     side_is_within_radius(dx, dy, reach_mm)
     side_is_within_radius(dy, dx, reach_mm)
+
+    // The same holds along each side of the grid.
     center_is_few_cells_away(width, point.x_mm, across, reach_mm)
     center_is_few_cells_away(width, point.y_mm, row, reach_mm)
   }

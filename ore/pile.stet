@@ -182,10 +182,6 @@ fn make_cuts(edit columns: List<Column>, cuts: [Cut]) {
   }
 
   for at, cut in cuts {
-    invariant every i in 0..at {
-      columns[cuts[i].cell].height() == min((old columns)[cuts[i].cell].height(), cuts[i].level)
-    }
-
     invariant every cell, column in columns {
       identical(column, (old columns)[cell]) or any i in 0..at { cuts[i].cell == cell }
     }
@@ -224,7 +220,6 @@ proof fn is_every_reached_cell(cells: [Int], pad: Pad, point: Point, reach_mm: I
 
   claim cells == reached
 
-  filter_is(all, cell => pad.reaches(point, reach_mm, cell))
   prove every cell in cells { all[cell] == cell and reached.has(cell) }
   prove every cell in reached { cells.has(cell) }
   same_members_sorted(cells, reached, (a, b) => a < b)
