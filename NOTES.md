@@ -14,10 +14,11 @@
 1. Every kilogram that I tipped is either still in a pile or in exactly one dig.
 2. Untested ore is shown to me separately, and never lowers a grade as if it were barren.
 3. A laboratory result changes the piles and digs that contain its load, and no others. I'm told of
-   every earlier dig that it changes.
+   each earlier dig that it changes, once, in the order that I reported them.
 4. A dig takes the weight that I reported, from the top, and only from where the loader could reach.
 5. The dig that I was shown in advance is the dig that I get.
 6. A report that's refused changes nothing, and one that I send twice isn't counted twice.
+7. A tip goes on top of the ore that's there, and a dig that's been recorded is never rewritten.
 
 ## Other rules
 - A load has one grade throughout, and a pile has one density and one angle of repose.

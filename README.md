@@ -82,32 +82,57 @@ int main(void) {
 - **An estimate** has `tested_kg`, `untested_kg` and the exact gold in the tested part. Read that with
   `stockpile_Estimate_gold_grams` or `stockpile_Estimate_grams_per_tonne`.
 - **A bad number** gets a `Problem` back. dist/c/stockpile.h documents each call and its limits.
-- **Free** each list and message that you're given. Nothing else may use a yard while a call changes
-  it. Running out of memory aborts the process, unless you use `stockpile_TRY`.
+- **Free** each list and message that you're given. Several threads may read a yard at once, but
+  nothing else may use it while a call changes it. Running out of memory aborts the process, unless
+  you use `stockpile_TRY`.
 - **Nothing is saved.** After a restart, replay your journal in the same order.
 
 A year of 100,000 loads and 720,000 digs, each previewed first, takes about 25 seconds and 470 MB.
 
 ## What's proved
 
-These hold for every call that returns.
+These hold for every call that returns. They're proved of the Stet source, so they rely on the
+compiler, and on a caller that keeps the header's rules.
 
 - Every load's kilograms are exactly divided between the piles' layers and the digs, and
   `load_balance` reports that division.
 - An estimate's untested weight is exactly the ore that has no result, and its gold is exactly each
   tested load's kilograms times its grade. That covers piles, digs and mill feed.
-- A result moves no ore, and changes no estimate of ore that has none of its load. Its revisions
-  include every dig that changed, with the right figures for before and after.
-- A dig takes exactly its weight, from the tops of columns in its reach on its own pile. Working out
-  which cells are in reach, and how much ore they offer, is only tested.
+- A result moves no ore, and changes no estimate of ore that has none of its load.
+- A result's revisions are just the digs that changed, once each and in the order that they were
+  recorded, with the right figures for before and after. For any period, their changes add up to the
+  change in `mill_feed`, so books that are kept from them count no gold twice.
+- A new pile is empty and has the plan that you gave. Adding it, tipping on it or digging from it
+  leaves the other piles alone.
+- A tip adds its weight of its own load on top, and leaves the layers below as they were. Where on
+  the pile it lands is only tested.
+- A dig takes exactly its weight, from the tops of the columns in its reach. It cuts no column while
+  another in reach stands more than a kilogram higher.
 - A dig that's made straight after its preview has the same estimate.
-- A refused call changes nothing, and no pile, load or dig is recorded twice. A valid tip, dig or
-  result is always accepted.
+- A recorded dig is never rewritten, only a tip adds a load, and only a result or its withdrawal
+  changes a grade.
+- `dig_origins` lists just the loads in a dig, once each and in order. `core` lists just the layers
+  of the cell that the point is on. Both give the right weights, and the grades as of now.
+- A refused call changes nothing, and no pile, load or dig is recorded twice.
+- A valid pile, tip, dig or result is always accepted. For a dig, that counts the ore on every cell
+  in reach, and `not_enough_ore` gives that count.
+
+**The header's "not proved".** A release's stockpile.h lists `Yard`'s three `every method` claims as
+"stated in the Stet source, and not proved", among them that a dig is never rewritten. They are
+proved: `stet prove --list-claims` gives the verdict for each method, and a release is refused if a
+new method breaks one. Each call that changes a yard also claims them for itself, and the header
+lists those as proved. They wouldn't cover a new function in stockpile.stet that changed a yard
+without being one of its methods. The header from `stet build`, which test/hosts.sh leaves in dist/c,
+calls every claim "not proved", since that command runs no proofs.
 
 ## What's only tested
 
-- The shape that a load takes, and that a dig takes the highest columns first, against models that
-  move one kilogram at a time. Neither has been compared with a survey of a real pile.
-- `dig_origins`, `core`, and the conversions to grams and grams per tonne.
-- That no input stops a call. Indexes and sums are checked at run time.
-- The C callers, which also run a year's ore and the largest grid.
+- Where a load lands and the shape that it takes, and which of several equal columns gives a dig's
+  last kilograms, against models that move one kilogram at a time. Neither has been compared with a
+  survey of a real pile.
+- The conversions to grams, to grams per tonne, and from a layer's weight to a core's millimeters.
+- Which `Problem` a refused call gives, and its message.
+- That every call returns, and no input stops one. The indexes and sums that aren't proved safe are
+  checked at run time.
+- The C callers, which also run a year's ore, the largest grid, and several threads that read one
+  yard at once.
