@@ -20,6 +20,12 @@ printf 'tip 1 1\nfeed 0 1x\nfeed 0 99999999999999999999\nblast 1\n' | dist/plant
 test "$status" -eq 1
 printf "can't read line %s\n" 1 2 3 4 | diff - dist/bad.out
 
+# A zero byte, such as a power cut can leave in a journal, neither shortens a weight nor hides a tip.
+status=0
+printf 'tip 1 1 0 0 90\000000\n\000tip 2 1 0 0 500\n' | dist/plant > dist/bad.out 2>&1 || status=$?
+printf "can't read line %s\n" 1 2 | diff - dist/bad.out
+test "$status" -eq 1
+
 compile hosts/c/readers.c -o dist/readers
 dist/readers
 
