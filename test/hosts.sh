@@ -14,17 +14,28 @@ for journal in week refusals; do
   diff "hosts/c/$journal.expected" "dist/$journal.out"
 done
 
-# A line that can't be read is reported, and makes no call.
-status=0
-printf 'tip 1 1\nfeed 0 1x\nfeed 0 99999999999999999999\nblast 1\n' | dist/plant > dist/bad.out 2>&1 || status=$?
-test "$status" -eq 1
-printf "can't read line %s\n" 1 2 3 4 | diff - dist/bad.out
+# Expects each line of its input to be reported as unreadable, and to make no call.
+expect_unreadable() {
+  cat > dist/bad.journal
+  status=0
+  dist/plant < dist/bad.journal > dist/bad.out 2>&1 || status=$?
+  printf "can't read line %s\n" $(seq $(wc -l < dist/bad.journal)) | diff - dist/bad.out
+  test "$status" -eq 1
+}
+
+printf 'tip 1 1\nfeed 0 1x\nfeed 0 99999999999999999999\nblast 1\n' | expect_unreadable
+
+# A stray byte spoils a line wherever it is. That's any but white space, #, a sign or a digit.
+for code in $(seq 0 255); do
+  case $code in 9 | 1[0-3] | 32 | 35 | 43 | 45 | 4[89] | 5[0-7]) continue ;; esac
+  byte=$(printf '\\0%o' "$code")
+  for line in '%bfeed 0 12' 'fe%bed 0 12' 'feed %b0 12' 'feed 0 1%b2' 'feed 0 12%b' 'feed 0 12 %b'; do
+    printf "$line\n" "$byte"
+  done
+done | expect_unreadable
 
 # A zero byte, such as a power cut can leave in a journal, neither shortens a weight nor hides a tip.
-status=0
-printf 'tip 1 1 0 0 90\000000\n\000tip 2 1 0 0 500\n' | dist/plant > dist/bad.out 2>&1 || status=$?
-printf "can't read line %s\n" 1 2 | diff - dist/bad.out
-test "$status" -eq 1
+printf 'tip 1 1 0 0 90\000000\n\000tip 2 1 0 0 500\n' | expect_unreadable
 
 compile hosts/c/readers.c -o dist/readers
 dist/readers
