@@ -163,8 +163,10 @@ static const struct {
 };
 
 // Returns false, having done nothing, if the line isn't a command and the numbers that it takes.
-static bool run_line(stockpile_Yard *yard, char *line) {
+static bool run_line(stockpile_Yard *yard, char *line, size_t size) {
   static const char blanks[] = " \t\r\n";
+  if (strlen(line) != size) return false;  // A zero byte would hide the rest of the line.
+
   line[strcspn(line, "#")] = '\0';
   const char *name = strtok(line, blanks);
   if (!name) return true;
@@ -194,8 +196,9 @@ int main(void) {
   int status = 0;
   char *line = NULL;
   size_t capacity = 0;
-  for (long number = 1; getline(&line, &capacity, stdin) != -1; number++) {
-    if (run_line(&yard, line)) continue;
+  ssize_t size;
+  for (long number = 1; (size = getline(&line, &capacity, stdin)) != -1; number++) {
+    if (run_line(&yard, line, (size_t)size)) continue;
     fprintf(stderr, "can't read line %ld\n", number);
     status = 1;
   }
