@@ -37,6 +37,13 @@ done | expect_unreadable
 # A zero byte, such as a power cut can leave in a journal, neither shortens a weight nor hides a tip.
 printf 'tip 1 1 0 0 90\000000\n\000tip 2 1 0 0 500\n' | expect_unreadable
 
+# Answers that can't be written fail the run, wherever in the output's buffer the last one ends.
+for lines in $(seq 300); do
+  status=0
+  seq "$lines" | sed 's/.*/feed 0 1/' | dist/plant > /dev/full 2> dist/bad.out || status=$?
+  test "$status" -eq 1 || { echo "lost $lines answers, and exited with $status"; exit 1; }
+done
+
 compile hosts/c/readers.c -o dist/readers
 dist/readers
 
