@@ -1,7 +1,8 @@
 // A small caller. It reads a plant's journal from standard input, makes the call that each line
 // stands for, and prints the answers. week.journal has an example of each command.
 //
-// It exits with 1 if a line couldn't be read. A call that the library refuses is only reported.
+// It exits with 1 if a line couldn't be read or an answer couldn't be written. A call that the
+// library refuses is only reported.
 
 #define _POSIX_C_SOURCE 200809L
 #include "stockpile.h"
@@ -203,7 +204,8 @@ int main(void) {
     status = 1;
   }
 
-  if (ferror(stdin) || fflush(stdout) != 0) {
+  // getline can run out of memory without marking the stream, so this asks whether it got to the end.
+  if (ferror(stdin) || !feof(stdin) || fflush(stdout) != 0 || ferror(stdout)) {
     perror("plant");
     status = 1;
   }
