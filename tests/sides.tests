@@ -1,0 +1,42 @@
+// Ore is kept in whole kilograms, so a thin layer can't go to every cell, or come from every cell.
+// These test that no side of a pile is favored when that happens.
+
+import /ore/pad { PileSpec, Point }
+import /stockpile { Scoop, Tip, Yard }
+
+// Here a kilogram stands 56 mm high.
+const fine = PileSpec {
+  cells_x: 81,
+  cells_y: 81,
+  cell_mm: 100,
+  kg_per_m3: 1800,
+  repose_degrees: 37,
+}
+
+const middle = Point { x_mm: 4050, y_mm: 4050 }
+
+test "a small load on a heap's peak puts its gold on every side" {
+  var yard = Yard()
+  yard.add_pile(1, fine)
+  yard.record_tip(Tip { load: 1, pile: 1, at: middle, kg: 80_000 })
+  yard.record_tip(Tip { load: 2, pile: 1, at: middle, kg: 1500 })
+  _ = yard.record_result(2, 10_000)
+
+  // Each reach covers about a sixth of the heap, which has 15 g in all.
+  (x_mm, y_mm) = each((4050, 2050), (4050, 6050), (2050, 4050), (6050, 4050))
+  shown = yard.preview_dig(Scoop { pile: 1, at: Point { x_mm, y_mm }, reach_mm: 1500, kg: 15_000 })
+  expect 2.0 < shown.gold_grams() < 2.6
+}
+
+test "a shallow dig of a level floor takes from both its halves" {
+  var yard = Yard()
+  yard.add_pile(1, PileSpec { ..fine, cells_x: 20, cells_y: 20, repose_degrees: 80 })
+  for cell in 0..400 {
+    at = Point { x_mm: cell % 20 * 100 + 50, y_mm: cell / 20 * 100 + 50 }
+    yard.record_tip(Tip { load: cell, pile: 1, at, kg: 2 })
+    _ = yard.record_result(cell, if cell < 200 { 10_000 } else { 0 })
+  }
+
+  scoop = Scoop { pile: 1, at: Point { x_mm: 1000, y_mm: 1000 }, reach_mm: 2000, kg: 150 }
+  expect yard.preview_dig(scoop).grams_per_tonne() == 5.0
+}
