@@ -22,3 +22,20 @@ test "a dig ends up as if each kilogram came from the highest column" (
 
   expect after == heights
 }
+
+type Few = Int where 1 <= it <= 40
+
+test "every stretch of a level floor gives its share, to within a kilogram" (
+  columns: Few,
+  height: Few,
+  wanted: u16,
+) {
+  kg = wanted % (columns * height) + 1
+  after = heights_after(List<Int>.filled(columns, height), kg)
+  for from in 0..columns {
+    for until in from..=columns {
+      given = after[from..until].sum(left => height - left)
+      expect (given * columns - kg * (until - from)).abs() < columns
+    }
+  }
+}

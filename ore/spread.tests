@@ -101,3 +101,29 @@ test "a load ends up as if it were poured a kilogram at a time" (
   expect spread_over(pad_of(5, 4, 7, 40), heights, point, kg)
     == spread_by_kilograms(heights, point, kg)
 }
+
+type Density = Int where 1 <= it <= 8
+type Repose = Int where 5 <= it <= 60
+type ThinLoad = Int where 1 <= it <= 3000
+
+// This says what's fair without the model, which shares the code's rule for ties.
+test "loads in the middle of a pad fall alike on opposite sides" (
+  kg_per_m3: Density,
+  repose_degrees: Repose,
+  loads: [ThinLoad; 2],
+) {
+  pad = pad_of(21, 21, kg_per_m3, repose_degrees)
+  var heights = List.filled(441, 0)
+  for kg in loads {
+    received = spread_over(pad, heights, Point { x_mm: 10_500, y_mm: 10_500 }, kg)
+    for cell, more in received { heights[cell] += more }
+
+    // Each load's rounding can put a run of cells a kilogram ahead of its mirror image.
+    for n in 1..=10 {
+      expect (received.first_items(21 * n).sum() - received.last_items(21 * n).sum()).abs() <= 2
+      for row in received.chunks(21) {
+        expect (row.first_items(n).sum() - row.last_items(n).sum()).abs() <= 2
+      }
+    }
+  }
+}
