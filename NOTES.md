@@ -26,6 +26,8 @@
 - A face that a loader leaves doesn't slump, however steep it is. Later loads run down it.
 - A loader always reaches the cell that it digs at, even with a reach of 0.
 - The center of a cell whose width is odd is rounded down to a whole millimeter.
+- Kilograms that are too few to go round are spaced evenly over the cells that tie for them, in a
+  tip or a dig. A bump of one kilogram doesn't hold a load back.
 - Tips and digs take effect in the order that they're reported. A dig's time only decides which
   period's mill feed it's in, and a period includes its start and not its end.
 - A later result for a load replaces the earlier one. The same result again revises nothing.

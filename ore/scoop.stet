@@ -1,5 +1,7 @@
 // Decides how deep a dig goes into each column that the loader can reach.
 
+import ./deal { deal }
+
 // Returns the heights that are left once `kg` has been taken from the highest columns first.
 pub fn heights_after(heights: [Int], kg: Int) -> List<Int> {
   require every height in heights { height >= 0 }
@@ -21,20 +23,22 @@ pub fn heights_after(heights: [Int], kg: Int) -> List<Int> {
     if kg_over(heights, middle) < kg { high = middle } else { low = middle }
   }
 
-  // The first columns give a kilogram more each, to make up the weight.
-  var after = List<Int>(), odd_kg = kg - kg_over(heights, high)
+  // Some of the columns that reach `high` give a kilogram more, to make up the weight.
+  odd_kg = deal(kg - kg_over(heights, high), heights.count(height => height >= high))
+  var after = List<Int>(), dealt = 0
   for at, height in heights {
-    invariant 0 <= odd_kg <= excess(heights[at..], low) - excess(heights[at..], high)
-    invariant after.sum() == heights[..at].sum() - (kg - odd_kg - excess(heights[at..], high))
+    invariant dealt == heights[..at].count(done => done >= high)
+    invariant after.sum()
+      == heights[..at].sum() - excess(heights[..at], high) - odd_kg[..dealt].sum()
     invariant after.size == at and every i, left in after {
       left == min(heights[i], high) or (left == low and heights[i] >= high)
     }
 
-    if height >= high and odd_kg > 0 {
-      after.push(low)
-      odd_kg -= 1
+    if height >= high {
+      after.push(high - odd_kg[dealt])
+      dealt += 1
     } else {
-      after.push(min(height, high))
+      after.push(height)
     }
   }
 

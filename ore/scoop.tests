@@ -16,8 +16,13 @@ test "a dig ends up as if each kilogram came from the highest column" (
   kg = wanted % heights.sum() + 1
   after = heights_after(heights, kg)
 
-  for _ in 0..kg {
-    heights[heights.find_max_by(height => height) else panic("it has six")] -= 1
+  // The highest columns give a kilogram each, and the last few are evenly spaced among them.
+  var left = kg
+  while left > 0 {
+    highest = List.filled_by(6, at => at).filter(at => heights[at] == heights.max())
+    count = min(left, highest.size)
+    for n in 0..count { heights[highest[n * highest.size / count]] -= 1 }
+    left -= count
   }
 
   expect after == heights

@@ -6,6 +6,7 @@
 // through a ridge. All the levels here are in that tilted world.
 
 import ./column { Column }
+import ./deal { deal }
 import ./pad { Cell, Pad, Point }
 
 pub data Deposit { cell: Cell, kg: Int } where kg > 0
@@ -39,7 +40,7 @@ pub fn spread(pad: Pad, columns: [Column], point: Point, kg: Int) -> List<Deposi
   frontier.discover(pad.cell_at(point))
   first = frontier.enter_lowest()
 
-  // The ore is running into `pool`, and has spilled out of those in `above`, lowest last.
+  // The ore is running into `pool`, and has come over those in `above`, lowest last.
   var pool = Pool.at(first), above = List<Pool>(), left = kg
   while left > 0 {
     invariant left >= 0 and above.sum(each_pool => each_pool.kg()) + pool.kg() + left == kg
@@ -48,17 +49,22 @@ pub fn spread(pad: Pad, columns: [Column], point: Point, kg: Int) -> List<Deposi
     brim = above.last()?.level else Int.max_value()
     if above.last()?.level == pool.level {
       var joined = above.pop() else panic("it has a last pool")
-      joined.spots.append(pool.spots)
-      pool = joined
-    } else if edge <= pool.level {
+
+      // Moving the smaller one keeps a large pool from being copied at every bump.
+      if joined.spots.size > pool.spots.size { swap(edit joined, edit pool) }
+      pool.spots.append(joined.spots)
+    } else if edge <= pool.level + 1 {
+      // A bump of one kilogram is only an earlier load's rounding, so it doesn't hold ore back.
       spot = frontier.enter_lowest()
       if spot.floor == pool.level {
         pool.spots.push(spot)
+      } else if spot.floor > pool.level {
+        above.push(Pool.at(spot))
       } else {
         above.push(replace(edit pool, Pool.at(spot)))
       }
     } else {
-      rise = min(left / pool.spots.size, min(edge, brim) - pool.level)
+      rise = min(left / pool.spots.size, min(edge - 1, brim) - pool.level)
       if rise <= 0 { break }
       pool.level += rise
       left -= rise * pool.spots.size
@@ -68,24 +74,26 @@ pub fn spread(pad: Pad, columns: [Column], point: Point, kg: Int) -> List<Deposi
   var deposits = List<Deposit>()
   for full in above { full.settle(0, edit deposits) }
 
+  pool.spots.sort_by_int(spot => spot.cell)
   pool.settle(left, edit deposits)
   deposits
 }
 
 fn Pool.at(spot: Spot) -> Pool { Pool { level: spot.floor, spots: [spot] } }
 
-// Lists the pool's ore by cell. The `odd_kg` that were too few to raise all of it go to its first
-// spots, one each.
+// Lists the pool's ore by cell. The `odd_kg` that were too few to raise all of it are dealt evenly
+// along its spots.
 fn Pool.settle(self, odd_kg: Int, edit deposits: List<Deposit>) {
   require 0 <= odd_kg < @spots.size
   claim deposits.sum(deposit => deposit.kg)
     == (old deposits).sum(deposit => deposit.kg) + @kg() + odd_kg
 
+  shares = deal(odd_kg, @spots.size)
   for at, spot in @spots {
     invariant deposits.sum(deposit => deposit.kg) - (old deposits).sum(deposit => deposit.kg)
-      == @level * at - @spots[..at].sum(done => done.floor) + min(at, odd_kg)
+      == @level * at - @spots[..at].sum(done => done.floor) + shares[..at].sum()
 
-    kg = @level - spot.floor + Int(at < odd_kg)
+    kg = @level - spot.floor + shares[at]
     if kg > 0 { deposits.push(Deposit { cell: spot.cell, kg }) }
   }
 }

@@ -40,9 +40,10 @@ test "ore that's tipped at the top of a face runs down to its foot" {
   expect spread_in_row([100, 100, 0, 0, 0], 1, 30) == [0, 0, 20, 10, 0]
 }
 
-test "ore passes a ridge only once it has filled up to it" {
-  expect spread_in_row([0, 50, 0], 0, 60) == [60, 0, 0]
-  expect spread_in_row([0, 50, 0], 0, 75) == [60, 0, 15]
+test "ore passes a ridge only once it has filled to within a kilogram of it" {
+  expect spread_in_row([0, 50, 0], 0, 59) == [59, 0, 0]
+  expect spread_in_row([0, 50, 0], 0, 60) == [59, 0, 1]
+  expect spread_in_row([0, 50, 0], 0, 75) == [59, 0, 16]
   expect spread_in_row([0, 50, 0], 0, 106) == [62, 2, 42]
 }
 
@@ -54,8 +55,8 @@ test "a truckload has the height and width of a real cone" {
   expect received[225] > 0 and received[226] == 0
 }
 
-// The plain version. Each kilogram in turn goes to the lowest cell that the ore has reached, after
-// the ore has run on to any neighbor that's no higher.
+// The plain version. The lowest cells that the ore has reached get a kilogram each, after the ore
+// has run on to any neighbor that's at most a kilogram higher. The last few are evenly spaced.
 fn spread_by_kilograms(heights: [Int], point: Point, kg: Int) -> List<Int> {
   var received = List.filled(20, 0)
   var reached: List<Int> = [point.y_mm / 1000 * 5 + point.x_mm / 1000]
@@ -66,7 +67,7 @@ fn spread_by_kilograms(heights: [Int], point: Point, kg: Int) -> List<Int> {
   })
 
   while received.sum() < kg {
-    lowest = reached.min_by(cell => floors[cell] + received[cell]) else panic("one is reached")
+    level = reached.map(cell => floors[cell] + received[cell]).min() else panic("one is reached")
     next = List
       .filled_by(20, cell => cell)
       .filter(cell => not reached.has(cell))
@@ -77,10 +78,12 @@ fn spread_by_kilograms(heights: [Int], point: Point, kg: Int) -> List<Int> {
       )
       .min_by(cell => floors[cell])
 
-    if next is some(cell) and floors[cell] <= floors[lowest] + received[lowest] {
+    if next is some(cell) and floors[cell] <= level + 1 {
       reached.push(cell)
     } else {
-      received[lowest] += 1
+      lowest = reached.filter(cell => floors[cell] + received[cell] == level).sorted()
+      count = min(kg - received.sum(), lowest.size)
+      for n in 0..count { received[lowest[n * lowest.size / count]] += 1 }
     }
   }
 

@@ -101,9 +101,13 @@ fn Model.dig(edit self, edit yard: Yard, id: Int, time: Int, scoop: Scoop) {
   }
 
   var ore = List<Int>()
-  for _ in 0..scoop.kg {
-    highest = in_reach.max_by(cell => columns[cell].size) else panic("a cell is in reach")
-    ore.push(columns[highest].pop() else panic("there's enough"))
+  while ore.size < scoop.kg {
+    top = in_reach.map(cell => columns[cell].size).max()
+    highest = in_reach.filter(cell => columns[cell].size == top)
+    count = min(scoop.kg - ore.size, highest.size)
+    for n in 0..count {
+      ore.push(columns[highest[n * highest.size / count]].pop() else panic("there's enough"))
+    }
   }
 
   expect yard.preview_dig(scoop) == @estimate(ore)
