@@ -86,6 +86,14 @@ pub proof fn untested_is_never_barren(mix: Mix, grades: Grades, poorest: Grade) 
   parts_are_as_rich(mix.parts.entry_list(), grades, poorest)
 }
 
+// Nor does untested ore change the grade or the grams that a caller reads from an estimate.
+pub proof fn untested_weight_is_left_out(found: Estimate, kg: Int) {
+  spec other = Estimate { ..found, untested_kg: kg }
+
+  claim identical(other.grams_per_tonne(), found.grams_per_tonne())
+  claim identical(other.gold_grams(), found.gold_grams())
+}
+
 proof fn parts_are_as_rich(parts: [MapEntry<LoadId, Int>], grades: Grades, poorest: Grade) {
   require every part in parts {
     part.value > 0 and if grades.get(part.key) is some(grade) { grade >= poorest }
