@@ -141,7 +141,7 @@ export fn Yard.record_tip(edit self, tip: Tip) fails Problem {
   claim if fails { identical(self, old self) }
   claim succeeds
     == (not (old @tipped).has(tip.load)
-      and 1 <= tip.kg <= max_load_kg
+      and 1 <= tip.kg <= 1_000_000_000
       and (old @piles).get(tip.pile) is some(pile)
       and pile.pad.has(tip.at))
   claim if succeeds {
@@ -218,7 +218,7 @@ export fn Yard.record_dig(edit self, id: DigId, time: Int, scoop: Scoop) -> Esti
 export fn Yard.record_result(edit self, load: LoadId, grade_ppb: Int) -> List<Revision>
     fails Problem {
   claim if fails { identical(self, old self) }
-  claim succeeds == ((old @tipped).has(load) and 0 <= grade_ppb <= max_grade_ppb)
+  claim succeeds == ((old @tipped).has(load) and 0 <= grade_ppb <= 1_000_000_000)
   claim if succeeds { @grades.get(load) is some(grade) and grade == grade_ppb }
   claim if succeeds {
     @only_regrades(old self, load) and @is_reported(old self, result)
