@@ -122,6 +122,7 @@ export fn Yard.new() -> Yard { Yard {} }
 export fn Yard.add_pile(edit self, id: PileId, plan: PileSpec) fails Problem {
   claim if fails { identical(self, old self) }
   claim succeeds == (not (old @piles).has(id) and plan.is_within_limits())
+  claim (fails :duplicate_pile) == (old @piles).has(id)
   claim if succeeds {
     @piles.get(id) is some(pile) and pile.pad.plan == plan and pile.is_bare()
   }
@@ -144,6 +145,7 @@ export fn Yard.record_tip(edit self, tip: Tip) fails Problem {
       and 1 <= tip.kg <= 1_000_000_000
       and (old @piles).get(tip.pile) is some(pile)
       and pile.pad.has(tip.at))
+  claim (fails :duplicate_load) == (old @tipped).has(tip.load)
   claim if succeeds {
     @tipped.kg_of(tip.load) == tip.kg and not @grades.has(tip.load)
   }
@@ -182,6 +184,7 @@ export fn Yard.preview_dig(self, scoop: Scoop) -> Estimate fails Problem {
 export fn Yard.record_dig(edit self, id: DigId, time: Int, scoop: Scoop) -> Estimate fails Problem {
   claim if fails { identical(self, old self) }
   claim succeeds == (not (old @digs).has(id) and (old self).can_dig(scoop))
+  claim (fails :duplicate_dig) == (old @digs).has(id)
   claim if fails :not_enough_ore(kg) { @falls_short(scoop, kg) }
   claim @only_changes_pile(old self, scoop.pile)
   claim identical(@tipped, old @tipped) and identical(@grades, old @grades)
