@@ -130,3 +130,36 @@ test "loads in the middle of a pad fall alike on opposite sides" (
     }
   }
 }
+
+type CellWidth = Int where 1 <= it <= 100_000
+type AnyDensity = Int where 1 <= it <= 25_000
+type AnyRepose = Int where 1 <= it <= 89
+type AnyLoad = Int where 1 <= it <= 1_000_000_000
+
+test "ore never rests steeper than its angle of repose, on any pad" (
+  cell_mm: CellWidth,
+  kg_per_m3: AnyDensity,
+  repose_degrees: AnyRepose,
+  ground: [u32; 20],
+  tips: [(u32, u32, AnyLoad); 4],
+) {
+  pad = Pad.of(PileSpec { cells_x: 5, cells_y: 4, cell_mm, kg_per_m3, repose_degrees })
+    else panic("the plan is valid")
+  step_kg =
+    (F64(cell_mm) / 1000.0).powi(3) * F64(kg_per_m3) * F64(repose_degrees).to_radians().tan()
+
+  var heights = ground.map(height => Int(height))
+  for (x, y, kg) in tips {
+    point = Point { x_mm: x % (5 * cell_mm), y_mm: y % (4 * cell_mm) }
+    received = spread_over(pad, heights, point, kg)
+    for cell, more in received { heights[cell] += more }
+
+    // Rounding the slope can add a kilogram, and so can dealing the last ones.
+    for cell, more in received {
+      if more == 0 { continue }
+      pad.each_neighbor(cell, next => {
+        expect F64(heights[cell] - heights[next]) <= step_kg + 2.0
+      })
+    }
+  }
+}
