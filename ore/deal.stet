@@ -13,7 +13,6 @@ pub fn deal(kg: Int, cells: Size) -> List<Int> {
   var shares = List<Int>(), ahead = 0
   for at in 0..cells {
     invariant shares.size == at and ahead == shares.sum() * cells - kg * at
-    invariant 0 <= ahead < max(cells, 1)
     invariant every count in 1..=at { 0 <= shares[..count].sum() * cells - kg * count < cells }
 
     share = Int(ahead < kg)
