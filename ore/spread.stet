@@ -58,6 +58,8 @@ pub fn spread(pad: Pad, columns: [Column], point: Point, kg: Int) -> List<Deposi
       spot = frontier.enter_lowest()
       if spot.floor == pool.level {
         pool.spots.push(spot)
+      } else if above.last()?.level == spot.floor {
+        above[above.size - 1].spots.push(spot)  // This saves allocating a pool for every bump.
       } else if spot.floor > pool.level {
         above.push(Pool.at(spot))
       } else {
