@@ -8,7 +8,20 @@
 - **Does all dug ore go to the mill?** It's taken to. Moving ore from one pile to another isn't
   recorded, and a tip or a dig can't be taken back.
 - **Who keeps the record across a restart?** The plant, which already keeps the weighings. The
-  library saves nothing, and the same calls in the same order rebuild the same record.
+  library saves nothing, and the same calls in the same order rebuild the same record. A version
+  that places ore differently rebuilds a different one, and could refuse a dig that was accepted.
+- **How truly should ore run round what the loaders leave?** Slopes are measured in a straight line
+  from the tipping point, and a load fills one hollow before it looks for the next. So ore that gets
+  round the end of a thin rib heaps up behind it, higher than real ore could, and a load on a peak
+  between two pits can all go into one. Following the ore's own paths would be truer, and would
+  change how existing journals replay.
+- **Can reports arrive out of order?** Each takes effect as it arrives. So a late dig takes ore that
+  was tipped since, and an old result that's sent again undoes its correction or withdrawal. To do
+  better, tips and results would need times.
+- **Are ticket numbers ever used again?** They're taken not to be. A different load or dig with a
+  used number is refused just as a repeat is, so a plant that ignores repeats would lose it.
+- **Should a very fine grid be refused?** It's accepted, though a kilogram of ore stands over 5 m
+  high on a cell of 10 mm, so loads spread too far and a core's heights mean little.
 
 ## Rules that must always hold
 1. Every kilogram that I tipped is either still in a pile or in exactly one dig.
