@@ -79,15 +79,20 @@ int main(void) {
 
 - **Units** are whole kilograms, millimeters from the pile's corner, and parts per billion. You choose
   the numbers of piles, loads and digs, and the unit of time.
+- **Make cells at least 100 mm wide.** A column holds whole kilograms, which are too coarse to give
+  a finer grid its shape.
 - **An estimate** has `tested_kg`, `untested_kg` and the exact gold in the tested part. Read that with
   `stockpile_Estimate_gold_grams` or `stockpile_Estimate_grams_per_tonne`.
 - **A bad number** gets a `Problem` back. dist/c/stockpile.h documents each call and its limits.
 - **Free** each list and message that you're given. Several threads may read a yard at once, but
-  nothing else may use it while a call changes it. Running out of memory aborts the process, unless
-  you use `stockpile_TRY`.
+  nothing else may use it while a call changes it.
+- **Running out of memory** aborts the process. To survive it, make every call in `stockpile_TRY`
+  with one heap, from `stockpile_Yard_new` on. The yard is still lost, so replay into a new one.
 - **Nothing is saved.** After a restart, replay your journal in the same order.
 
 A year of 100,000 loads and 720,000 digs, each previewed first, takes about 25 seconds and 470 MB.
+That's with tips all over the piles. A load on a heap's peak leaves a layer on all of it, so a year
+at one spot takes five times as long, and 1.2 GB. With no digs, 4,000 such loads need that memory.
 
 ## What's proved
 
@@ -97,7 +102,8 @@ compiler, and on a caller that keeps the header's rules.
 - Every load's kilograms are exactly divided between the piles' layers and the digs, and
   `load_balance` reports that division.
 - An estimate's untested weight is exactly the ore that has no result, and its gold is exactly each
-  tested load's kilograms times its grade. That covers piles, digs and mill feed.
+  tested load's kilograms times its grade. That covers piles, digs and mill feed. The untested
+  weight has no effect on the grams, or the grams per tonne, that you read from an estimate.
 - A result moves no ore, and changes no estimate of ore that has none of its load.
 - A result's revisions are just the digs that changed, once each and in the order that they were
   recorded, with the right figures for before and after. For any period, their changes add up to the
@@ -113,7 +119,8 @@ compiler, and on a caller that keeps the header's rules.
   changes a grade.
 - `dig_origins` lists just the loads in a dig, once each and in order. `core` lists just the layers
   of the cell that the point is on. Both give the right weights, and the grades as of now.
-- A refused call changes nothing, and no pile, load or dig is recorded twice.
+- A refused call changes nothing, and no pile, load or dig is recorded twice. A report is refused
+  as a duplicate just when its number has been used.
 - A valid pile, tip, dig or result is always accepted. For a dig, that counts the ore on every cell
   in reach, and `not_enough_ore` gives that count.
 
@@ -128,10 +135,12 @@ calls every claim "not proved", since that command runs no proofs.
 ## What's only tested
 
 - Where a load lands and the shape that it takes, and which of several equal columns gives a dig's
-  last kilograms, against models that move one kilogram at a time. Neither has been compared with a
-  survey of a real pile.
+  last kilograms, against slow models that follow the same rules. Other tests check that ore rests
+  no steeper than its angle of repose, and that a thin layer favors no side of a heap or a floor.
+  None of it has been compared with a survey of a real pile, and [NOTES.md](NOTES.md) gives two
+  ways in which a tip beside a dug face differs from real ore.
 - The conversions to grams, to grams per tonne, and from a layer's weight to a core's millimeters.
-- Which `Problem` a refused call gives, and its message.
+- Which `Problem` a refused call gives, if it isn't a duplicate, and its message.
 - That every call returns, and no input stops one. The indexes and sums that aren't proved safe are
   checked at run time.
 - The C callers, which also run a year's ore, the largest grid, and several threads that read one

@@ -2,8 +2,9 @@
 //
 // On level ground it forms a cone around the tipping point. Tilt the world by that cone's slope,
 // and the ore behaves as water does: it fills the hollow that it's in, and then spills over the
-// lowest edge. So it buries the side of an earlier heap and runs down into a pit, but never passes
-// through a ridge. All the levels here are in that tilted world.
+// lowest edge. So it buries the side of an earlier heap and runs down into a pit, and a ridge holds
+// it back. But ore that gets round a ridge heaps up behind it as if the ridge weren't there. All
+// the levels here are in that tilted world.
 
 import ./column { Column }
 import ./deal { deal }
