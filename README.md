@@ -81,6 +81,10 @@ int main(void) {
   the numbers of piles, loads and digs, and the unit of time.
 - **Make cells at least 100 mm wide.** A column holds whole kilograms, which are too coarse to give
   a finer grid its shape.
+- **Spreading has two limits,** both beside dug faces. Slopes are measured in a straight line from
+  the tipping point, so ore that gets round the end of a thin rib heaps up behind it, higher than
+  real ore could. And a load fills one hollow before it looks for the next, so a load on a peak
+  between two pits can all go into one.
 - **An estimate** has `tested_kg`, `untested_kg` and the exact gold in the tested part. Read that with
   `stockpile_Estimate_gold_grams` or `stockpile_Estimate_grams_per_tonne`.
 - **A bad number** gets a `Problem` back. dist/c/stockpile.h documents each call and its limits.
@@ -137,8 +141,7 @@ calls every claim "not proved", since that command runs no proofs.
 - Where a load lands and the shape that it takes, and which of several equal columns gives a dig's
   last kilograms, against slow models that follow the same rules. Other tests check that ore rests
   no steeper than its angle of repose, and that a thin layer favors no side of a heap or a floor.
-  None of it has been compared with a survey of a real pile, and [NOTES.md](NOTES.md) gives two
-  ways in which a tip beside a dug face differs from real ore.
+  None of it has been compared with a survey of a real pile.
 - The conversions to grams, to grams per tonne, and from a layer's weight to a core's millimeters.
 - Which `Problem` a refused call gives, if it isn't a duplicate, and its message.
 - That every call returns, and no input stops one. The indexes and sums that aren't proved safe are
