@@ -46,8 +46,8 @@ static int run(stockpile_Yard *yard) {
   stockpile_EstimateOrProblem dug = stockpile_Yard_record_dig(yard, 1, 32, &scoop);
   if (dug.kind != stockpile_EstimateOrProblem_ok) return refuse(&dug.failed);
 
-  // The laboratory reports 4.2 g/t.
-  stockpile_RevisionListOrProblem revised = stockpile_Yard_record_result(yard, 101, 4200);
+  // At hour 80, the laboratory reports 4.2 g/t.
+  stockpile_RevisionListOrProblem revised = stockpile_Yard_record_result(yard, 101, 80, 4200);
   if (revised.kind != stockpile_RevisionListOrProblem_ok) return refuse(&revised.failed);
 
   stockpile_Estimate feed = stockpile_Yard_mill_feed(yard, 24, 48);

@@ -218,7 +218,7 @@ export fn Yard.record_dig(edit self, id: DigId, time: Int, scoop: Scoop) -> Esti
 
 // Records a load's grade, in place of any earlier one. 2500 parts per billion is 2.5 g/t. It
 // returns the digs whose estimates changed, in the order that they were recorded.
-export fn Yard.record_result(edit self, load: LoadId, grade_ppb: Int) -> List<Revision>
+export fn Yard.record_result(edit self, load: LoadId, _time: Int, grade_ppb: Int) -> List<Revision>
     fails Problem {
   claim if fails { identical(self, old self) }
   claim succeeds == ((old @tipped).has(load) and 0 <= grade_ppb <= 1_000_000_000)
@@ -234,7 +234,8 @@ export fn Yard.record_result(edit self, load: LoadId, grade_ppb: Int) -> List<Re
 
 // Makes a load untested again, as when its sample turns out to have been mislabeled. It returns
 // the digs whose estimates changed.
-export fn Yard.withdraw_result(edit self, load: LoadId) -> List<Revision> fails Problem {
+export fn Yard.withdraw_result(edit self, load: LoadId, _time: Int) -> List<Revision>
+    fails Problem {
   claim if fails { identical(self, old self) }
   claim succeeds == (old @tipped).has(load)
   claim if succeeds { not @grades.has(load) }

@@ -89,7 +89,7 @@ fn dug_yard() -> Yard {
 
 test "a result revises the digs and the pile that contain its load, and no others" {
   var yard = dug_yard()
-  expect yard.record_result(1, 2000) == [
+  expect yard.record_result(1, 400, 2000) == [
     Revision {
       dig: 2,
       time: 200,
@@ -116,14 +116,14 @@ test "revisions come in the order of recording, and not of the digs' numbers or 
     _ = yard.record_dig(id, time, from_the_middle(2))
   }
 
-  expect yard.record_result(2, 500).map(revision => revision.dig) == [5, -3, 9, 2]
-  expect yard.withdraw_result(2).map(revision => revision.time) == [200, 300, 100, 200]
+  expect yard.record_result(2, 400, 500).map(revision => revision.dig) == [5, -3, 9, 2]
+  expect yard.withdraw_result(2, 500).map(revision => revision.time) == [200, 300, 100, 200]
 }
 
 test "a dig that cuts a load in several columns is revised once" {
   var yard = sample_yard()
   _ = yard.record_dig(1, 0, Scoop { ..from_the_middle(90), reach_mm: 2000 })
-  expect yard.record_result(2, 0) == [
+  expect yard.record_result(2, 400, 0) == [
     Revision {
       dig: 1,
       time: 0,
@@ -135,31 +135,32 @@ test "a dig that cuts a load in several columns is revised once" {
 
 test "a preview gives the gold of the layers that it would cut" {
   var yard = sample_yard()
-  expect yard.record_result(1, 2000).is_empty() and yard.record_result(2, 500).is_empty()
+  expect yard.record_result(1, 400, 2000).is_empty() and yard.record_result(2, 400, 500).is_empty()
   expect yard.preview_dig(from_the_middle(10)) == Estimate { tested_kg: 10, gold_ug: 5000 }
   expect yard.preview_dig(from_the_middle(13)) == Estimate { tested_kg: 13, gold_ug: 11_000 }
 }
 
 test "a second result replaces the first, and a repeat of it revises nothing" {
   var yard = dug_yard()
-  _ = yard.record_result(1, 2000)
-  expect yard.record_result(1, 3000).map(revision => revision.after.gold_ug) == [15_000, 21_000]
-  expect yard.record_result(1, 3000).is_empty()
+  _ = yard.record_result(1, 400, 2000)
+  expect yard.record_result(1, 500, 3000).map(revision => revision.after.gold_ug)
+    == [15_000, 21_000]
+  expect yard.record_result(1, 500, 3000).is_empty()
 }
 
 test "a load whose result is withdrawn is untested, and not barren" {
   var yard = dug_yard()
-  _ = yard.record_result(1, 2000)
-  expect yard.withdraw_result(1).map(revision => revision.dig) == [2, 3]
+  _ = yard.record_result(1, 400, 2000)
+  expect yard.withdraw_result(1, 500).map(revision => revision.dig) == [2, 3]
   expect yard.dig_estimate(3) == Estimate { untested_kg: 7 }
-  expect yard.withdraw_result(1).is_empty()
+  expect yard.withdraw_result(1, 500).is_empty()
 }
 
 test "a result needs a load that was tipped, and a possible grade" {
   var yard = dug_yard()
-  expect yard.record_result(9, 2000) fails :unknown_load
-  expect yard.withdraw_result(9) fails :unknown_load
-  expect yard.record_result(1, each(-1, max_grade_ppb + 1)) fails :bad_grade
+  expect yard.record_result(9, 400, 2000) fails :unknown_load
+  expect yard.withdraw_result(9, 500) fails :unknown_load
+  expect yard.record_result(1, 400, each(-1, max_grade_ppb + 1)) fails :bad_grade
   expect yard.dig_estimate(3) == Estimate { untested_kg: 7 }
 }
 
@@ -167,7 +168,7 @@ test "mill feed covers the digs from one time up to another, and follows the res
   var yard = dug_yard()
   expect yard.mill_feed(100, 300) == Estimate { untested_kg: 15 }
 
-  _ = yard.record_result(1, 2000)
+  _ = yard.record_result(1, 400, 2000)
   expect yard.mill_feed(100, 300) == Estimate { tested_kg: 5, untested_kg: 10, gold_ug: 10_000 }
   expect yard.mill_feed(101, 301) == Estimate { tested_kg: 12, untested_kg: 6, gold_ug: 24_000 }
   expect yard.mill_feed(200, 200) == Estimate {} and yard.mill_feed(300, 100) == Estimate {}
@@ -188,7 +189,7 @@ test "a load is divided between what remains and what was removed" {
 
 test "a dig remembers its origins" {
   var yard = dug_yard()
-  _ = yard.record_result(1, 2000)
+  _ = yard.record_result(1, 400, 2000)
   expect yard.dig_origins(2)
     == [Origin { load: 1, kg: 5, grade_ppb: 2000 }, Origin { load: 2, kg: 6, grade_ppb: none }]
   expect yard.dig_origins(9) fails :unknown_dig
@@ -204,7 +205,7 @@ test "a tip on a dug face leaves the layers below it as they were" {
 
 test "a core shows the layers from the ground up" {
   var yard = sample_yard()
-  _ = yard.record_result(1, 2000)
+  _ = yard.record_result(1, 400, 2000)
   expect yard.core(1, middle) == [
     Stratum { load: 1, kg: 20, grade_ppb: 2000, bottom_mm: 0.0, top_mm: 2000.0 },
     Stratum { load: 2, kg: 10, grade_ppb: none, bottom_mm: 2000.0, top_mm: 3000.0 },
@@ -222,7 +223,7 @@ test "a core's heights follow its own pile's cells and density" {
   corner = Point { x_mm: 0, y_mm: 0 }
   yard.record_tip(Tip { load: 5, pile: 3, at: corner, kg: 7200 })
   yard.record_tip(Tip { load: 4, pile: 3, at: corner, kg: 3600 })
-  _ = yard.record_result(4, 0)
+  _ = yard.record_result(4, 400, 0)
   expect yard.core(3, Point { x_mm: 1999, y_mm: 1999 }) == [
     Stratum { load: 5, kg: 7200, grade_ppb: none, bottom_mm: 0.0, top_mm: 1000.0 },
     Stratum { load: 4, kg: 3600, grade_ppb: 0, bottom_mm: 1000.0, top_mm: 1500.0 },

@@ -25,6 +25,9 @@ expect_unreadable() {
 
 printf 'tip 1 1\nfeed 0 1x\nfeed 0 99999999999999999999\nblast 1\n' | expect_unreadable
 
+# A result or a withdrawal needs its time.
+printf 'result 1 4200\nwithdraw 1\n' | expect_unreadable
+
 # A stray byte spoils a line wherever it is. That's any but white space, #, a sign or a digit.
 for code in $(seq 0 255); do
   case $code in 9 | 1[0-3] | 32 | 35 | 43 | 45 | 4[89] | 5[0-7]) continue ;; esac

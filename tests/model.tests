@@ -115,9 +115,9 @@ fn Model.dig(edit self, edit yard: Yard, id: Int, time: Int, scoop: Scoop) {
   @digs.push(Dug { id, time, ore })
 }
 
-fn Model.assay(edit self, edit yard: Yard, load: Int, grade: u16?) {
+fn Model.assay(edit self, edit yard: Yard, load: Int, time: Int, grade: u16?) {
   if not @tipped.has(load) {
-    expect yard.record_result(load, 1) fails :unknown_load
+    expect yard.record_result(load, time, 1) fails :unknown_load
     return
   }
 
@@ -133,9 +133,9 @@ fn Model.assay(edit self, edit yard: Yard, load: Int, grade: u16?) {
   }
 
   revisions = if grade is some(ppb) {
-    yard.record_result(load, ppb)
+    yard.record_result(load, time, ppb)
   } else {
-    yard.withdraw_result(load)
+    yard.withdraw_result(load, time)
   }
 
   expect revisions == changed
@@ -174,7 +174,7 @@ test "the yard agrees with a model that follows every kilogram" (steps: [Step; 3
   var yard = Yard(), model = Model {}
   for pile in 0..2 { yard.add_pile(pile, plan) }
 
-  for step in steps {
+  for at, step in steps {
     match step {
       :tip(load, place, kg) =>
         model.tip(edit yard, Tip { load, pile: place.pile, at: place.point(), kg: kg * 3 })
@@ -186,7 +186,7 @@ test "the yard agrees with a model that follows every kilogram" (steps: [Step; 3
           kg,
         })
       }
-      :assay(load, grade) => model.assay(edit yard, load, grade)
+      :assay(load, grade) => model.assay(edit yard, load, at, grade)
     }
 
     model.expect_same(yard)
@@ -212,7 +212,7 @@ test "no numbers from a caller can stop a call" (
   yard.record_tip(Tip { load: 1, pile: 1, at: Point { x_mm: 0, y_mm: 0 }, kg: 1000 })
   yard.record_tip(Tip { load: 2, pile: 1, at, kg }) catch _ {}
   _ = yard.record_dig(1, kg, Scoop { pile: 1, at, reach_mm, kg }) catch _ {}
-  _ = yard.record_result(1, grade) catch _ {}
+  _ = yard.record_result(1, kg, grade) catch _ {}
   _ = yard.core(1, at) catch _ {}
 
   balance = yard.load_balance(1)
@@ -242,7 +242,7 @@ test "the smallest and largest of everything is accepted, and adds up" {
   expect yard.pile_estimate(first) == Estimate {}
 
   // One load is pure gold.
-  expect yard.record_result(last, 1_000_000_000).map(revision => revision.dig) == [last]
+  expect yard.record_result(last, first, 1_000_000_000).map(revision => revision.dig) == [last]
   feed = yard.mill_feed(first, last)
   expect feed.untested_kg == kg and feed.gold_grams() == F64(kg) * 1000.0
   expect feed.grams_per_tonne() == 1e6

@@ -20,7 +20,7 @@ test "a small load on a heap's peak puts its gold on every side" {
   yard.add_pile(1, fine)
   yard.record_tip(Tip { load: 1, pile: 1, at: middle, kg: 80_000 })
   yard.record_tip(Tip { load: 2, pile: 1, at: middle, kg: 1500 })
-  _ = yard.record_result(2, 10_000)
+  _ = yard.record_result(2, 0, 10_000)
 
   // Each reach covers about a sixth of the heap, which has 15 g in all.
   (x_mm, y_mm) = each((4050, 2050), (4050, 6050), (2050, 4050), (6050, 4050))
@@ -34,7 +34,7 @@ test "a shallow dig of a level floor takes from both its halves" {
   for cell in 0..400 {
     at = Point { x_mm: cell % 20 * 100 + 50, y_mm: cell / 20 * 100 + 50 }
     yard.record_tip(Tip { load: cell, pile: 1, at, kg: 2 })
-    _ = yard.record_result(cell, if cell < 200 { 10_000 } else { 0 })
+    _ = yard.record_result(cell, 0, if cell < 200 { 10_000 } else { 0 })
   }
 
   scoop = Scoop { pile: 1, at: Point { x_mm: 1000, y_mm: 1000 }, reach_mm: 2000, kg: 150 }

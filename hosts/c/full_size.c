@@ -79,7 +79,8 @@ static int64_t run_day(stockpile_Yard *yard, int64_t day, int64_t digs) {
 
   int64_t first = (day - laboratory_days) * loads_per_day;
   for (int64_t load = first; first >= 0 && load < first + loads_per_day; load++) {
-    stockpile_RevisionListOrProblem revised = stockpile_Yard_record_result(yard, load, grade_of(load));
+    stockpile_RevisionListOrProblem revised =
+        stockpile_Yard_record_result(yard, load, day, grade_of(load));
     CHECK(revised.kind == stockpile_RevisionListOrProblem_ok);
     for (size_t i = 0; i < revised.ok.size; i++) {
       book(revised.ok.data[i].time, &revised.ok.data[i].before, -1);
@@ -147,7 +148,8 @@ static void test_the_limits(int64_t cell_mm, int64_t kg_per_m3, int64_t repose_d
 
   stockpile_Tip tip = {.load = 1, .pile = 1, .at = {far_mm, far_mm}, .kg = stockpile_max_load_kg};
   CHECK(stockpile_Yard_record_tip(&yard, &tip).kind == stockpile_NothingOrProblem_ok);
-  stockpile_RevisionListOrProblem revised = stockpile_Yard_record_result(&yard, 1, stockpile_max_grade_ppb);
+  stockpile_RevisionListOrProblem revised =
+      stockpile_Yard_record_result(&yard, 1, 0, stockpile_max_grade_ppb);
   CHECK(revised.kind == stockpile_RevisionListOrProblem_ok);
   stockpile_drop_RevisionList(&revised.ok);
 

@@ -92,11 +92,11 @@ static void run_dig(stockpile_Yard *yard, const int64_t *n) {
 }
 
 static void run_result(stockpile_Yard *yard, const int64_t *n) {
-  print_revisions(stockpile_Yard_record_result(yard, n[0], n[1]));
+  print_revisions(stockpile_Yard_record_result(yard, n[0], n[1], n[2]));
 }
 
 static void run_withdraw(stockpile_Yard *yard, const int64_t *n) {
-  print_revisions(stockpile_Yard_withdraw_result(yard, n[0]));
+  print_revisions(stockpile_Yard_withdraw_result(yard, n[0], n[1]));
 }
 
 static void run_stock(stockpile_Yard *yard, const int64_t *n) {
@@ -158,7 +158,7 @@ static const struct {
   void (*run)(stockpile_Yard *yard, const int64_t *numbers);
 } commands[] = {
     {"pile", 6, run_pile},       {"tip", 5, run_tip},       {"preview", 5, run_preview},
-    {"dig", 7, run_dig},         {"result", 2, run_result}, {"withdraw", 1, run_withdraw},
+    {"dig", 7, run_dig},         {"result", 3, run_result}, {"withdraw", 2, run_withdraw},
     {"stock", 1, run_stock},     {"feed", 2, run_feed},     {"balance", 1, run_balance},
     {"origins", 1, run_origins}, {"core", 3, run_core},
 };

@@ -57,7 +57,7 @@ int main(void) {
     stockpile_Tip tip = {.load = n, .pile = 1, .at = scoop.at, .kg = 90000};
     CHECK(stockpile_Yard_record_tip(&yard, &tip).kind == stockpile_NothingOrProblem_ok);
     CHECK(stockpile_Yard_record_dig(&yard, n, n, &scoop).kind == stockpile_EstimateOrProblem_ok);
-    stockpile_RevisionListOrProblem revised = stockpile_Yard_record_result(&yard, n, 100 * n);
+    stockpile_RevisionListOrProblem revised = stockpile_Yard_record_result(&yard, n, n, 100 * n);
     CHECK(revised.kind == stockpile_RevisionListOrProblem_ok);
     stockpile_drop_RevisionList(&revised.ok);
   }

@@ -12,8 +12,8 @@ tip 2 1 0 0 1000000001
 dig 1 0 1 0 0 0 400
 dig 2 0 1 0 0 -1 400
 dig 2 0 1 0 0 0 601
-result 1 -1
-result 2 2500
+result 1 0 -1
+result 2 0 2500
 origins 2
 
 stock 1

@@ -21,9 +21,9 @@ origins 1
 feed 24 48
 
 # Thursday: the first results revise Tuesday's feed.
-# result LOAD PARTS_PER_BILLION
-result 101 4200
-result 102 1100
+# result LOAD TIME PARTS_PER_BILLION
+result 101 80 4200
+result 102 80 1100
 feed 24 48
 
 # Which side of the pile is richer?
@@ -34,9 +34,9 @@ preview 1 14000 10000 2000 15000
 core 1 13500 10000
 
 # Friday: load 103 is barren, and load 102's sample was mislabeled.
-result 103 0
-# withdraw LOAD
-withdraw 102
+result 103 104 0
+# withdraw LOAD TIME
+withdraw 102 104
 feed 24 48
 # stock PILE
 stock 1
@@ -47,4 +47,4 @@ balance 102
 # Mistakes are refused.
 tip 101 1 10000 10000 90000
 dig 3 105 2 10000 10000 1000 50000
-result 999 2500
+result 999 105 2500
