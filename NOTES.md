@@ -12,6 +12,9 @@ None.
 5. The dig that I was shown in advance is the dig that I get.
 6. A report that's refused changes nothing, and one that I send twice isn't counted twice.
 7. A tip goes on top of the ore that's there, and a dig that's been recorded is never rewritten.
+8. A load's grade comes from the latest-issued report that I've had accepted for it, in whatever
+   order they arrived.
+9. Sending an accepted report again changes nothing, however much later I send it.
 
 ## Other rules
 - A load has one grade throughout, and a pile has one density and one angle of repose.
@@ -28,7 +31,8 @@ None.
   there. The plant can report it again with a longer reach.
 - All dug ore goes to the mill. Moving ore from one pile to another isn't recorded, and a tip or a
   dig can't be taken back.
-- A later result for a load replaces the earlier one. The same result again revises nothing.
+- A load's first result or withdrawal, or one with a later time, becomes its latest, even if it
+  revises nothing. An unknown load or a bad grade is refused before times are compared.
 - A result for a load that hasn't been tipped is refused, and has to be sent again after the tip.
 - Untested ore gets no guessed grade. Expected gold is that of the tested ore alone.
 - A grade of 0 means tested and barren. Ore that's all untested has no grade.

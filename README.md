@@ -87,12 +87,18 @@ int main(void) {
   between two pits can all go into one.
 - **An estimate** has `tested_kg`, `untested_kg` and the exact gold in the tested part. Read that with
   `stockpile_Estimate_gold_grams` or `stockpile_Estimate_grams_per_tonne`.
+- **A result or a withdrawal has the time at which the laboratory issued it,** which is compared only
+  with that load's latest. An earlier one is refused as `outdated_result`. With the same time, a
+  repeat is accepted and revises nothing, and anything else is `conflicting_result`.
+- **A report that's dated too late can only be corrected by a later one.** Until then the load's
+  rightly dated reports are all refused, so check a time before you send it.
 - **A bad number** gets a `Problem` back. dist/c/stockpile.h documents each call and its limits.
 - **Free** each list and message that you're given. Several threads may read a yard at once, but
   nothing else may use it while a call changes it.
 - **Running out of memory** aborts the process. To survive it, make every call in `stockpile_TRY`
   with one heap, from `stockpile_Yard_new` on. The yard is still lost, so replay into a new one.
-- **Nothing is saved.** After a restart, replay your journal in the same order.
+- **Nothing is saved.** After a restart, replay your journal in the same order. Keep every accepted
+  report in it, even a result that revised nothing.
 
 A year of 100,000 loads and 720,000 digs, each previewed first, takes about 25 seconds and 470 MB.
 That's with tips all over the piles. A load on a heap's peak leaves a layer on all of it, so a year

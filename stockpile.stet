@@ -53,6 +53,10 @@ pub type Problem =
   | duplicate_dig
   // This holds the kilograms that are in reach.
   | not_enough_ore(Int)
+  // The load has a result or a withdrawal that was issued later.
+  | outdated_result
+  // The load has one that was issued at the same time, and says something else.
+  | conflicting_result
 
 // Says what went wrong, for an operator or a log.
 export fn Problem.message(self) -> Text {
@@ -69,6 +73,8 @@ export fn Problem.message(self) -> Text {
     :duplicate_load => "that load has already been tipped"
     :duplicate_dig => "that dig has already been recorded"
     :not_enough_ore(kg) => "only {kg} kg is in reach"
+    :outdated_result => "that load has a later report from the laboratory"
+    :conflicting_result => "that load has a different report from the laboratory with the same time"
   }
 }
 
@@ -81,19 +87,22 @@ pub type Yard {
   tipped: Mix = Mix(),
   digs: Map<DigId, Dig> = Map(),
   grades: Grades = Map(),
+  // When the laboratory issued each load's latest report. With no grade, that was a withdrawal.
+  issued: Map<LoadId, Int> = Map(),
   digs_by_load: Map<LoadId, Set<DigId>> = Map(),
 }
   // Every load's kilograms are exactly divided between what remains and what was removed.
   claim every id: LoadId {
     @tipped.kg_of(id) == remaining_kg(@piles, id) + removed_kg(@digs, id)
   }
-  // Only a load that has been tipped has a grade.
-  claim every load, _ in @grades { @tipped.has(load) }
+  // Only a load that has been tipped has a report, and only one with a report has a grade.
+  claim every load, _ in @issued { @tipped.has(load) }
+  claim every load, _ in @grades { @issued.has(load) }
   // Only a tip adds a load, only the laboratory gives it a grade, and a dig is never rewritten.
   // These three are proved of each method, though the C header says that they aren't. So each call
   // also claims them for itself.
   claim every method except [record_tip] { identical(@tipped, old @tipped) }
-  claim every pub method except [record_result, withdraw_result] { identical(@grades, old @grades) }
+  claim every pub method except [record_result, withdraw_result] { @has_same_results(old self) }
   claim every method {
     every id, dig in old @digs { identical(@digs.get(id), dig) }
   }
@@ -130,7 +139,7 @@ export fn Yard.add_pile(edit self, id: PileId, plan: PileSpec) fails Problem {
   claim @only_changes_pile(old self, id)
   claim identical(@tipped, old @tipped)
     and identical(@digs, old @digs)
-    and identical(@grades, old @grades)
+    and @has_same_results(old self)
 
   if @piles.has(id) { fail :duplicate_pile }
   pad = Pad.of(plan) else fail :bad_pile_spec
@@ -155,7 +164,7 @@ export fn Yard.record_tip(edit self, tip: Tip) fails Problem {
   }
 
   claim @only_changes_pile(old self, tip.pile)
-  claim identical(@digs, old @digs) and identical(@grades, old @grades)
+  claim identical(@digs, old @digs) and @has_same_results(old self)
   claim every id: LoadId {
     id == tip.load or @tipped.kg_of(id) == (old @tipped).kg_of(id)
   }
@@ -187,7 +196,7 @@ export fn Yard.record_dig(edit self, id: DigId, time: Int, scoop: Scoop) -> Esti
   claim (fails :duplicate_dig) == (old @digs).has(id)
   claim if fails :not_enough_ore(kg) { @falls_short(scoop, kg) }
   claim @only_changes_pile(old self, scoop.pile)
-  claim identical(@tipped, old @tipped) and identical(@grades, old @grades)
+  claim identical(@tipped, old @tipped) and @has_same_results(old self)
   claim every earlier, dig in old @digs { identical(@digs.get(earlier), dig) }
   claim if succeeds {
     @piles[scoop.pile].is_dug_from((old @piles)[scoop.pile], scoop.at, scoop.reach_mm)
@@ -216,35 +225,51 @@ export fn Yard.record_dig(edit self, id: DigId, time: Int, scoop: Scoop) -> Esti
   found
 }
 
-// Records a load's grade, in place of any earlier one. 2500 parts per billion is 2.5 g/t. It
-// returns the digs whose estimates changed, in the order that they were recorded.
-export fn Yard.record_result(edit self, load: LoadId, _time: Int, grade_ppb: Int) -> List<Revision>
+// Records a load's grade, in place of any that was issued earlier. 2500 parts per billion is
+// 2.5 g/t. It returns the digs whose estimates changed, in the order that they were recorded.
+//
+// `time` is when the laboratory issued the result, and is only compared with that of the load's
+// latest result or withdrawal. An earlier one is refused, and so is the same one unless this is a
+// repeat, which is accepted and changes nothing.
+export fn Yard.record_result(edit self, load: LoadId, time: Int, grade_ppb: Int) -> List<Revision>
     fails Problem {
+  spec is_valid = (old @tipped).has(load) and 0 <= grade_ppb <= 1_000_000_000
+  spec is_outdated = (old @issued).get(load) is some(latest) and time < latest
+  spec is_conflicting = (old @issued).get(load) == time
+    and not ((old @grades).get(load) is some(known) and known == grade_ppb)
+
   claim if fails { identical(self, old self) }
-  claim succeeds == ((old @tipped).has(load) and 0 <= grade_ppb <= 1_000_000_000)
+  claim succeeds == (is_valid and not is_outdated and not is_conflicting)
+  claim (fails :outdated_result) == (is_valid and is_outdated)
+  claim (fails :conflicting_result) == (is_valid and is_conflicting)
   claim if succeeds { @grades.get(load) is some(grade) and grade == grade_ppb }
+  claim if succeeds { @issued.get(load) == time }
   claim if succeeds {
     @only_regrades(old self, load) and @is_reported(old self, result)
   }
 
   if not @tipped.has(load) { fail :unknown_load }
   grade = Grade.of(grade_ppb) else fail :bad_grade
-  @regrade(load, grade)
+  @regrade(load, time, grade)
 }
 
 // Makes a load untested again, as when its sample turns out to have been mislabeled. It returns
-// the digs whose estimates changed.
-export fn Yard.withdraw_result(edit self, load: LoadId, _time: Int) -> List<Revision>
-    fails Problem {
+// the digs whose estimates changed. Its time is compared as a result's is.
+export fn Yard.withdraw_result(edit self, load: LoadId, time: Int) -> List<Revision> fails Problem {
+  spec is_outdated = (old @issued).get(load) is some(latest) and time < latest
+  spec is_conflicting = (old @issued).get(load) == time and (old @grades).has(load)
+
   claim if fails { identical(self, old self) }
-  claim succeeds == (old @tipped).has(load)
-  claim if succeeds { not @grades.has(load) }
+  claim succeeds == ((old @tipped).has(load) and not is_outdated and not is_conflicting)
+  claim (fails :outdated_result) == is_outdated
+  claim (fails :conflicting_result) == is_conflicting
+  claim if succeeds { not @grades.has(load) and @issued.get(load) == time }
   claim if succeeds {
     @only_regrades(old self, load) and @is_reported(old self, result)
   }
 
   if not @tipped.has(load) { fail :unknown_load }
-  @regrade(load, none)
+  @regrade(load, time, none)
 }
 
 // Returns what's known of the ore that's in a pile now.
@@ -361,6 +386,10 @@ spec fn Yard.only_changes_pile(self, earlier: Yard, pile: PileId) -> Bool {
   }
 }
 
+spec fn Yard.has_same_results(self, earlier: Yard) -> Bool {
+  identical(@grades, earlier.grades) and identical(@issued, earlier.issued)
+}
+
 spec fn Yard.can_dig(self, scoop: Scoop) -> Bool {
   @piles.get(scoop.pile) is some(pile)
     and pile.pad.has(scoop.at)
@@ -406,11 +435,20 @@ fn list_dig(edit index: Map<LoadId, Set<DigId>>, id: DigId, mix: Mix) {
   }
 }
 
-fn Yard.regrade(edit self, load: LoadId, grade: Grade?) -> List<Revision> {
+fn Yard.regrade(edit self, load: LoadId, time: Int, grade: Grade?) -> List<Revision> fails Problem {
   proved require @tipped.has(load)
-  claim @grades.get(load) == grade
-  claim @only_regrades(old self, load) and @is_reported(old self, result)
+  claim if fails { identical(self, old self) }
+  claim if succeeds { @grades.get(load) == grade and @issued.get(load) == time }
+  claim if succeeds {
+    @only_regrades(old self, load) and @is_reported(old self, result)
+  }
 
+  if @issued.get(load) is some(latest) {
+    if time < latest { fail :outdated_result }
+    if time == latest and grade != @grades.get(load) { fail :conflicting_result }
+  }
+
+  @issued[load] = time
   if @grades.get(load) == grade { return [] }
 
   ids = if @digs_by_load.get(load) is some(digs) { digs.keys() } else { List<DigId>() }
@@ -454,6 +492,7 @@ spec fn Yard.only_regrades(self, earlier: Yard, load: LoadId) -> Bool {
     and identical(@tipped, earlier.tipped)
     and identical(@digs, earlier.digs)
     and (every id: LoadId { id == load or @grades.get(id) == earlier.grades.get(id) })
+    and (every id: LoadId { id == load or @issued.get(id) == earlier.issued.get(id) })
     and every mix: Mix { mix.has(load) or same_estimate(mix, earlier.grades, @grades) }
 }
 

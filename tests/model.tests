@@ -15,7 +15,7 @@ type PileNumber = Int where 0 <= it < 2
 type LoadNumber = Int where 0 <= it < 6
 type Weight = Int where 1 <= it <= 60
 
-// These are few, so that digs often share a number or a time. Neither follows the order of
+// These are few, so that reports often share a number or a time. Neither follows the order of
 // recording.
 type DigNumber = Int where -8 <= it < 8
 type Time = Int where -2 <= it < 2
@@ -25,9 +25,10 @@ data Place { pile: PileNumber, x: u8, y: u8 }
 type Step =
   | tip(LoadNumber, Place, Weight)
   | dig(DigNumber, Time, Place, u8, Weight)
-  | assay(LoadNumber, u16?)
+  | assay(LoadNumber, Time, u16?)
 
 data Dug { id: Int, time: Int, ore: List<Int> }
+data Assay { load: Int, time: Int, grade: u16? }
 
 // A kilogram is written as the number of its load.
 type Model {
@@ -35,6 +36,7 @@ type Model {
   digs: List<Dug> = [],
   tipped: Map<Int, Int> = Map(),
   grades: Map<Int, Int> = Map(),
+  assays: List<Assay> = [],
 }
 
 fn Place.point(self) -> Point {
@@ -115,12 +117,32 @@ fn Model.dig(edit self, edit yard: Yard, id: Int, time: Int, scoop: Scoop) {
   @digs.push(Dug { id, time, ore })
 }
 
-fn Model.assay(edit self, edit yard: Yard, load: Int, time: Int, grade: u16?) {
+fn Assay.send(self, edit yard: Yard) -> List<Revision> {
+  if @grade is some(ppb) {
+    yard.record_result(@load, @time, ppb)
+  } else {
+    yard.withdraw_result(@load, @time)
+  }
+}
+
+fn Model.assay(edit self, edit yard: Yard, assay: Assay) {
+  Assay { load, time, grade } = assay
   if not @tipped.has(load) {
-    expect yard.record_result(load, time, 1) fails :unknown_load
+    expect assay.send(edit yard) fails :unknown_load
     return
   }
 
+  if @assays.any(other => other.load == load and other.time > time) {
+    expect assay.send(edit yard) fails :outdated_result
+    return
+  }
+
+  if @assays.any(other => other.load == load and other.time == time and other.grade != grade) {
+    expect assay.send(edit yard) fails :conflicting_result
+    return
+  }
+
+  @assays.push(assay)
   before = @digs.map(dug => @estimate(dug.ore))
   if grade is some(ppb) { @grades[load] = ppb } else { @grades.swap_remove(load) }
 
@@ -132,13 +154,7 @@ fn Model.assay(edit self, edit yard: Yard, load: Int, time: Int, grade: u16?) {
     }
   }
 
-  revisions = if grade is some(ppb) {
-    yard.record_result(load, time, ppb)
-  } else {
-    yard.withdraw_result(load, time)
-  }
-
-  expect revisions == changed
+  expect assay.send(edit yard) == changed
 }
 
 fn Model.expect_same(self, yard: Yard) {
@@ -174,7 +190,7 @@ test "the yard agrees with a model that follows every kilogram" (steps: [Step; 3
   var yard = Yard(), model = Model {}
   for pile in 0..2 { yard.add_pile(pile, plan) }
 
-  for at, step in steps {
+  for step in steps {
     match step {
       :tip(load, place, kg) =>
         model.tip(edit yard, Tip { load, pile: place.pile, at: place.point(), kg: kg * 3 })
@@ -186,7 +202,7 @@ test "the yard agrees with a model that follows every kilogram" (steps: [Step; 3
           kg,
         })
       }
-      :assay(load, grade) => model.assay(edit yard, load, at, grade)
+      :assay(load, time, grade) => model.assay(edit yard, Assay { load, time, grade })
     }
 
     model.expect_same(yard)

@@ -26,22 +26,8 @@ fn dug_yard() -> Yard {
   yard
 }
 
-test "an old result that's sent again doesn't undo its correction" {
-  var yard = dug_yard()
-  expect yard.record_result(1, 10, 4200).map(revision => revision.after.gold_grams()) == [75.6]
-  expect yard.record_result(1, 20, 2100).map(revision => revision.after.gold_grams()) == [37.8]
-  _ = yard.record_result(1, 10, 4200) catch _ {}
-  expect yard.mill_feed(0, 10).gold_grams() == 37.8
-  expect yard.pile_estimate(1) == Estimate { tested_kg: 72_000, gold_ug: 151_200_000 }
-}
-
-// These are few, so that reports often share a load, a time or a grade.
-type LoadNumber = Int where 1 <= it <= 2
-type Time = Int where -2 <= it <= 2
-type Richness = Int where 0 <= it <= 2
-
 // One with no grade is a withdrawal.
-data LabReport { load: LoadNumber, time: Time, grade: Richness? }
+data LabReport { load: Int, time: Int, grade: Int? }
 
 fn LabReport.is_accepted_by(self, edit yard: Yard) -> Bool {
   _ = {
@@ -57,14 +43,83 @@ fn LabReport.is_accepted_by(self, edit yard: Yard) -> Bool {
   true
 }
 
+test "an old result that's sent again doesn't undo its correction" {
+  var yard = dug_yard()
+  expect yard.record_result(1, 10, 4200).map(revision => revision.after.gold_grams()) == [75.6]
+  expect yard.record_result(1, 20, 2100).map(revision => revision.after.gold_grams()) == [37.8]
+  expect yard.record_result(1, 10, 4200) fails :outdated_result
+  expect yard.record_result(1, 20, 2100).is_empty()
+  expect yard.mill_feed(0, 10).gold_grams() == 37.8
+  expect yard.pile_estimate(1) == Estimate { tested_kg: 72_000, gold_ug: 151_200_000 }
+}
+
+test "a result, its withdrawal and a new result end the same in any order" {
+  reports = [
+    LabReport { load: 1, time: 10, grade: 4200 },
+    LabReport { load: 1, time: 20, grade: none },
+    LabReport { load: 1, time: 30, grade: 3000 },
+  ]
+
+  order = each([0, 1, 2], [0, 2, 1], [1, 0, 2], [1, 2, 0], [2, 0, 1], [2, 1, 0])
+  var yard = dug_yard()
+  for _ in 0..2 {
+    for at in order { _ = reports[at].is_accepted_by(edit yard) }
+    expect yard.dig_estimate(1) == Estimate { tested_kg: 18_000, gold_ug: 54_000_000 }
+  }
+}
+
+test "a withdrawal that arrives before its result still withdraws it" {
+  var yard = dug_yard()
+  expect yard.withdraw_result(1, 20).is_empty()
+  expect yard.record_result(1, 10, 4200) fails :outdated_result
+  expect yard.record_result(1, 20, 0) fails :conflicting_result
+  expect yard.dig_estimate(1) == Estimate { untested_kg: 18_000 }
+}
+
+test "a result that revises nothing still becomes the latest" {
+  var yard = dug_yard()
+  _ = yard.record_result(1, 10, 4200)
+  expect yard.record_result(1, 30, 4200).is_empty()
+  expect yard.record_result(1, 20, 2100) fails :outdated_result
+  expect yard.record_result(1, 30, 4300) fails :conflicting_result
+  expect yard.withdraw_result(1, 30) fails :conflicting_result
+  expect yard.record_result(1, 20, -1) fails :bad_grade
+  expect yard.dig_estimate(1).gold_grams() == 75.6
+}
+
+test "a refused result leaves no time behind, and each load has its own" {
+  var yard = dug_yard()
+  expect yard.record_result(1, 99, -1) fails :bad_grade
+  expect yard.record_result(2, 99, 4200) fails :unknown_load
+  expect yard.record_result(1, -5, 4200).map(revision => revision.dig) == [1]
+
+  yard.record_tip(Tip { load: 2, pile: 1, at: Point { x_mm: 30_000, y_mm: 10_000 }, kg: 1000 })
+  expect yard.record_result(2, -9, 1000).is_empty()
+}
+
+test "a time can be any whole number, and only a later one corrects it" {
+  (first, last) = (Int.min_value(), Int.max_value())
+  var yard = dug_yard()
+  expect yard.record_result(1, first, 4200).size == 1
+  expect yard.record_result(1, last, 2100).size == 1
+  expect yard.withdraw_result(1, each(first, last - 1)) fails :outdated_result
+  expect yard.withdraw_result(1, last) fails :conflicting_result
+}
+
+// These are few, so that reports often share a load, a time or a grade.
+type LoadNumber = Int where 1 <= it <= 2
+type Time = Int where -2 <= it <= 2
+type Richness = Int where 0 <= it <= 2
+
 test "a load has the grade that was issued last, however its reports arrive" (
-  reports: [LabReport; 12],
+  reports: [(LoadNumber, Time, Richness?); 12],
 ) {
   var yard = dug_yard(), accepted = List<LabReport>()
   yard.record_tip(Tip { ..first_tip, load: 2 })
 
-  for report in reports {
-    is_newest = accepted.all(other => other.load != report.load or other.time < report.time)
+  for (load, time, grade) in reports {
+    report = LabReport { load, time, grade }
+    is_newest = accepted.all(other => other.load != load or other.time < time)
     if report.is_accepted_by(edit yard) { accepted.push(report) } else { expect not is_newest }
 
     // Any of them may be sent again, at any point.

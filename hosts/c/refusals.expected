@@ -1,6 +1,7 @@
 pile 1: ok
 tip 1: ok
 dig 1: no tested ore, 400 kg untested
+withdraw 1: digs revised: 0
 pile 1: refused: that pile already exists
 pile 2: refused: the pile's size, density or angle of repose is out of range
 tip 1: refused: that load has already been tipped
@@ -12,6 +13,8 @@ dig 2: refused: the reach is negative
 dig 2: refused: only 600 kg is in reach
 result 1: refused: the grade is negative, or richer than pure gold
 result 2: refused: no such load has been tipped
+result 1: refused: that load has a later report from the laboratory
+result 1: refused: that load has a different report from the laboratory with the same time
 origins 2: refused: no such dig has been recorded
 stock 1: no tested ore, 600 kg untested
 feed 0: no tested ore, 400 kg untested

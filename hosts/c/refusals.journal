@@ -2,6 +2,7 @@
 pile 1 1 1 1000 1800 37
 tip 1 1 0 0 1000
 dig 1 0 1 0 0 0 400
+withdraw 1 20
 
 pile 1 1 1 1000 1800 37
 pile 2 1 1 1000 1800 90
@@ -14,6 +15,8 @@ dig 2 0 1 0 0 -1 400
 dig 2 0 1 0 0 0 601
 result 1 0 -1
 result 2 0 2500
+result 1 10 2500
+result 1 20 2500
 origins 2
 
 stock 1
