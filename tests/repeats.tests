@@ -133,3 +133,15 @@ test "a load has the grade that was issued last, however its reports arrive" (
     }
   }
 }
+
+test "another truck with a used number isn't called a repeat" {
+  var yard = dug_yard()
+  other = Tip { ..first_tip, at: Point { x_mm: 20_000, y_mm: 10_000 }, kg: 85_000 }
+  expect yard.record_tip(other) fails problem and problem != :duplicate_load
+}
+
+test "another dig with a used number isn't called a repeat" {
+  var yard = dug_yard()
+  expect yard.record_dig(1, 6, Scoop { ..first_scoop, kg: 9000 }) fails problem
+    and problem != :duplicate_dig
+}
