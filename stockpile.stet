@@ -78,13 +78,13 @@ export fn Problem.message(self) -> Text {
   }
 }
 
-type Dig { time: Int, mix: Mix }
+type Dig { time: Int, scoop: Scoop, mix: Mix }
 
 // A plant's piles, and everything that has been tipped on them or dug from them. No estimate is
 // stored, so none can be out of date.
 pub type Yard {
   piles: Map<PileId, Pile> = Map(),
-  tipped: Mix = Mix(),
+  tips: Map<LoadId, Tip> = Map(),
   digs: Map<DigId, Dig> = Map(),
   grades: Grades = Map(),
   // When the laboratory issued each load's latest report. With no grade, that was a withdrawal.
@@ -93,15 +93,15 @@ pub type Yard {
 }
   // Every load's kilograms are exactly divided between what remains and what was removed.
   claim every id: LoadId {
-    @tipped.kg_of(id) == remaining_kg(@piles, id) + removed_kg(@digs, id)
+    tipped_kg(@tips, id) == remaining_kg(@piles, id) + removed_kg(@digs, id)
   }
   // Only a load that has been tipped has a report, and only one with a report has a grade.
-  claim every load, _ in @issued { @tipped.has(load) }
+  claim every load, _ in @issued { @tips.has(load) }
   claim every load, _ in @grades { @issued.has(load) }
   // Only a tip adds a load, only the laboratory gives it a grade, and a dig is never rewritten.
   // These three are proved of each method, though the C header says that they aren't. So each call
   // also claims them for itself.
-  claim every method except [record_tip] { identical(@tipped, old @tipped) }
+  claim every method except [record_tip] { identical(@tips, old @tips) }
   claim every pub method except [record_result, withdraw_result] { @has_same_results(old self) }
   claim every method {
     every id, dig in old @digs { identical(@digs.get(id), dig) }
@@ -114,6 +114,10 @@ pub type Yard {
 
 spec fn listed(index: Map<LoadId, Set<DigId>>, load: LoadId) -> [DigId] {
   if index.get(load) is some(digs) { digs.keys() } else { [] }
+}
+
+spec fn tipped_kg(tips: Map<LoadId, Tip>, id: LoadId) -> Int {
+  if tips.get(id) is some(tip) { tip.kg } else { 0 }
 }
 
 // This counts the layers themselves, and not the totals that the piles keep.
@@ -137,9 +141,7 @@ export fn Yard.add_pile(edit self, id: PileId, plan: PileSpec) fails Problem {
   }
 
   claim @only_changes_pile(old self, id)
-  claim identical(@tipped, old @tipped)
-    and identical(@digs, old @digs)
-    and @has_same_results(old self)
+  claim identical(@tips, old @tips) and identical(@digs, old @digs) and @has_same_results(old self)
 
   if @piles.has(id) { fail :duplicate_pile }
   pad = Pad.of(plan) else fail :bad_pile_spec
@@ -150,32 +152,27 @@ export fn Yard.add_pile(edit self, id: PileId, plan: PileSpec) fails Problem {
 export fn Yard.record_tip(edit self, tip: Tip) fails Problem {
   claim if fails { identical(self, old self) }
   claim succeeds
-    == (not (old @tipped).has(tip.load)
+    == (not (old @tips).has(tip.load)
       and 1 <= tip.kg <= 1_000_000_000
       and (old @piles).get(tip.pile) is some(pile)
       and pile.pad.has(tip.at))
-  claim (fails :duplicate_load) == (old @tipped).has(tip.load)
-  claim if succeeds {
-    @tipped.kg_of(tip.load) == tip.kg and not @grades.has(tip.load)
-  }
-
+  claim (fails :duplicate_load) == (old @tips).has(tip.load)
+  claim if succeeds { @tips.get(tip.load) == tip and not @grades.has(tip.load) }
   claim if succeeds {
     @piles[tip.pile].is_topped_with((old @piles)[tip.pile], tip.load)
   }
 
   claim @only_changes_pile(old self, tip.pile)
   claim identical(@digs, old @digs) and @has_same_results(old self)
-  claim every id: LoadId {
-    id == tip.load or @tipped.kg_of(id) == (old @tipped).kg_of(id)
-  }
+  claim every id: LoadId { id == tip.load or @tips.get(id) == (old @tips).get(id) }
 
-  if @tipped.has(tip.load) { fail :duplicate_load }
+  if @tips.has(tip.load) { fail :duplicate_load }
   edit pile = @piles.get(tip.pile) else fail :unknown_pile
   if not pile.pad.has(tip.at) { fail :off_the_pile }
   if not 1 <= tip.kg <= max_load_kg { fail :bad_weight }
 
   pile.tip(tip.load, tip.at, tip.kg)
-  @tipped.add(tip.load, tip.kg)
+  @tips[tip.load] = tip
 }
 
 // Returns what a dig would contain if it were made now.
@@ -196,7 +193,7 @@ export fn Yard.record_dig(edit self, id: DigId, time: Int, scoop: Scoop) -> Esti
   claim (fails :duplicate_dig) == (old @digs).has(id)
   claim if fails :not_enough_ore(kg) { @falls_short(scoop, kg) }
   claim @only_changes_pile(old self, scoop.pile)
-  claim identical(@tipped, old @tipped) and @has_same_results(old self)
+  claim identical(@tips, old @tips) and @has_same_results(old self)
   claim every earlier, dig in old @digs { identical(@digs.get(earlier), dig) }
   claim if succeeds {
     @piles[scoop.pile].is_dug_from((old @piles)[scoop.pile], scoop.at, scoop.reach_mm)
@@ -207,7 +204,7 @@ export fn Yard.record_dig(edit self, id: DigId, time: Int, scoop: Scoop) -> Esti
   }
 
   claim if succeeds {
-    @digs.has(id) and @digs[id].time == time and @digs[id].mix.total_kg() == scoop.kg
+    @has_dig(id, time, scoop) and @digs[id].mix.total_kg() == scoop.kg
   }
 
   // The digs are kept in the order that they were recorded, whatever their numbers and times.
@@ -221,7 +218,7 @@ export fn Yard.record_dig(edit self, id: DigId, time: Int, scoop: Scoop) -> Esti
   mix = @piles[scoop.pile].dig(scoop.at, scoop.reach_mm, scoop.kg)
   found = estimate(mix, @grades)
   list_dig(edit @digs_by_load, id, mix)
-  @digs[id] = Dig { time, mix }
+  @digs[id] = Dig { time, scoop, mix }
   found
 }
 
@@ -233,7 +230,7 @@ export fn Yard.record_dig(edit self, id: DigId, time: Int, scoop: Scoop) -> Esti
 // repeat, which is accepted and changes nothing.
 export fn Yard.record_result(edit self, load: LoadId, time: Int, grade_ppb: Int) -> List<Revision>
     fails Problem {
-  spec is_valid = (old @tipped).has(load) and 0 <= grade_ppb <= 1_000_000_000
+  spec is_valid = (old @tips).has(load) and 0 <= grade_ppb <= 1_000_000_000
   spec is_outdated = (old @issued).get(load) is some(latest) and time < latest
   spec is_conflicting = (old @issued).get(load) == time
     and not ((old @grades).get(load) is some(known) and known == grade_ppb)
@@ -248,7 +245,7 @@ export fn Yard.record_result(edit self, load: LoadId, time: Int, grade_ppb: Int)
     @only_regrades(old self, load) and @is_reported(old self, result)
   }
 
-  if not @tipped.has(load) { fail :unknown_load }
+  if not @tips.has(load) { fail :unknown_load }
   grade = Grade.of(grade_ppb) else fail :bad_grade
   @regrade(load, time, grade)
 }
@@ -260,7 +257,7 @@ export fn Yard.withdraw_result(edit self, load: LoadId, time: Int) -> List<Revis
   spec is_conflicting = (old @issued).get(load) == time and (old @grades).has(load)
 
   claim if fails { identical(self, old self) }
-  claim succeeds == ((old @tipped).has(load) and not is_outdated and not is_conflicting)
+  claim succeeds == ((old @tips).has(load) and not is_outdated and not is_conflicting)
   claim (fails :outdated_result) == is_outdated
   claim (fails :conflicting_result) == is_conflicting
   claim if succeeds { not @grades.has(load) and @issued.get(load) == time }
@@ -268,7 +265,7 @@ export fn Yard.withdraw_result(edit self, load: LoadId, time: Int) -> List<Revis
     @only_regrades(old self, load) and @is_reported(old self, result)
   }
 
-  if not @tipped.has(load) { fail :unknown_load }
+  if not @tips.has(load) { fail :unknown_load }
   @regrade(load, time, none)
 }
 
@@ -309,19 +306,18 @@ export fn Yard.mill_feed(self, from: Int, until: Int) -> Estimate {
 
 // Returns where a load's ore is now.
 export fn Yard.load_balance(self, load: LoadId) -> Balance fails Problem {
-  claim succeeds == @tipped.has(load)
+  claim succeeds == @tips.has(load)
   claim if succeeds {
-    result.tipped_kg == @tipped.kg_of(load)
+    result.tipped_kg == @tips[load].kg
       and result.remaining_kg == remaining_kg(@piles, load)
       and result.removed_kg == removed_kg(@digs, load)
   }
 
-  if not @tipped.has(load) { fail :unknown_load }
+  tip = @tips.get(load) else fail :unknown_load
   var remaining = 0
   for _, pile in @piles { remaining += pile.mix.kg_of(load) }
 
-  tipped_kg = @tipped.kg_of(load)
-  Balance { tipped_kg, remaining_kg: remaining, removed_kg: tipped_kg - remaining }
+  Balance { tipped_kg: tip.kg, remaining_kg: remaining, removed_kg: tip.kg - remaining }
 }
 
 // Returns the loads that a dig took ore from, in order of their numbers.
@@ -390,6 +386,10 @@ spec fn Yard.has_same_results(self, earlier: Yard) -> Bool {
   identical(@grades, earlier.grades) and identical(@issued, earlier.issued)
 }
 
+spec fn Yard.has_dig(self, id: DigId, time: Int, scoop: Scoop) -> Bool {
+  @digs.get(id) is some(dig) and dig.time == time and dig.scoop == scoop
+}
+
 spec fn Yard.can_dig(self, scoop: Scoop) -> Bool {
   @piles.get(scoop.pile) is some(pile)
     and pile.pad.has(scoop.at)
@@ -436,7 +436,7 @@ fn list_dig(edit index: Map<LoadId, Set<DigId>>, id: DigId, mix: Mix) {
 }
 
 fn Yard.regrade(edit self, load: LoadId, time: Int, grade: Grade?) -> List<Revision> fails Problem {
-  proved require @tipped.has(load)
+  proved require @tips.has(load)
   claim if fails { identical(self, old self) }
   claim if succeeds { @grades.get(load) == grade and @issued.get(load) == time }
   claim if succeeds {
@@ -489,7 +489,7 @@ fn Yard.regrade(edit self, load: LoadId, time: Int, grade: Grade?) -> List<Revis
 // contains the load.
 spec fn Yard.only_regrades(self, earlier: Yard, load: LoadId) -> Bool {
   identical(@piles, earlier.piles)
-    and identical(@tipped, earlier.tipped)
+    and identical(@tips, earlier.tips)
     and identical(@digs, earlier.digs)
     and (every id: LoadId { id == load or @grades.get(id) == earlier.grades.get(id) })
     and (every id: LoadId { id == load or @issued.get(id) == earlier.issued.get(id) })
