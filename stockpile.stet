@@ -135,7 +135,7 @@ export fn Yard.new() -> Yard { Yard {} }
 export fn Yard.add_pile(edit self, id: PileId, plan: PileSpec) fails Problem {
   claim if fails { identical(self, old self) }
   claim succeeds == (not (old @piles).has(id) and plan.is_within_limits())
-  claim (fails :duplicate_pile) == (old @piles).has(id)
+  claim (fails :duplicate_pile) == (old self).has_pile(id, plan)
   claim if succeeds {
     @piles.get(id) is some(pile) and pile.pad.plan == plan and pile.is_bare()
   }
@@ -156,7 +156,7 @@ export fn Yard.record_tip(edit self, tip: Tip) fails Problem {
       and 1 <= tip.kg <= 1_000_000_000
       and (old @piles).get(tip.pile) is some(pile)
       and pile.pad.has(tip.at))
-  claim (fails :duplicate_load) == (old @tips).has(tip.load)
+  claim (fails :duplicate_load) == ((old @tips).get(tip.load) == tip)
   claim if succeeds { @tips.get(tip.load) == tip and not @grades.has(tip.load) }
   claim if succeeds {
     @piles[tip.pile].is_topped_with((old @piles)[tip.pile], tip.load)
@@ -190,7 +190,7 @@ export fn Yard.preview_dig(self, scoop: Scoop) -> Estimate fails Problem {
 export fn Yard.record_dig(edit self, id: DigId, time: Int, scoop: Scoop) -> Estimate fails Problem {
   claim if fails { identical(self, old self) }
   claim succeeds == (not (old @digs).has(id) and (old self).can_dig(scoop))
-  claim (fails :duplicate_dig) == (old @digs).has(id)
+  claim (fails :duplicate_dig) == (old self).has_dig(id, time, scoop)
   claim if fails :not_enough_ore(kg) { @falls_short(scoop, kg) }
   claim @only_changes_pile(old self, scoop.pile)
   claim identical(@tips, old @tips) and @has_same_results(old self)
@@ -384,6 +384,10 @@ spec fn Yard.only_changes_pile(self, earlier: Yard, pile: PileId) -> Bool {
 
 spec fn Yard.has_same_results(self, earlier: Yard) -> Bool {
   identical(@grades, earlier.grades) and identical(@issued, earlier.issued)
+}
+
+spec fn Yard.has_pile(self, id: PileId, plan: PileSpec) -> Bool {
+  @piles.get(id) is some(pile) and pile.pad.plan == plan
 }
 
 spec fn Yard.has_dig(self, id: DigId, time: Int, scoop: Scoop) -> Bool {
