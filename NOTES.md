@@ -15,6 +15,7 @@ None.
 8. A load's grade comes from the latest-issued report that I've had accepted for it, in whatever
    order they arrived.
 9. Sending an accepted report again changes nothing, however much later I send it.
+10. A pile, tip or dig is called a duplicate only if exactly that report is already on record.
 
 ## Other rules
 - A load has one grade throughout, and a pile has one density and one angle of repose.

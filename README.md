@@ -87,6 +87,10 @@ int main(void) {
   between two pits can all go into one.
 - **An estimate** has `tested_kg`, `untested_kg` and the exact gold in the tested part. Read that with
   `stockpile_Estimate_gold_grams` or `stockpile_Estimate_grams_per_tonne`.
+- **Send a report again** if you aren't sure that it arrived. A used number is refused before
+  anything else is checked. It's `duplicate_pile`, `duplicate_load` or `duplicate_dig` if the report
+  is exactly the one that was accepted, and you can ignore that. Otherwise it's `conflicting_pile`,
+  `conflicting_load` or `conflicting_dig`. That report isn't on record, so have someone look at it.
 - **A result or a withdrawal has the time at which the laboratory issued it,** which is compared only
   with that load's latest. An earlier one is refused as `outdated_result`. With the same time, a
   repeat is accepted and revises nothing, and anything else is `conflicting_result`.
@@ -129,8 +133,8 @@ compiler, and on a caller that keeps the header's rules.
   changes a grade.
 - `dig_origins` lists just the loads in a dig, once each and in order. `core` lists just the layers
   of the cell that the point is on. Both give the right weights, and the grades as of now.
-- A refused call changes nothing, and no pile, load or dig is recorded twice. A report is refused
-  as a duplicate just when its number has been used.
+- A refused call changes nothing, and no pile, load or dig is recorded twice. One whose number
+  has been used is called a duplicate if it's exactly the report on record, and conflicting if not.
 - A valid pile, tip, dig or result is always accepted. For a dig, that counts the ore on every cell
   in reach, and `not_enough_ore` gives that count.
 

@@ -48,6 +48,7 @@ pub type Problem =
   | unknown_pile
   | unknown_load
   | unknown_dig
+  // Each of these three is exactly a report that was accepted before, and is safe to ignore.
   | duplicate_pile
   | duplicate_load
   | duplicate_dig
@@ -57,6 +58,10 @@ pub type Problem =
   | outdated_result
   // The load has one that was issued at the same time, and says something else.
   | conflicting_result
+  // Each of these three has a number that was used for something different, and isn't on record.
+  | conflicting_pile
+  | conflicting_load
+  | conflicting_dig
 
 // Says what went wrong, for an operator or a log.
 export fn Problem.message(self) -> Text {
@@ -75,6 +80,9 @@ export fn Problem.message(self) -> Text {
     :not_enough_ore(kg) => "only {kg} kg is in reach"
     :outdated_result => "that load has a later report from the laboratory"
     :conflicting_result => "that load has a different report from the laboratory with the same time"
+    :conflicting_pile => "that number was used for a different pile"
+    :conflicting_load => "that number was used for a different load"
+    :conflicting_dig => "that number was used for a different dig"
   }
 }
 
@@ -136,6 +144,7 @@ export fn Yard.add_pile(edit self, id: PileId, plan: PileSpec) fails Problem {
   claim if fails { identical(self, old self) }
   claim succeeds == (not (old @piles).has(id) and plan.is_within_limits())
   claim (fails :duplicate_pile) == (old self).has_pile(id, plan)
+  claim (fails :conflicting_pile) == ((old @piles).has(id) and not (old self).has_pile(id, plan))
   claim if succeeds {
     @piles.get(id) is some(pile) and pile.pad.plan == plan and pile.is_bare()
   }
@@ -143,7 +152,10 @@ export fn Yard.add_pile(edit self, id: PileId, plan: PileSpec) fails Problem {
   claim @only_changes_pile(old self, id)
   claim identical(@tips, old @tips) and identical(@digs, old @digs) and @has_same_results(old self)
 
-  if @piles.has(id) { fail :duplicate_pile }
+  if @piles.get(id) is some(known) {
+    fail if known.pad.plan == plan { :duplicate_pile } else { :conflicting_pile }
+  }
+
   pad = Pad.of(plan) else fail :bad_pile_spec
   @piles[id] = Pile(pad)
 }
@@ -157,6 +169,7 @@ export fn Yard.record_tip(edit self, tip: Tip) fails Problem {
       and (old @piles).get(tip.pile) is some(pile)
       and pile.pad.has(tip.at))
   claim (fails :duplicate_load) == ((old @tips).get(tip.load) == tip)
+  claim (fails :conflicting_load) == ((old @tips).get(tip.load) is some(known) and known != tip)
   claim if succeeds { @tips.get(tip.load) == tip and not @grades.has(tip.load) }
   claim if succeeds {
     @piles[tip.pile].is_topped_with((old @piles)[tip.pile], tip.load)
@@ -166,7 +179,10 @@ export fn Yard.record_tip(edit self, tip: Tip) fails Problem {
   claim identical(@digs, old @digs) and @has_same_results(old self)
   claim every id: LoadId { id == tip.load or @tips.get(id) == (old @tips).get(id) }
 
-  if @tips.has(tip.load) { fail :duplicate_load }
+  if @tips.get(tip.load) is some(known) {
+    fail if known == tip { :duplicate_load } else { :conflicting_load }
+  }
+
   edit pile = @piles.get(tip.pile) else fail :unknown_pile
   if not pile.pad.has(tip.at) { fail :off_the_pile }
   if not 1 <= tip.kg <= max_load_kg { fail :bad_weight }
@@ -191,6 +207,8 @@ export fn Yard.record_dig(edit self, id: DigId, time: Int, scoop: Scoop) -> Esti
   claim if fails { identical(self, old self) }
   claim succeeds == (not (old @digs).has(id) and (old self).can_dig(scoop))
   claim (fails :duplicate_dig) == (old self).has_dig(id, time, scoop)
+  claim (fails :conflicting_dig)
+    == ((old @digs).has(id) and not (old self).has_dig(id, time, scoop))
   claim if fails :not_enough_ore(kg) { @falls_short(scoop, kg) }
   claim @only_changes_pile(old self, scoop.pile)
   claim identical(@tips, old @tips) and @has_same_results(old self)
@@ -212,7 +230,10 @@ export fn Yard.record_dig(edit self, id: DigId, time: Int, scoop: Scoop) -> Esti
   claim if succeeds { result.describes(@digs[id].mix, @grades) }
   claim if succeeds { (old self).preview_dig(scoop) == result }
 
-  if @digs.has(id) { fail :duplicate_dig }
+  if @digs.get(id) is some(known) {
+    fail if known.time == time and known.scoop == scoop { :duplicate_dig } else { :conflicting_dig }
+  }
+
   @check(scoop)
 
   mix = @piles[scoop.pile].dig(scoop.at, scoop.reach_mm, scoop.kg)

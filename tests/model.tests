@@ -2,6 +2,7 @@
 // caller can see. The model takes nothing from the yard. It has `spread` shape each tip over the
 // model's own heights, since ore/spread.tests has another model for that.
 
+import sim
 import /ore/column { Column }
 import /ore/estimate { Estimate }
 import /ore/pad { Pad, PileSpec, Point }
@@ -27,14 +28,14 @@ type Step =
   | dig(DigNumber, Time, Place, u8, Weight)
   | assay(LoadNumber, Time, u16?)
 
-data Dug { id: Int, time: Int, ore: List<Int> }
+data Dug { id: Int, time: Int, scoop: Scoop, ore: List<Int> }
 data Assay { load: Int, time: Int, grade: u16? }
 
 // A kilogram is written as the number of its load.
 type Model {
   columns: List<List<List<Int>>> = List.filled(2, List.filled(12, List<Int>())),
   digs: List<Dug> = [],
-  tipped: Map<Int, Int> = Map(),
+  tips: Map<Int, Tip> = Map(),
   grades: Map<Int, Int> = Map(),
   assays: List<Assay> = [],
 }
@@ -64,13 +65,14 @@ fn Model.fed(self, from: Int, until: Int) -> List<Int> {
 }
 
 fn Model.tip(edit self, edit yard: Yard, tip: Tip) {
-  if @tipped.has(tip.load) {
-    expect yard.record_tip(tip) fails :duplicate_load
+  if @tips.get(tip.load) is some(first) {
+    expect yard.record_tip(tip) fails problem
+      and problem == if tip == first { :duplicate_load } else { :conflicting_load }
     return
   }
 
   yard.record_tip(tip)
-  @tipped[tip.load] = tip.kg
+  @tips[tip.load] = tip
   ground = @columns[tip.pile].map(ore => {
     var column = Column()
     if not ore.is_empty() { column.add_layer(0, ore.size) }
@@ -84,8 +86,10 @@ fn Model.tip(edit self, edit yard: Yard, tip: Tip) {
 }
 
 fn Model.dig(edit self, edit yard: Yard, id: Int, time: Int, scoop: Scoop) {
-  if @digs.any(dug => dug.id == id) {
-    expect yard.record_dig(id, time, scoop) fails :duplicate_dig
+  if @digs.first_where(dug => dug.id == id) is some(first) {
+    is_repeat = (time, scoop) == (first.time, first.scoop)
+    expect yard.record_dig(id, time, scoop) fails problem
+      and problem == if is_repeat { :duplicate_dig } else { :conflicting_dig }
     return
   }
 
@@ -114,7 +118,7 @@ fn Model.dig(edit self, edit yard: Yard, id: Int, time: Int, scoop: Scoop) {
 
   expect yard.preview_dig(scoop) == @estimate(ore)
   expect yard.record_dig(id, time, scoop) == @estimate(ore)
-  @digs.push(Dug { id, time, ore })
+  @digs.push(Dug { id, time, scoop, ore })
 }
 
 fn Assay.send(self, edit yard: Yard) -> List<Revision> {
@@ -127,7 +131,7 @@ fn Assay.send(self, edit yard: Yard) -> List<Revision> {
 
 fn Model.assay(edit self, edit yard: Yard, assay: Assay) {
   Assay { load, time, grade } = assay
-  if not @tipped.has(load) {
+  if not @tips.has(load) {
     expect assay.send(edit yard) fails :unknown_load
     return
   }
@@ -157,6 +161,22 @@ fn Model.assay(edit self, edit yard: Yard, assay: Assay) {
   expect assay.send(edit yard) == changed
 }
 
+fn Model.run(edit self, edit yard: Yard, step: Step) {
+  match step {
+    :tip(load, place, kg) =>
+      @tip(edit yard, Tip { load, pile: place.pile, at: place.point(), kg: kg * 3 })
+    :dig(id, time, place, reach, kg) => {
+      @dig(edit yard, id, time, Scoop {
+        pile: place.pile,
+        at: place.point(),
+        reach_mm: Int(reach) * 250 % 4000,
+        kg,
+      })
+    }
+    :assay(load, time, grade) => @assay(edit yard, Assay { load, time, grade })
+  }
+}
+
 fn Model.expect_same(self, yard: Yard) {
   for pile, columns in @columns {
     for cell, column in columns { expect drilled(yard, pile, cell) == column }
@@ -176,7 +196,8 @@ fn Model.expect_same(self, yard: Yard) {
     }
   }
 
-  for load, tipped_kg in @tipped {
+  for load, tip in @tips {
+    tipped_kg = tip.kg
     remaining_kg = joined(joined(@columns)).count(other => other == load)
     removed_kg = @digs.sum(dug => dug.ore.count(other => other == load))
     expect remaining_kg + removed_kg == tipped_kg
@@ -190,21 +211,12 @@ test "the yard agrees with a model that follows every kilogram" (steps: [Step; 3
   var yard = Yard(), model = Model {}
   for pile in 0..2 { yard.add_pile(pile, plan) }
 
-  for step in steps {
-    match step {
-      :tip(load, place, kg) =>
-        model.tip(edit yard, Tip { load, pile: place.pile, at: place.point(), kg: kg * 3 })
-      :dig(id, time, place, reach, kg) => {
-        model.dig(edit yard, id, time, Scoop {
-          pile: place.pile,
-          at: place.point(),
-          reach_mm: Int(reach) * 250 % 4000,
-          kg,
-        })
-      }
-      :assay(load, time, grade) => model.assay(edit yard, Assay { load, time, grade })
-    }
+  for at, step in steps {
+    model.run(edit yard, step)
+    model.expect_same(yard)
 
+    // One of the reports so far is sent again.
+    model.run(edit yard, steps[Sim.below(at + 1)])
     model.expect_same(yard)
   }
 }

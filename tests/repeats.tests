@@ -4,7 +4,7 @@
 import sim
 import /ore/estimate { Estimate }
 import /ore/pad { PileSpec, Point }
-import /stockpile { Scoop, Tip, Yard }
+import /stockpile { Balance, Scoop, Tip, Yard }
 
 const plan = PileSpec {
   cells_x: 40,
@@ -136,12 +136,50 @@ test "a load has the grade that was issued last, however its reports arrive" (
 
 test "another truck with a used number isn't called a repeat" {
   var yard = dug_yard()
-  other = Tip { ..first_tip, at: Point { x_mm: 20_000, y_mm: 10_000 }, kg: 85_000 }
-  expect yard.record_tip(other) fails problem and problem != :duplicate_load
+  other = each(
+    Tip { ..first_tip, at: Point { x_mm: 20_000, y_mm: 10_000 }, kg: 85_000 },
+    Tip { ..first_tip, kg: 85_000 },
+    Tip { ..first_tip, at: Point { ..middle, x_mm: 10_001 } },
+    Tip { ..first_tip, at: Point { ..middle, y_mm: -1 } },
+    Tip { ..first_tip, pile: 9 },
+    Tip { ..first_tip, kg: 0 },
+  )
+
+  expect yard.record_tip(other) fails :conflicting_load
+  expect yard.record_tip(first_tip) fails :duplicate_load
+  expect yard.load_balance(1)
+    == Balance { tipped_kg: 90_000, remaining_kg: 72_000, removed_kg: 18_000 }
 }
 
-test "another dig with a used number isn't called a repeat" {
+test "another dig with a used number isn't called a repeat, even once the pile is empty" {
   var yard = dug_yard()
-  expect yard.record_dig(1, 6, Scoop { ..first_scoop, kg: 9000 }) fails problem
-    and problem != :duplicate_dig
+  _ = yard.record_dig(2, 6, Scoop { ..first_scoop, reach_mm: 50_000, kg: 72_000 })
+  (time, scoop) = each(
+    (6, Scoop { ..first_scoop, kg: 9000 }),
+    (6, first_scoop),
+    (5, Scoop { ..first_scoop, reach_mm: 2001 }),
+    (5, Scoop { ..first_scoop, kg: 9000 }),
+    (5, Scoop { ..first_scoop, pile: 9 }),
+    (5, Scoop { ..first_scoop, at: Point { ..middle, x_mm: 10_001 } }),
+    (5, Scoop { ..first_scoop, at: Point { ..middle, y_mm: -1 } }),
+  )
+
+  expect yard.record_dig(1, time, scoop) fails :conflicting_dig
+  expect yard.record_dig(1, 5, first_scoop) fails :duplicate_dig
+  expect yard.mill_feed(0, 10) == Estimate { untested_kg: 90_000 }
+}
+
+test "another plan with a used number isn't called a repeat" {
+  var yard = dug_yard()
+  other = each(
+    PileSpec { ..plan, repose_degrees: 38 },
+    PileSpec { ..plan, repose_degrees: 90 },
+    PileSpec { ..plan, cells_x: 20, cells_y: 40 },
+    PileSpec { ..plan, cell_mm: 1001 },
+    PileSpec { ..plan, kg_per_m3: 1801 },
+  )
+
+  expect yard.add_pile(1, other) fails :conflicting_pile
+  expect yard.add_pile(1, plan) fails :duplicate_pile
+  expect yard.pile_estimate(1) == Estimate { untested_kg: 72_000 }
 }

@@ -3,12 +3,15 @@ tip 1: ok
 dig 1: no tested ore, 400 kg untested
 withdraw 1: digs revised: 0
 pile 1: refused: that pile already exists
+pile 1: refused: that number was used for a different pile
 pile 2: refused: the pile's size, density or angle of repose is out of range
 tip 1: refused: that load has already been tipped
+tip 1: refused: that number was used for a different load
 tip 2: refused: there's no such pile
 tip 2: refused: that point is outside the pile's grid
 tip 2: refused: the weight is out of range
 dig 1: refused: that dig has already been recorded
+dig 1: refused: that number was used for a different dig
 dig 2: refused: the reach is negative
 dig 2: refused: only 600 kg is in reach
 result 1: refused: the grade is negative, or richer than pure gold

@@ -5,12 +5,15 @@ dig 1 0 1 0 0 0 400
 withdraw 1 20
 
 pile 1 1 1 1000 1800 37
+pile 1 1 1 1000 1800 38
 pile 2 1 1 1000 1800 90
 tip 1 1 0 0 1000
+tip 1 1 0 0 900
 tip 2 2 0 0 1000
 tip 2 1 1000 0 1000
 tip 2 1 0 0 1000000001
 dig 1 0 1 0 0 0 400
+dig 1 1 1 0 0 0 400
 dig 2 0 1 0 0 -1 400
 dig 2 0 1 0 0 0 601
 result 1 0 -1
