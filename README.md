@@ -135,8 +135,13 @@ compiler, and on a caller that keeps the header's rules.
   of the cell that the point is on. Both give the right weights, and the grades as of now.
 - A refused call changes nothing, and no pile, load or dig is recorded twice. One whose number
   has been used is called a duplicate if it's exactly the report on record, and conflicting if not.
-- A valid pile, tip, dig or result is always accepted. For a dig, that counts the ore on every cell
-  in reach, and `not_enough_ore` gives that count.
+- A load's grade comes from the latest-issued report that was accepted for it, in whatever order
+  they arrived. A valid result or withdrawal is refused just when it's earlier than the load's latest
+  (`outdated_result`), or has the same time and says something else (`conflicting_result`).
+- Sending an accepted report again changes nothing, however much later it's sent. A pile, tip or dig
+  is then always called a duplicate, and a result or withdrawal lists no revisions.
+- A valid pile, tip or dig with a new number is always accepted. For a dig, that counts the ore on
+  every cell in reach, and `not_enough_ore` gives that count.
 
 **The header's "not proved".** A release's stockpile.h lists `Yard`'s three `every method` claims as
 "stated in the Stet source, and not proved", among them that a dig is never rewritten. They are
@@ -153,7 +158,8 @@ calls every claim "not proved", since that command runs no proofs.
   no steeper than its angle of repose, and that a thin layer favors no side of a heap or a floor.
   None of it has been compared with a survey of a real pile.
 - The conversions to grams, to grams per tonne, and from a layer's weight to a core's millimeters.
-- Which `Problem` a refused call gives, if it isn't a duplicate, and its message.
+- Which `Problem` a refused call gives, if it isn't a duplicate, conflicting or outdated, and each
+  problem's message.
 - That every call returns, and no input stops one. The indexes and sums that aren't proved safe are
   checked at run time.
 - The C callers, which also run a year's ore, the largest grid, and several threads that read one

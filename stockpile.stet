@@ -106,14 +106,12 @@ pub type Yard {
   // Only a load that has been tipped has a report, and only one with a report has a grade.
   claim every load, _ in @issued { @tips.has(load) }
   claim every load, _ in @grades { @issued.has(load) }
-  // Only a tip adds a load, only the laboratory gives it a grade, and a dig is never rewritten.
+  // Only a tip adds a load, only the laboratory gives it a grade, and no report is forgotten.
   // These three are proved of each method, though the C header says that they aren't. So each call
   // also claims them for itself.
   claim every method except [record_tip] { identical(@tips, old @tips) }
   claim every pub method except [record_result, withdraw_result] { @has_same_results(old self) }
-  claim every method {
-    every id, dig in old @digs { identical(@digs.get(id), dig) }
-  }
+  claim every method { @remembers(old self) }
   // The index lists just the digs that contain each load, in the order that they were recorded.
   claim every load: LoadId {
     listed(@digs_by_load, load)
@@ -149,7 +147,7 @@ export fn Yard.add_pile(edit self, id: PileId, plan: PileSpec) fails Problem {
     @piles.get(id) is some(pile) and pile.pad.plan == plan and pile.is_bare()
   }
 
-  claim @only_changes_pile(old self, id)
+  claim @only_changes_pile(old self, id) and @remembers(old self)
   claim identical(@tips, old @tips) and identical(@digs, old @digs) and @has_same_results(old self)
 
   if @piles.get(id) is some(known) {
@@ -175,7 +173,7 @@ export fn Yard.record_tip(edit self, tip: Tip) fails Problem {
     @piles[tip.pile].is_topped_with((old @piles)[tip.pile], tip.load)
   }
 
-  claim @only_changes_pile(old self, tip.pile)
+  claim @only_changes_pile(old self, tip.pile) and @remembers(old self)
   claim identical(@digs, old @digs) and @has_same_results(old self)
   claim every id: LoadId { id == tip.load or @tips.get(id) == (old @tips).get(id) }
 
@@ -210,9 +208,8 @@ export fn Yard.record_dig(edit self, id: DigId, time: Int, scoop: Scoop) -> Esti
   claim (fails :conflicting_dig)
     == ((old @digs).has(id) and not (old self).has_dig(id, time, scoop))
   claim if fails :not_enough_ore(kg) { @falls_short(scoop, kg) }
-  claim @only_changes_pile(old self, scoop.pile)
+  claim @only_changes_pile(old self, scoop.pile) and @remembers(old self)
   claim identical(@tips, old @tips) and @has_same_results(old self)
-  claim every earlier, dig in old @digs { identical(@digs.get(earlier), dig) }
   claim if succeeds {
     @piles[scoop.pile].is_dug_from((old @piles)[scoop.pile], scoop.at, scoop.reach_mm)
   }
@@ -238,6 +235,10 @@ export fn Yard.record_dig(edit self, id: DigId, time: Int, scoop: Scoop) -> Esti
 
   mix = @piles[scoop.pile].dig(scoop.at, scoop.reach_mm, scoop.kg)
   found = estimate(mix, @grades)
+  prove every load: LoadId {
+    every other in listed(@digs_by_load, load) { @digs.has(other) }
+  }
+
   list_dig(edit @digs_by_load, id, mix)
   @digs[id] = Dig { time, scoop, mix }
   found
@@ -266,6 +267,12 @@ export fn Yard.record_result(edit self, load: LoadId, time: Int, grade_ppb: Int)
     @only_regrades(old self, load) and @is_reported(old self, result)
   }
 
+  // A report that was accepted before is no later than the latest, so it changes nothing now.
+  claim @remembers(old self)
+  claim if (old @issued).get(load) is some(latest) and time <= latest {
+    identical(self, old self) and (fails or result.is_empty())
+  }
+
   if not @tips.has(load) { fail :unknown_load }
   grade = Grade.of(grade_ppb) else fail :bad_grade
   @regrade(load, time, grade)
@@ -284,6 +291,12 @@ export fn Yard.withdraw_result(edit self, load: LoadId, time: Int) -> List<Revis
   claim if succeeds { not @grades.has(load) and @issued.get(load) == time }
   claim if succeeds {
     @only_regrades(old self, load) and @is_reported(old self, result)
+  }
+
+  // A report that was accepted before is no later than the latest, so it changes nothing now.
+  claim @remembers(old self)
+  claim if (old @issued).get(load) is some(latest) and time <= latest {
+    identical(self, old self) and (fails or result.is_empty())
   }
 
   if not @tips.has(load) { fail :unknown_load }
@@ -403,6 +416,18 @@ spec fn Yard.only_changes_pile(self, earlier: Yard, pile: PileId) -> Bool {
   }
 }
 
+// Whether every pile's plan, every tip and every dig is as it was in `earlier`, and so is each
+// load's latest laboratory report, unless it has one that was issued later.
+spec fn Yard.remembers(self, earlier: Yard) -> Bool {
+  (every id, pile in earlier.piles { @has_pile(id, pile.pad.plan) })
+    and (every load, tip in earlier.tips { @tips.get(load) == tip })
+    and (every id, dig in earlier.digs { identical(@digs.get(id), dig) })
+    and every load, time in earlier.issued {
+      @issued.get(load) is some(latest)
+        and (latest > time or (latest == time and @grades.get(load) == earlier.grades.get(load)))
+    }
+}
+
 spec fn Yard.has_same_results(self, earlier: Yard) -> Bool {
   identical(@grades, earlier.grades) and identical(@issued, earlier.issued)
 }
@@ -461,8 +486,13 @@ fn list_dig(edit index: Map<LoadId, Set<DigId>>, id: DigId, mix: Mix) {
 }
 
 fn Yard.regrade(edit self, load: LoadId, time: Int, grade: Grade?) -> List<Revision> fails Problem {
+  spec is_outdated = (old @issued).get(load) is some(latest) and time < latest
+  spec is_tied = (old @issued).get(load) == time
+
   proved require @tips.has(load)
-  claim if fails { identical(self, old self) }
+  claim fails == (is_outdated or (is_tied and grade != (old @grades).get(load)))
+  claim if is_outdated { fails :outdated_result } else { succeeds or fails :conflicting_result }
+  claim if fails or is_tied { identical(self, old self) and (fails or result.is_empty()) }
   claim if succeeds { @grades.get(load) == grade and @issued.get(load) == time }
   claim if succeeds {
     @only_regrades(old self, load) and @is_reported(old self, result)
@@ -470,7 +500,10 @@ fn Yard.regrade(edit self, load: LoadId, time: Int, grade: Grade?) -> List<Revis
 
   if @issued.get(load) is some(latest) {
     if time < latest { fail :outdated_result }
-    if time == latest and grade != @grades.get(load) { fail :conflicting_result }
+    if time == latest {
+      if grade != @grades.get(load) { fail :conflicting_result }
+      return []
+    }
   }
 
   @issued[load] = time
