@@ -104,7 +104,7 @@ int main(void) {
 - **Nothing is saved.** After a restart, replay your journal in the same order. Keep every accepted
   report in it, even a result that revised nothing.
 
-A year of 100,000 loads and 720,000 digs, each previewed first, takes about 25 seconds and 470 MB.
+A year of 100,000 loads and 720,000 digs, each previewed first, takes about 25 seconds and 510 MB.
 That's with tips all over the piles. A load on a heap's peak leaves a layer on all of it, so a year
 at one spot takes five times as long, and 1.2 GB. With no digs, 4,000 such loads need that memory.
 
