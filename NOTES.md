@@ -4,18 +4,24 @@
 None.
 
 ## Rules that must always hold
-1. Every kilogram that I tipped is either still in a pile or in exactly one dig.
+1. Every kilogram that I tipped is in exactly one pile, dig or write-off, and still belongs to its
+   load, however often it's moved.
 2. Untested ore is shown to me separately, and never lowers a grade as if it were barren.
-3. A laboratory result changes the piles and digs that contain its load, and no others. I'm told of
-   each earlier dig that it changes, once, in the order that I reported them.
+3. A laboratory result changes the estimates of ore that contains its load, and no others. I'm told
+   of each earlier dig to the mill that it changes, once, in the order that I reported them.
 4. A dig takes the weight that I reported, from the top, and only from where the loader could reach.
-5. The dig that I was shown in advance is the dig that I get.
+   A move lifts just what that dig would.
+5. The dig or write-off that I was shown in advance is the one that I get.
 6. A report that's refused changes nothing, and one that I send twice isn't counted twice.
 7. A tip goes on top of the ore that's there, and a dig that's been recorded is never rewritten.
 8. A load's grade comes from the latest-issued report that I've had accepted for it, in whatever
    order they arrived.
 9. Sending an accepted report again changes nothing, however much later I send it.
-10. A pile, tip or dig is called a duplicate only if exactly that report is already on record.
+10. A pile, tip, dig, move or write-off is called a duplicate only if exactly that report is already
+    on record.
+11. Every pile's account balances exactly, in tested weight, untested weight and gold: tipped plus
+    moved in equals moved out, milled, written off and remaining.
+12. No move or write-off changes any period's mill feed.
 
 ## Other rules
 - A load has one grade throughout, and a pile has one density and one angle of repose.
@@ -25,13 +31,21 @@ None.
 - The center of a cell whose width is odd is rounded down to a whole millimeter.
 - Kilograms that are too few to go round are spaced evenly over the cells that tie for them, in a
   tip or a dig. A bump of one kilogram doesn't hold a load back.
-- Tips and digs take effect in the order that they arrive, so a late dig takes ore that was tipped
-  since. A dig's time only decides which period's mill feed it's in, and a period includes its start
-  and not its end.
+- Tips, digs, moves and write-offs take effect in the order that they arrive, so a late dig or
+  write-off takes ore that was tipped since. Its time only decides which period's total it's in, and
+  a period includes its start and not its end.
 - A dig that weighs more than the ore in its reach is refused, and the refusal says how much is
   there. The plant can report it again with a longer reach.
-- All dug ore goes to the mill. Moving ore from one pile to another isn't recorded, and a tip or a
-  dig can't be taken back.
+- All of a dig goes to the mill. A tip, dig, move or write-off can't be taken back.
+- Moved ore lands in the shape of a tip of its weight, on the ground that's left once it's lifted.
+- It lands blended. Cells are served by rising y, then x. With the R kilograms still to land lined
+  up by rising load number, a cell that's due D stacks those at places i × R ÷ D, rounded down, for
+  i from 0 to D − 1.
+- After its number, a move is checked as its dig and then as its tip, so it can't weigh more than a
+  load may.
+- A write-off leaves each cell that a dig would reach with at most height × cell width² × density
+  ÷ 10⁹ kilograms, rounded down. One that finds nothing is still recorded. Its number, pile, point
+  and reach are checked as a dig's are, and then its height.
 - A load's first result or withdrawal, or one with a later time, becomes its latest, even if it
   revises nothing. An unknown load or a bad grade is refused before times are compared.
 - A result for a load that hasn't been tipped is refused, and has to be sent again after the tip.
