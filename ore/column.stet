@@ -5,9 +5,10 @@ import ./mix { LoadId, Mix }
 
 pub data Layer { load: LoadId, bottom: Int, top: Int } where 0 <= bottom < top
 
-// The layers run from the ground up, with no gaps.
+// The layers run from the ground up, with no gaps. Those that touch are of different loads.
 pub type Column { pub readonly layers: List<Layer> = [] }
   claim is_stacked(@layers)
+  claim every i in 1..@layers.size { @layers[i - 1].load != @layers[i].load }
 
 spec fn is_stacked(layers: [Layer]) -> Bool {
   every i, layer in layers {
@@ -51,6 +52,7 @@ pub fn Column.height(self) -> Int {
   if @layers.last() is some(last) { last.top } else { 0 }
 }
 
+// Puts ore on top. If the top layer is of the same load, it grows.
 pub fn Column.add_layer(edit self, load: LoadId, kg: Int) {
   require kg > 0
   claim every id: LoadId {
@@ -58,10 +60,18 @@ pub fn Column.add_layer(edit self, load: LoadId, kg: Int) {
   }
 
   claim @height() == (old self).height() + kg
-  claim @is_topped_with(old self, load)
+  claim every base: Column {
+    if base.kg_of(load) == 0 and (old self).is_topped_with(base, load) {
+      @is_topped_with(base, load)
+    }
+  }
 
   bottom = @height()
-  @layers.push(Layer { load, bottom, top: bottom + kg })
+  if @layers.last()?.load == load {
+    @layers[@layers.size - 1].top = bottom + kg
+  } else {
+    @layers.push(Layer { load, bottom, top: bottom + kg })
+  }
 }
 
 // Adds the ore that lies above a level to `found`, and leaves it in place.

@@ -17,6 +17,16 @@ test "the ore above a level is counted by its load" {
   expect ore_above(three_layers(), 0) == Map.of_pairs([(1, 110), (2, 50)])
 }
 
+test "touching layers of one load are one layer" {
+  var column = three_layers()
+  column.add_layer(1, 5)
+  expect column.layers.map(layer => (layer.load, layer.top)) == [(1, 100), (2, 150), (1, 165)]
+
+  column.remove_above(120)
+  column.add_layer(2, 5)
+  expect column.layers.map(layer => (layer.load, layer.top)) == [(1, 100), (2, 125)]
+}
+
 test "a cut splits the layer that it passes through" {
   var column = three_layers()
   column.remove_above(120)

@@ -36,6 +36,7 @@ pub spec fn Pile.is_bare(self) -> Bool {
 
 pub fn Pile.tip(edit self, load: LoadId, point: Point, kg: Int) {
   require @pad.has(point), kg > 0
+  proved require not @mix.has(load)
   claim every id: LoadId {
     @mix.kg_of(id) == (old @mix).kg_of(id) + (if id == load { kg } else { 0 })
   }
