@@ -33,6 +33,12 @@ pub fn Mix.add(edit self, load: LoadId, kg: Int) {
   @parts[load] = @kg_of(load) + kg
 }
 
+pub fn Mix.add_all(edit self, more: Mix) {
+  claim every id: LoadId { @kg_of(id) == (old self).kg_of(id) + more.kg_of(id) }
+
+  for load, kg in more.parts { @add(load, kg) }
+}
+
 pub fn Mix.subtract(edit self, part: Mix) {
   proved require every id: LoadId { part.kg_of(id) <= @kg_of(id) }
   claim every id: LoadId { @kg_of(id) == (old self).kg_of(id) - part.kg_of(id) }

@@ -1,5 +1,6 @@
 // One stockpile, as a grid of layered columns.
 
+import ./blend { Blend }
 import ./column { Column, kg_above }
 import ./mix { LoadId, Mix }
 import ./pad { Cell, Pad, Point }
@@ -61,6 +62,26 @@ pub fn Pile.tip(edit self, load: LoadId, point: Point, kg: Int) {
 pub spec fn Pile.is_topped_with(self, earlier: Pile, load: LoadId) -> Bool {
   @pad == earlier.pad
     and every cell, column in @columns { column.is_topped_with(earlier.columns[cell], load) }
+}
+
+// Adds moved ore, blended, in the shape of a tip of its weight.
+pub fn Pile.land(edit self, ore: Mix, point: Point) {
+  require @pad.has(point)
+  claim every id: LoadId { @mix.kg_of(id) == (old @mix).kg_of(id) + ore.kg_of(id) }
+  claim @is_built_on(old self)
+
+  var blend = Blend(ore)
+  var deposits = spread.spread(@pad, @columns, point, blend.kg)
+  deposits.sort_by_int(deposit => deposit.cell)
+  for deposit in deposits { blend.serve(deposit.kg, edit @columns[deposit.cell]) }
+
+  @mix.add_all(ore)
+}
+
+// Whether all the ore that was there is where it was.
+pub spec fn Pile.is_built_on(self, earlier: Pile) -> Bool {
+  @pad == earlier.pad
+    and every cell, column in @columns { earlier.columns[cell].is_base_of(column) }
 }
 
 // All the ore on the cells that a loader reaches. This looks at every cell of the grid.

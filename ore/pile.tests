@@ -42,3 +42,11 @@ test "a pile that's dug out is empty" {
   expect pile.dig(middle, 2000, 90).parts == Map.of_pairs([(1, 40), (2, 50)])
   expect pile.mix.parts.is_empty() and pile.columns.all(column => column.layers.is_empty())
 }
+
+test "moved ore lands as a cone, with both its loads in every cell" {
+  var from = two_loads(), to = empty_row()
+  to.land(from.dig(middle, 2000, 90), middle)
+  expect to.columns.map(column => column.layers.map(layer => layer.top))
+    == [[5, 10], [9, 20], [13, 30], [9, 20], [4, 10]]
+  expect to.mix.parts == Map.of_pairs([(1, 40), (2, 50)])
+}

@@ -1,0 +1,59 @@
+// Shares moved ore among the cells that it lands on, so that each gets its part of every load.
+
+import ./column { Column }
+import ./mix { LoadId, Mix }
+
+data Lot { load: LoadId, kg: Int } where kg >= 0
+
+// The kilograms that are still to land, lined up by rising load number.
+pub type Blend { lots: List<Lot>, pub readonly kg: Int }
+  claim @kg == @lots.sum(lot => lot.kg)
+  claim every i in 1..@lots.size { @lots[i - 1].load < @lots[i].load }
+
+pub spec fn Blend.kg_of(self, load: LoadId) -> Int {
+  claim 0 <= result <= @kg
+
+  kg_among(@lots, load)
+}
+
+spec fn kg_among(lots: [Lot], load: LoadId) -> Int {
+  lots.sum(lot => if lot.load == load { lot.kg } else { 0 })
+}
+
+pub fn Blend.new(mix: Mix) -> Blend {
+  claim result.kg == mix.total_kg()
+  claim every id: LoadId { result.kg_of(id) == mix.kg_of(id) }
+
+  var lots = mix.parts.map((load, kg) => Lot { load, kg })
+  lots.sort_by_int(lot => lot.load)
+  Blend { kg: lots.sum(lot => lot.kg), lots }
+}
+
+// Stacks `due` kilograms on a column. They're those at places `i * @kg / due` in the line.
+pub fn Blend.serve(edit self, due: Int, edit column: Column) {
+  require 0 < due <= @kg
+  claim @kg == old @kg - due and column.height() == (old column).height() + due
+  claim (old column).is_base_of(column)
+  claim every id: LoadId {
+    @kg_of(id) + column.kg_of(id) == (old self).kg_of(id) + (old column).kg_of(id)
+  }
+
+  // Each load gives its fair share, to within a kilogram.
+  claim @lots.size == (old @lots).size and every i, lot in old @lots {
+    @lots[i].load == lot.load and ((lot.kg - @lots[i].kg) * old @kg - lot.kg * due).abs() < old @kg
+  }
+
+  // Of the first `passed` places, the column takes `passed * due / @kg`, rounded up.
+  var passed = 0, taken = 0
+  for edit lot in @lots {
+    passed += lot.kg
+    if passed * due > taken * @kg {
+      share = (passed * due).ceil_div(@kg) - taken
+      column.add_layer(lot.load, share)
+      lot.kg -= share
+      taken += share
+    }
+  }
+
+  @kg -= due
+}
