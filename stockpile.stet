@@ -15,6 +15,7 @@ import ./ore/pile { Pile, kg_in }
 // The plant chooses these numbers, as it does a load's. Each kind is numbered separately.
 pub type PileId = Int
 pub type DigId = Int
+pub type MoveId = Int
 
 // This is far more than any truck, and keeps the yard's totals within 64 bits.
 export const max_load_kg = 1_000_000_000
@@ -25,6 +26,9 @@ pub data Tip { load: LoadId, pile: PileId, at: Point, kg: Int }
 // A weight of ore from the top of a pile. It comes from the cell at `at`, and from the cells whose
 // centers are within `reach_mm` of that point.
 pub data Scoop { pile: PileId, at: Point, reach_mm: Int, kg: Int }
+
+// A scoop that's carried to a point on its own pile or another, and not to the mill.
+pub data Move { scoop: Scoop, to_pile: PileId, to: Point }
 
 // How a laboratory result changed what's known of an earlier dig.
 pub data Revision { dig: DigId, time: Int, before: Estimate, after: Estimate }
@@ -62,6 +66,9 @@ pub type Problem =
   | conflicting_pile
   | conflicting_load
   | conflicting_dig
+  // These are as for a dig. A problem's place here is its number in C, so new ones go last.
+  | duplicate_move
+  | conflicting_move
 
 // Says what went wrong, for an operator or a log.
 export fn Problem.message(self) -> Text {
@@ -83,6 +90,8 @@ export fn Problem.message(self) -> Text {
     :conflicting_pile => "that number was used for a different pile"
     :conflicting_load => "that number was used for a different load"
     :conflicting_dig => "that number was used for a different dig"
+    :duplicate_move => "that move has already been recorded"
+    :conflicting_move => "that number was used for a different move"
   }
 }
 
@@ -94,6 +103,7 @@ pub type Yard {
   piles: Map<PileId, Pile> = Map(),
   tips: Map<LoadId, Tip> = Map(),
   digs: Map<DigId, Dig> = Map(),
+  moves: Map<MoveId, Move> = Map(),
   grades: Grades = Map(),
   // When the laboratory issued each load's latest report. With no grade, that was a withdrawal.
   issued: Map<LoadId, Int> = Map(),
@@ -161,11 +171,7 @@ export fn Yard.add_pile(edit self, id: PileId, plan: PileSpec) fails Problem {
 // Spreads a load over its pile. It's untested until it has a result.
 export fn Yard.record_tip(edit self, tip: Tip) fails Problem {
   claim if fails { identical(self, old self) }
-  claim succeeds
-    == (not (old @tips).has(tip.load)
-      and 1 <= tip.kg <= 1_000_000_000
-      and (old @piles).get(tip.pile) is some(pile)
-      and pile.pad.has(tip.at))
+  claim succeeds == (not (old @tips).has(tip.load) and (old self).can_tip(tip.pile, tip.at, tip.kg))
   claim (fails :duplicate_load) == ((old @tips).get(tip.load) == tip)
   claim (fails :conflicting_load) == ((old @tips).get(tip.load) is some(known) and known != tip)
   claim if succeeds { @tips.get(tip.load) == tip and not @grades.has(tip.load) }
@@ -181,11 +187,9 @@ export fn Yard.record_tip(edit self, tip: Tip) fails Problem {
     fail if known == tip { :duplicate_load } else { :conflicting_load }
   }
 
-  edit pile = @piles.get(tip.pile) else fail :unknown_pile
-  if not pile.pad.has(tip.at) { fail :off_the_pile }
-  if not 1 <= tip.kg <= max_load_kg { fail :bad_weight }
+  @check_tip(tip.pile, tip.at, tip.kg)
 
-  pile.tip(tip.load, tip.at, tip.kg)
+  @piles[tip.pile].tip(tip.load, tip.at, tip.kg)
   @tips[tip.load] = tip
 }
 
@@ -242,6 +246,47 @@ export fn Yard.record_dig(edit self, id: DigId, time: Int, scoop: Scoop) -> Esti
   list_dig(edit @digs_by_load, id, mix)
   @digs[id] = Dig { time, scoop, mix }
   found
+}
+
+// Lifts just what a dig of the scoop would, and returns what's known of it so far. It lands
+// blended, in the shape of a tip of its weight. It keeps its loads, and isn't mill feed.
+//
+// After its number, it's checked as that dig and then as that tip.
+export fn Yard.record_move(edit self, id: MoveId, move: Move) -> Estimate fails Problem {
+  spec from = move.scoop.pile
+
+  claim if fails { identical(self, old self) }
+  claim succeeds
+    == (not (old @moves).has(id)
+      and (old self).can_dig(move.scoop)
+      and (old self).can_tip(move.to_pile, move.to, move.scoop.kg))
+  claim (fails :duplicate_move) == ((old @moves).get(id) == move)
+  claim (fails :conflicting_move) == ((old @moves).get(id) is some(known) and known != move)
+  claim if fails :not_enough_ore(kg) { @falls_short(move.scoop, kg) }
+  claim if succeeds {
+    @moves.get(id) == move and (old self).preview_dig(move.scoop) == result
+  }
+
+  claim if succeeds and from != move.to_pile { @is_carried_over(old self, move) }
+  claim every other: PileId {
+    other == from or other == move.to_pile or identical(@piles.get(other), (old @piles).get(other))
+  }
+
+  claim identical(@tips, old @tips) and identical(@digs, old @digs) and @has_same_results(old self)
+  claim @remembers(old self)
+
+  if @moves.get(id) is some(known) {
+    fail if known == move { :duplicate_move } else { :conflicting_move }
+  }
+
+  scoop = move.scoop
+  @check(scoop)
+  @check_tip(move.to_pile, move.to, scoop.kg)
+
+  mix = @piles[scoop.pile].dig(scoop.at, scoop.reach_mm, scoop.kg)
+  @piles[move.to_pile].land(mix, move.to)
+  @moves[id] = move
+  estimate(mix, @grades)
 }
 
 // Records a load's grade, in place of any that was issued earlier. 2500 parts per billion is
@@ -410,18 +455,31 @@ spec fn Yard.are_strata(self, strata: [Stratum], layers: [Layer], pad: Pad) -> B
   }
 }
 
+// Whether one pile has been cut as a dig cuts it, and the other has only been added to.
+spec fn Yard.is_carried_over(self, earlier: Yard, move: Move) -> Bool {
+  Scoop { pile, at, reach_mm, .. } = move.scoop
+  earlier.piles.get(pile) is some(source)
+    and @piles.get(pile) is some(dug)
+    and earlier.piles.get(move.to_pile) is some(ground)
+    and @piles.get(move.to_pile) is some(built)
+    and dug.is_dug_from(source, at, reach_mm)
+    and dug.is_dug_highest_first(source, at, reach_mm)
+    and built.is_built_on(ground)
+}
+
 spec fn Yard.only_changes_pile(self, earlier: Yard, pile: PileId) -> Bool {
   every id: PileId {
     id == pile or identical(@piles.get(id), earlier.piles.get(id))
   }
 }
 
-// Whether every pile's plan, every tip and every dig is as it was in `earlier`, and so is each
+// Whether every pile's plan and every tip, dig and move is as it was in `earlier`, and so is each
 // load's latest laboratory report, unless it has one that was issued later.
 spec fn Yard.remembers(self, earlier: Yard) -> Bool {
   (every id, pile in earlier.piles { @has_pile(id, pile.pad.plan) })
     and (every load, tip in earlier.tips { @tips.get(load) == tip })
     and (every id, dig in earlier.digs { identical(@digs.get(id), dig) })
+    and (every id, move in earlier.moves { @moves.get(id) == move })
     and every load, time in earlier.issued {
       @issued.get(load) is some(latest)
         and (latest > time or (latest == time and @grades.get(load) == earlier.grades.get(load)))
@@ -440,6 +498,10 @@ spec fn Yard.has_dig(self, id: DigId, time: Int, scoop: Scoop) -> Bool {
   @digs.get(id) is some(dig) and dig.time == time and dig.scoop == scoop
 }
 
+spec fn Yard.can_tip(self, id: PileId, at: Point, kg: Int) -> Bool {
+  1 <= kg <= 1_000_000_000 and @piles.get(id) is some(pile) and pile.pad.has(at)
+}
+
 spec fn Yard.can_dig(self, scoop: Scoop) -> Bool {
   @piles.get(scoop.pile) is some(pile)
     and pile.pad.has(scoop.at)
@@ -452,6 +514,12 @@ spec fn Yard.falls_short(self, scoop: Scoop, kg: Int) -> Bool {
   @piles.get(scoop.pile) is some(pile)
     and kg == pile.kg_reached(scoop.at, scoop.reach_mm)
     and kg < scoop.kg
+}
+
+fn Yard.check_tip(self, id: PileId, at: Point, kg: Int) fails Problem {
+  pile = @piles.get(id) else fail :unknown_pile
+  if not pile.pad.has(at) { fail :off_the_pile }
+  if not 1 <= kg <= max_load_kg { fail :bad_weight }
 }
 
 fn Yard.check(self, scoop: Scoop) fails Problem {

@@ -7,7 +7,7 @@ import /ore/column { Column }
 import /ore/estimate { Estimate }
 import /ore/pad { Pad, PileSpec, Point }
 import /ore/spread { spread }
-import /stockpile { Balance, Revision, Scoop, Tip, Yard }
+import /stockpile { Balance, Move, Revision, Scoop, Tip, Yard }
 
 // Each of the two piles has four cells by three.
 const plan = PileSpec { cells_x: 4, cells_y: 3, cell_mm: 1000, kg_per_m3: 6, repose_degrees: 37 }
@@ -26,6 +26,7 @@ data Place { pile: PileNumber, x: u8, y: u8 }
 type Step =
   | tip(LoadNumber, Place, Weight)
   | dig(DigNumber, Time, Place, u8, Weight)
+  | move(DigNumber, Place, u8, Weight, Place)
   | assay(LoadNumber, Time, u16?)
 
 data Dug { id: Int, time: Int, scoop: Scoop, ore: List<Int> }
@@ -36,6 +37,7 @@ type Model {
   columns: List<List<List<Int>>> = List.filled(2, List.filled(12, List<Int>())),
   digs: List<Dug> = [],
   tips: Map<Int, Tip> = Map(),
+  moves: Map<Int, Move> = Map(),
   grades: Map<Int, Int> = Map(),
   assays: List<Assay> = [],
 }
@@ -44,12 +46,18 @@ fn Place.point(self) -> Point {
   Point { x_mm: Int(@x) * 250 % 4000, y_mm: Int(@y) * 250 % 3000 }
 }
 
+fn Place.scoop(self, reach: u8, kg: Int) -> Scoop {
+  Scoop { pile: @pile, at: @point(), reach_mm: Int(reach) * 250 % 4000, kg }
+}
+
 fn center(cell: Int) -> Point {
   Point { x_mm: cell % 4 * 1000 + 500, y_mm: cell / 4 * 1000 + 500 }
 }
 
 fn drilled(yard: Yard, pile: Int, cell: Int) -> List<Int> {
-  yard.core(pile, center(cell)).flat_map(stratum => List.filled(stratum.kg, stratum.load))
+  strata = yard.core(pile, center(cell))
+  for i in 1..strata.size { expect strata[i - 1].load != strata[i].load }
+  strata.flat_map(stratum => List.filled(stratum.kg, stratum.load))
 }
 
 fn Model.estimate(self, ore: [Int]) -> Estimate {
@@ -73,38 +81,40 @@ fn Model.tip(edit self, edit yard: Yard, tip: Tip) {
 
   yard.record_tip(tip)
   @tips[tip.load] = tip
-  ground = @columns[tip.pile].map(ore => {
+  for cell, kg in @shape(tip.pile, tip.at, tip.kg) {
+    @columns[tip.pile][cell].grow_by(kg, tip.load)
+  }
+}
+
+// Returns what each cell is due from a tip.
+fn Model.shape(self, pile: Int, at: Point, kg: Int) -> List<Int> {
+  ground = @columns[pile].map(ore => {
     var column = Column()
     if not ore.is_empty() { column.add_layer(0, ore.size) }
     column
   })
 
   pad = Pad.of(plan) else panic("the plan is valid")
-  for deposit in spread(pad, ground, tip.at, tip.kg) {
-    @columns[tip.pile][deposit.cell].grow_by(deposit.kg, tip.load)
-  }
+  var due = List.filled(12, 0)
+  for deposit in spread(pad, ground, at, kg) { due[deposit.cell] += deposit.kg }
+  due
 }
 
-fn Model.dig(edit self, edit yard: Yard, id: Int, time: Int, scoop: Scoop) {
-  if @digs.first_where(dug => dug.id == id) is some(first) {
-    is_repeat = (time, scoop) == (first.time, first.scoop)
-    expect yard.record_dig(id, time, scoop) fails problem
-      and problem == if is_repeat { :duplicate_dig } else { :conflicting_dig }
-    return
-  }
-
-  edit columns = @columns[scoop.pile]
-  in_reach = List.filled_by(12, cell => cell).filter(cell => {
-    (dx, dy) = (center(cell).x_mm - scoop.at.x_mm, center(cell).y_mm - scoop.at.y_mm)
+fn reached(at: Point, reach_mm: Int) -> List<Int> {
+  List.filled_by(12, cell => cell).filter(cell => {
+    (dx, dy) = (center(cell).x_mm - at.x_mm, center(cell).y_mm - at.y_mm)
     is_under = -500 < dx <= 500 and -500 < dy <= 500
-    is_under or dx * dx + dy * dy <= scoop.reach_mm * scoop.reach_mm
+    is_under or dx * dx + dy * dy <= reach_mm * reach_mm
   })
+}
 
-  available = in_reach.sum(cell => columns[cell].size)
-  if scoop.kg > available {
-    expect yard.record_dig(id, time, scoop) fails :not_enough_ore(kg) and kg == available
-    return
-  }
+fn Model.available(self, scoop: Scoop) -> Int {
+  reached(scoop.at, scoop.reach_mm).sum(cell => @columns[scoop.pile][cell].size)
+}
+
+fn Model.lift(edit self, scoop: Scoop) -> List<Int> {
+  edit columns = @columns[scoop.pile]
+  in_reach = reached(scoop.at, scoop.reach_mm)
 
   var ore = List<Int>()
   while ore.size < scoop.kg {
@@ -116,9 +126,50 @@ fn Model.dig(edit self, edit yard: Yard, id: Int, time: Int, scoop: Scoop) {
     }
   }
 
+  ore
+}
+
+fn Model.dig(edit self, edit yard: Yard, id: Int, time: Int, scoop: Scoop) {
+  if @digs.first_where(dug => dug.id == id) is some(first) {
+    is_repeat = (time, scoop) == (first.time, first.scoop)
+    expect yard.record_dig(id, time, scoop) fails problem
+      and problem == if is_repeat { :duplicate_dig } else { :conflicting_dig }
+    return
+  }
+
+  available = @available(scoop)
+  if scoop.kg > available {
+    expect yard.record_dig(id, time, scoop) fails :not_enough_ore(kg) and kg == available
+    return
+  }
+
+  ore = @lift(scoop)
   expect yard.preview_dig(scoop) == @estimate(ore)
   expect yard.record_dig(id, time, scoop) == @estimate(ore)
   @digs.push(Dug { id, time, scoop, ore })
+}
+
+fn Model.move(edit self, edit yard: Yard, id: Int, move: Move) {
+  if @moves.get(id) is some(first) {
+    expect yard.record_move(id, move) fails problem
+      and problem == if move == first { :duplicate_move } else { :conflicting_move }
+    return
+  }
+
+  available = @available(move.scoop)
+  if move.scoop.kg > available {
+    expect yard.record_move(id, move) fails :not_enough_ore(kg) and kg == available
+    return
+  }
+
+  var line = @lift(move.scoop).sorted()
+  expect yard.record_move(id, move) == @estimate(line)
+  @moves[id] = move
+  for cell, due in @shape(move.to_pile, move.to, line.size) {
+    places = List.filled_by(due, i => i * line.size / due)
+    for place in places { @columns[move.to_pile][cell].push(line[place]) }
+    for place in reverse places { _ = line.remove(place) }
+  }
 }
 
 fn Assay.send(self, edit yard: Yard) -> List<Revision> {
@@ -165,14 +216,9 @@ fn Model.run(edit self, edit yard: Yard, step: Step) {
   match step {
     :tip(load, place, kg) =>
       @tip(edit yard, Tip { load, pile: place.pile, at: place.point(), kg: kg * 3 })
-    :dig(id, time, place, reach, kg) => {
-      @dig(edit yard, id, time, Scoop {
-        pile: place.pile,
-        at: place.point(),
-        reach_mm: Int(reach) * 250 % 4000,
-        kg,
-      })
-    }
+    :dig(id, time, place, reach, kg) => @dig(edit yard, id, time, place.scoop(reach, kg))
+    :move(id, from, reach, kg, to) =>
+      @move(edit yard, id, Move { scoop: from.scoop(reach, kg), to_pile: to.pile, to: to.point() })
     :assay(load, time, grade) => @assay(edit yard, Assay { load, time, grade })
   }
 }
@@ -240,6 +286,12 @@ test "no numbers from a caller can stop a call" (
   yard.record_tip(Tip { load: 1, pile: 1, at: Point { x_mm: 0, y_mm: 0 }, kg: 1000 })
   yard.record_tip(Tip { load: 2, pile: 1, at, kg }) catch _ {}
   _ = yard.record_dig(1, kg, Scoop { pile: 1, at, reach_mm, kg }) catch _ {}
+  _ = yard.record_move(1, Move {
+    scoop: Scoop { pile: 1, at, reach_mm, kg },
+    to_pile: 1,
+    to: at,
+  }) catch _ {}
+
   _ = yard.record_result(1, kg, grade) catch _ {}
   _ = yard.core(1, at) catch _ {}
 
@@ -265,6 +317,12 @@ test "the smallest and largest of everything is accepted, and adds up" {
   everything = Scoop { pile: first, at: far, reach_mm: last, kg: 2 * kg }
   expect yard.preview_dig(Scoop { ..everything, kg: last }) fails :not_enough_ore(found)
     and found == 2 * kg
+  expect yard.record_move(first, Move {
+    scoop: Scoop { ..everything, kg },
+    to_pile: first,
+    to: near,
+  }) == Estimate { untested_kg: kg }
+
   expect yard.record_dig(last, first, everything) == Estimate { untested_kg: 2 * kg }
   expect yard.dig_origins(last).map(origin => (origin.load, origin.kg)) == [(first, kg), (last, kg)]
   expect yard.pile_estimate(first) == Estimate {}
