@@ -1,5 +1,5 @@
-// Records the truckloads that are tipped onto ore piles and the digs that take them to the mill,
-// and estimates the gold in both from the laboratory's results.
+// Records the truckloads that are tipped onto ore piles, and the ore that's dug for the mill, moved
+// or written off. It estimates the gold in each from the laboratory's results.
 
 part proofs/books
 
@@ -16,6 +16,7 @@ import ./ore/pile { Pile, kg_in }
 pub type PileId = Int
 pub type DigId = Int
 pub type MoveId = Int
+pub type WriteOffId = Int
 
 // This is far more than any truck, and keeps the yard's totals within 64 bits.
 export const max_load_kg = 1_000_000_000
@@ -30,6 +31,9 @@ pub data Scoop { pile: PileId, at: Point, reach_mm: Int, kg: Int }
 // A scoop that's carried to a point on its own pile or another, and not to the mill.
 pub data Move { scoop: Scoop, to_pile: PileId, to: Point }
 
+// A finding that there's no ore above `height_mm`, on the cells that a dig at `at` would reach.
+pub data Survey { pile: PileId, at: Point, reach_mm: Int, height_mm: Int }
+
 // How a laboratory result changed what's known of an earlier dig.
 pub data Revision { dig: DigId, time: Int, before: Estimate, after: Estimate }
 
@@ -42,7 +46,8 @@ pub data Origin { load: LoadId, kg: Int, grade_ppb: Grade? }
 // A layer of one cell's column, with its heights above the ground.
 pub data Stratum { load: LoadId, kg: Int, grade_ppb: Grade?, bottom_mm: F64, top_mm: F64 }
 
-// Why a call was refused. A call that's refused changes nothing.
+// Why a call was refused. A call that's refused changes nothing. A problem's place here is its
+// number in C, so a new one goes last.
 pub type Problem =
   | bad_pile_spec
   | bad_weight
@@ -66,9 +71,12 @@ pub type Problem =
   | conflicting_pile
   | conflicting_load
   | conflicting_dig
-  // These are as for a dig. A problem's place here is its number in C, so new ones go last.
+  // These four are as for a dig.
   | duplicate_move
   | conflicting_move
+  | duplicate_write_off
+  | conflicting_write_off
+  | bad_height
 
 // Says what went wrong, for an operator or a log.
 export fn Problem.message(self) -> Text {
@@ -92,10 +100,14 @@ export fn Problem.message(self) -> Text {
     :conflicting_dig => "that number was used for a different dig"
     :duplicate_move => "that move has already been recorded"
     :conflicting_move => "that number was used for a different move"
+    :duplicate_write_off => "that write-off has already been recorded"
+    :conflicting_write_off => "that number was used for a different write-off"
+    :bad_height => "the height is negative"
   }
 }
 
 type Dig { time: Int, scoop: Scoop, mix: Mix }
+type WriteOff { time: Int, survey: Survey, mix: Mix }
 
 // A plant's piles, and everything that has been tipped on them or dug from them. No estimate is
 // stored, so none can be out of date.
@@ -104,14 +116,16 @@ pub type Yard {
   tips: Map<LoadId, Tip> = Map(),
   digs: Map<DigId, Dig> = Map(),
   moves: Map<MoveId, Move> = Map(),
+  write_offs: Map<WriteOffId, WriteOff> = Map(),
   grades: Grades = Map(),
   // When the laboratory issued each load's latest report. With no grade, that was a withdrawal.
   issued: Map<LoadId, Int> = Map(),
   digs_by_load: Map<LoadId, Set<DigId>> = Map(),
 }
-  // Every load's kilograms are exactly divided between what remains and what was removed.
+  // Every load's kilograms are exactly divided between the piles, the digs and the write-offs.
   claim every id: LoadId {
-    tipped_kg(@tips, id) == remaining_kg(@piles, id) + removed_kg(@digs, id)
+    tipped_kg(@tips, id)
+      == remaining_kg(@piles, id) + milled_kg(@digs, id) + written_off_kg(@write_offs, id)
   }
   // Only a load that has been tipped has a report, and only one with a report has a grade.
   claim every load, _ in @issued { @tips.has(load) }
@@ -141,8 +155,12 @@ spec fn remaining_kg(piles: Map<PileId, Pile>, id: LoadId) -> Int {
   piles.values().sum(pile => kg_in(pile.columns, id))
 }
 
-spec fn removed_kg(digs: Map<DigId, Dig>, id: LoadId) -> Int {
+spec fn milled_kg(digs: Map<DigId, Dig>, id: LoadId) -> Int {
   digs.values().sum(dig => dig.mix.kg_of(id))
+}
+
+spec fn written_off_kg(write_offs: Map<WriteOffId, WriteOff>, id: LoadId) -> Int {
+  write_offs.values().sum(loss => loss.mix.kg_of(id))
 }
 
 export fn Yard.new() -> Yard { Yard {} }
@@ -289,6 +307,55 @@ export fn Yard.record_move(edit self, id: MoveId, move: Move) -> Estimate fails 
   estimate(mix, @grades)
 }
 
+// Returns what a write-off would contain if it were made now.
+export fn Yard.preview_write_off(self, survey: Survey) -> Estimate fails Problem {
+  claim succeeds == @can_write_off(survey)
+
+  @check_survey(survey)
+  estimate(@piles[survey.pile].excess(survey.at, survey.reach_mm, survey.height_mm), @grades)
+}
+
+// Takes the ore that a survey didn't find out of its pile, and returns what's known of it so far.
+// It isn't mill feed. A write-off that finds nothing is still recorded. The time is as a dig's.
+export fn Yard.record_write_off(edit self, id: WriteOffId, time: Int, survey: Survey) -> Estimate
+    fails Problem {
+  claim if fails { identical(self, old self) }
+  claim succeeds == (not (old @write_offs).has(id) and (old self).can_write_off(survey))
+  claim (fails :duplicate_write_off) == (old self).has_write_off(id, time, survey)
+  claim (fails :conflicting_write_off)
+    == ((old @write_offs).has(id) and not (old self).has_write_off(id, time, survey))
+  claim @only_changes_pile(old self, survey.pile) and @remembers(old self)
+  claim identical(@tips, old @tips) and identical(@digs, old @digs) and @has_same_results(old self)
+  claim if succeeds {
+    @piles[survey.pile].is_dug_from((old @piles)[survey.pile], survey.at, survey.reach_mm)
+  }
+
+  claim if succeeds {
+    @piles[survey.pile].is_cut_to_height(
+      (old @piles)[survey.pile],
+      survey.at,
+      survey.reach_mm,
+      survey.height_mm,
+    )
+  }
+
+  claim if succeeds { @has_write_off(id, time, survey) }
+  claim if succeeds { result.describes(@write_offs[id].mix, @grades) }
+  claim if succeeds { (old self).preview_write_off(survey) == result }
+
+  if @write_offs.get(id) is some(known) {
+    is_repeat = known.time == time and known.survey == survey
+    fail if is_repeat { :duplicate_write_off } else { :conflicting_write_off }
+  }
+
+  @check_survey(survey)
+
+  mix = @piles[survey.pile].write_off(survey.at, survey.reach_mm, survey.height_mm)
+  found = estimate(mix, @grades)
+  @write_offs[id] = WriteOff { time, survey, mix }
+  found
+}
+
 // Records a load's grade, in place of any that was issued earlier. 2500 parts per billion is
 // 2.5 g/t. It returns the digs whose estimates changed, in the order that they were recorded.
 //
@@ -383,13 +450,30 @@ export fn Yard.mill_feed(self, from: Int, until: Int) -> Estimate {
   total
 }
 
+// Returns what's known of the ore that was written off at or after `from` and before `until`, by
+// all the results so far.
+export fn Yard.losses(self, from: Int, until: Int) -> Estimate {
+  spec write_offs = @write_offs.values().filter(loss => from <= loss.time < until)
+
+  claim result.tested_kg == write_offs.sum(loss => tested_kg(loss.mix, @grades))
+  claim result.untested_kg == write_offs.sum(loss => untested_kg(loss.mix, @grades))
+  claim result.gold_ug == write_offs.sum(loss => gold_ug(loss.mix, @grades))
+
+  var total = Estimate {}
+  for _, loss in @write_offs {
+    if from <= loss.time < until { total = total.plus(estimate(loss.mix, @grades)) }
+  }
+
+  total
+}
+
 // Returns where a load's ore is now.
 export fn Yard.load_balance(self, load: LoadId) -> Balance fails Problem {
   claim succeeds == @tips.has(load)
   claim if succeeds {
     result.tipped_kg == @tips[load].kg
       and result.remaining_kg == remaining_kg(@piles, load)
-      and result.removed_kg == removed_kg(@digs, load)
+      and result.removed_kg == milled_kg(@digs, load) + written_off_kg(@write_offs, load)
   }
 
   tip = @tips.get(load) else fail :unknown_load
@@ -473,13 +557,14 @@ spec fn Yard.only_changes_pile(self, earlier: Yard, pile: PileId) -> Bool {
   }
 }
 
-// Whether every pile's plan and every tip, dig and move is as it was in `earlier`, and so is each
-// load's latest laboratory report, unless it has one that was issued later.
+// Whether every pile's plan and every tip, dig, move and write-off is as it was in `earlier`, and
+// so is each load's latest laboratory report, unless it has one that was issued later.
 spec fn Yard.remembers(self, earlier: Yard) -> Bool {
   (every id, pile in earlier.piles { @has_pile(id, pile.pad.plan) })
     and (every load, tip in earlier.tips { @tips.get(load) == tip })
     and (every id, dig in earlier.digs { identical(@digs.get(id), dig) })
     and (every id, move in earlier.moves { @moves.get(id) == move })
+    and (every id, loss in earlier.write_offs { identical(@write_offs.get(id), loss) })
     and every load, time in earlier.issued {
       @issued.get(load) is some(latest)
         and (latest > time or (latest == time and @grades.get(load) == earlier.grades.get(load)))
@@ -496,6 +581,17 @@ spec fn Yard.has_pile(self, id: PileId, plan: PileSpec) -> Bool {
 
 spec fn Yard.has_dig(self, id: DigId, time: Int, scoop: Scoop) -> Bool {
   @digs.get(id) is some(dig) and dig.time == time and dig.scoop == scoop
+}
+
+spec fn Yard.has_write_off(self, id: WriteOffId, time: Int, survey: Survey) -> Bool {
+  @write_offs.get(id) is some(loss) and loss.time == time and loss.survey == survey
+}
+
+spec fn Yard.can_write_off(self, survey: Survey) -> Bool {
+  @piles.get(survey.pile) is some(pile)
+    and pile.pad.has(survey.at)
+    and survey.reach_mm >= 0
+    and survey.height_mm >= 0
 }
 
 spec fn Yard.can_tip(self, id: PileId, at: Point, kg: Int) -> Bool {
@@ -523,13 +619,22 @@ fn Yard.check_tip(self, id: PileId, at: Point, kg: Int) fails Problem {
 }
 
 fn Yard.check(self, scoop: Scoop) fails Problem {
-  pile = @piles.get(scoop.pile) else fail :unknown_pile
-  if not pile.pad.has(scoop.at) { fail :off_the_pile }
-  if scoop.reach_mm < 0 { fail :bad_reach }
+  @check_reach(scoop.pile, scoop.at, scoop.reach_mm)
   if scoop.kg < 1 { fail :bad_weight }
 
-  available = pile.kg_in_reach(scoop.at, scoop.reach_mm)
+  available = @piles[scoop.pile].kg_in_reach(scoop.at, scoop.reach_mm)
   if scoop.kg > available { fail :not_enough_ore(available) }
+}
+
+fn Yard.check_survey(self, survey: Survey) fails Problem {
+  @check_reach(survey.pile, survey.at, survey.reach_mm)
+  if survey.height_mm < 0 { fail :bad_height }
+}
+
+fn Yard.check_reach(self, id: PileId, at: Point, reach_mm: Int) fails Problem {
+  pile = @piles.get(id) else fail :unknown_pile
+  if not pile.pad.has(at) { fail :off_the_pile }
+  if reach_mm < 0 { fail :bad_reach }
 }
 
 fn list_dig(edit index: Map<LoadId, Set<DigId>>, id: DigId, mix: Mix) {

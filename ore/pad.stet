@@ -99,6 +99,11 @@ pub fn Pad.distance_mm(self, point: Point, cell: Cell) -> F64 {
 // What a column weighs for each millimeter of its height.
 pub fn Pad.kg_per_mm(self) -> F64 { F64(@plan.cell_mm * @plan.cell_mm * @plan.kg_per_m3) / 1e9 }
 
+// The whole kilograms that stand no higher than this on a cell.
+pub fn Pad.kg_below(self, height_mm: Int) -> i128 {
+  i128(height_mm) * @plan.cell_mm * @plan.cell_mm * @plan.kg_per_m3 / 1_000_000_000
+}
+
 // How much lighter the columns of a cone of ore get with each millimeter from its peak.
 pub fn Pad.slope_kg_per_mm(self) -> F64 {
   F64(@plan.repose_degrees).to_radians().tan() * @kg_per_mm()

@@ -123,6 +123,42 @@ pub fn Pile.dig(edit self, point: Point, reach_mm: Int, kg: Int) -> Mix {
   taken
 }
 
+// Returns what `write_off` would take.
+pub fn Pile.excess(self, point: Point, reach_mm: Int, height_mm: Int) -> Mix {
+  @ore_above(@plan_write_off(point, reach_mm, height_mm))
+}
+
+// Takes the ore that's above a height, from the cells that a dig would reach.
+pub fn Pile.write_off(edit self, point: Point, reach_mm: Int, height_mm: Int) -> Mix {
+  claim identical(result, (old self).excess(point, reach_mm, height_mm))
+  claim every id: LoadId { @mix.kg_of(id) + result.kg_of(id) == (old @mix).kg_of(id) }
+  claim @is_dug_from(old self, point, reach_mm)
+  claim @is_cut_to_height(old self, point, reach_mm, height_mm)
+
+  cuts = @plan_write_off(point, reach_mm, height_mm)
+  taken = @ore_above(cuts)
+  make_cuts(edit @columns, cuts)
+  @mix.subtract(taken)
+  taken
+}
+
+// Whether each column in reach has kept just the ore that's no higher than `height_mm`.
+pub spec fn Pile.is_cut_to_height(
+  self,
+  earlier: Pile,
+  point: Point,
+  reach_mm: Int,
+  height_mm: Int,
+) -> Bool {
+  plan = @pad.plan
+  most_kg = height_mm * plan.cell_mm * plan.cell_mm * plan.kg_per_m3 / 1_000_000_000
+  every cell, column in @columns {
+    if @pad.reaches(point, reach_mm, cell) {
+      column.height() == min(height_at(earlier.columns, cell), most_kg)
+    }
+  }
+}
+
 // Whether no ore has been taken from under other ore, or from beyond the loader's reach.
 pub spec fn Pile.is_dug_from(self, earlier: Pile, point: Point, reach_mm: Int) -> Bool {
   @pad == earlier.pad and every cell, column in @columns {
@@ -170,6 +206,15 @@ fn Pile.plan(self, point: Point, reach_mm: Int, kg: Int) -> List<Cut> {
   }
 
   cuts
+}
+
+fn Pile.plan_write_off(self, point: Point, reach_mm: Int, height_mm: Int) -> List<Cut> {
+  require height_mm >= 0
+  claim fits(result, @columns)
+
+  most_kg = @pad.kg_below(height_mm)
+  @pad.cells_in_reach(point, reach_mm)
+    .map(cell => Cut { cell, level: Int(min(i128(@columns[cell].height()), most_kg)) })
 }
 
 fn Pile.ore_above(self, cuts: [Cut]) -> Mix {

@@ -7,7 +7,7 @@ import /ore/column { Column }
 import /ore/estimate { Estimate }
 import /ore/pad { Pad, PileSpec, Point }
 import /ore/spread { spread }
-import /stockpile { Balance, Move, Revision, Scoop, Tip, Yard }
+import /stockpile { Balance, Move, Revision, Scoop, Survey, Tip, Yard }
 
 // Each of the two piles has four cells by three.
 const plan = PileSpec { cells_x: 4, cells_y: 3, cell_mm: 1000, kg_per_m3: 6, repose_degrees: 37 }
@@ -15,21 +15,24 @@ const plan = PileSpec { cells_x: 4, cells_y: 3, cell_mm: 1000, kg_per_m3: 6, rep
 type PileNumber = Int where 0 <= it < 2
 type LoadNumber = Int where 0 <= it < 6
 type Weight = Int where 1 <= it <= 60
+type Height = Int where -1 <= it <= 6000
 
 // These are few, so that reports often share a number or a time. Neither follows the order of
 // recording.
-type DigNumber = Int where -8 <= it < 8
+type ReportNumber = Int where -8 <= it < 8
 type Time = Int where -2 <= it < 2
 
 data Place { pile: PileNumber, x: u8, y: u8 }
 
 type Step =
   | tip(LoadNumber, Place, Weight)
-  | dig(DigNumber, Time, Place, u8, Weight)
-  | move(DigNumber, Place, u8, Weight, Place)
+  | dig(ReportNumber, Time, Place, u8, Weight)
+  | move(ReportNumber, Place, u8, Weight, Place)
+  | write_off(ReportNumber, Time, Place, u8, Height)
   | assay(LoadNumber, Time, u16?)
 
 data Dug { id: Int, time: Int, scoop: Scoop, ore: List<Int> }
+data Lost { time: Int, survey: Survey, ore: List<Int> }
 data Assay { load: Int, time: Int, grade: u16? }
 
 // A kilogram is written as the number of its load.
@@ -38,6 +41,7 @@ type Model {
   digs: List<Dug> = [],
   tips: Map<Int, Tip> = Map(),
   moves: Map<Int, Move> = Map(),
+  write_offs: Map<Int, Lost> = Map(),
   grades: Map<Int, Int> = Map(),
   assays: List<Assay> = [],
 }
@@ -70,6 +74,10 @@ fn Model.estimate(self, ore: [Int]) -> Estimate {
 
 fn Model.fed(self, from: Int, until: Int) -> List<Int> {
   @digs.filter(dug => from <= dug.time < until).flat_map(dug => copy dug.ore)
+}
+
+fn Model.lost(self, from: Int, until: Int) -> List<Int> {
+  @write_offs.values().filter(lost => from <= lost.time < until).flat_map(lost => copy lost.ore)
 }
 
 fn Model.tip(edit self, edit yard: Yard, tip: Tip) {
@@ -172,6 +180,33 @@ fn Model.move(edit self, edit yard: Yard, id: Int, move: Move) {
   }
 }
 
+fn Model.write_off(edit self, edit yard: Yard, id: Int, time: Int, survey: Survey) {
+  if @write_offs.get(id) is some(first) {
+    is_repeat = (time, survey) == (first.time, first.survey)
+    expect yard.record_write_off(id, time, survey) fails problem
+      and problem == if is_repeat { :duplicate_write_off } else { :conflicting_write_off }
+    return
+  }
+
+  if survey.height_mm < 0 {
+    expect yard.record_write_off(id, time, survey) fails :bad_height
+    return
+  }
+
+  // Six kilograms stand a meter high.
+  var ore = List<Int>()
+  for cell in reached(survey.at, survey.reach_mm) {
+    edit column = @columns[survey.pile][cell]
+    while column.size * 1000 > survey.height_mm * 6 {
+      ore.push(column.pop() else panic("it's above the ground"))
+    }
+  }
+
+  expect yard.preview_write_off(survey) == @estimate(ore)
+  expect yard.record_write_off(id, time, survey) == @estimate(ore)
+  @write_offs[id] = Lost { time, survey, ore }
+}
+
 fn Assay.send(self, edit yard: Yard) -> List<Revision> {
   if @grade is some(ppb) {
     yard.record_result(@load, @time, ppb)
@@ -219,6 +254,10 @@ fn Model.run(edit self, edit yard: Yard, step: Step) {
     :dig(id, time, place, reach, kg) => @dig(edit yard, id, time, place.scoop(reach, kg))
     :move(id, from, reach, kg, to) =>
       @move(edit yard, id, Move { scoop: from.scoop(reach, kg), to_pile: to.pile, to: to.point() })
+    :write_off(id, time, place, reach, height_mm) => {
+      Scoop { pile, at, reach_mm, .. } = place.scoop(reach, 0)
+      @write_off(edit yard, id, time, Survey { pile, at, reach_mm, height_mm })
+    }
     :assay(load, time, grade) => @assay(edit yard, Assay { load, time, grade })
   }
 }
@@ -239,13 +278,16 @@ fn Model.expect_same(self, yard: Yard) {
   for from in -2..=2 {
     for until in -2..=2 {
       expect yard.mill_feed(from, until) == @estimate(@fed(from, until))
+      expect yard.losses(from, until) == @estimate(@lost(from, until))
     }
   }
 
   for load, tip in @tips {
     tipped_kg = tip.kg
     remaining_kg = joined(joined(@columns)).count(other => other == load)
-    removed_kg = @digs.sum(dug => dug.ore.count(other => other == load))
+    milled_kg = @digs.sum(dug => dug.ore.count(other => other == load))
+    written_off_kg = @write_offs.values().sum(lost => lost.ore.count(other => other == load))
+    removed_kg = milled_kg + written_off_kg
     expect remaining_kg + removed_kg == tipped_kg
     expect yard.load_balance(load) == Balance { tipped_kg, remaining_kg, removed_kg }
   }
@@ -292,6 +334,7 @@ test "no numbers from a caller can stop a call" (
     to: at,
   }) catch _ {}
 
+  _ = yard.record_write_off(1, kg, Survey { pile: 1, at, reach_mm, height_mm: grade }) catch _ {}
   _ = yard.record_result(1, kg, grade) catch _ {}
   _ = yard.core(1, at) catch _ {}
 

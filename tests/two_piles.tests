@@ -2,7 +2,7 @@
 
 import /ore/estimate { Estimate }
 import /ore/pad { PileSpec, Point }
-import /stockpile { Move, Scoop, Tip, Yard }
+import /stockpile { Move, Scoop, Survey, Tip, Yard }
 
 pub const first_cell = Point { x_mm: 500, y_mm: 500 }
 pub const second_cell = Point { x_mm: 1500, y_mm: 500 }
@@ -51,4 +51,15 @@ pub fn weights(yard: Yard, pile: Int) -> List<Int> {
   }
 
   found
+}
+
+// A survey of pile 2's first cell alone, which leaves it 400 kg.
+pub const low_spot = Survey { pile: 2, at: first_cell, reach_mm: 0, height_mm: 200 }
+
+// The top half of pile 1 has been moved to pile 2, and 3,000 kg of that was milled at time 5.
+pub fn moved_and_dug() -> Yard {
+  var yard = two_piles()
+  _ = yard.record_move(1, across(5000))
+  _ = yard.record_dig(1, 5, Scoop { pile: 2, at: between, reach_mm: 1000, kg: 3000 })
+  yard
 }
