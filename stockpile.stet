@@ -40,7 +40,7 @@ pub data Revision { dig: DigId, time: Int, before: Estimate, after: Estimate }
 // How a load is divided between its pile and the digs.
 pub data Balance { tipped_kg: Int, remaining_kg: Int, removed_kg: Int }
 
-// The part of a dig that came from one load. An untested load has no grade.
+// The part of a dig or a pile that came from one load. An untested load has no grade.
 pub data Origin { load: LoadId, kg: Int, grade_ppb: Grade? }
 
 // A layer of one cell's column, with its heights above the ground.
@@ -490,9 +490,16 @@ export fn Yard.dig_origins(self, id: DigId) -> List<Origin> fails Problem {
   claim if succeeds { result.sum(origin => origin.kg) == @digs[id].mix.total_kg() }
 
   dig = @digs.get(id) else fail :unknown_dig
-  var origins = dig.mix.parts.map((load, kg) => Origin { load, kg, grade_ppb: @grades.get(load) })
-  origins.sort_by(origin => origin.load)
-  origins
+  @origins(dig.mix)
+}
+
+// Returns the loads that have ore in a pile now, in order of their numbers.
+export fn Yard.pile_loads(self, id: PileId) -> List<Origin> fails Problem {
+  claim succeeds == @piles.has(id)
+  claim if succeeds { @are_origins(result, @piles[id].mix) }
+
+  pile = @piles.get(id) else fail :unknown_pile
+  @origins(pile.mix)
 }
 
 // Returns the layers under a point, from the ground up, as a drill would find them.
@@ -514,6 +521,14 @@ export fn Yard.core(self, id: PileId, at: Point) -> List<Stratum> fails Problem 
     bottom_mm: F64(layer.bottom) / pile.pad.kg_per_mm(),
     top_mm: F64(layer.top) / pile.pad.kg_per_mm(),
   })
+}
+
+fn Yard.origins(self, mix: Mix) -> List<Origin> {
+  claim @are_origins(result, mix) and result.sum(origin => origin.kg) == mix.total_kg()
+
+  var origins = mix.parts.map((load, kg) => Origin { load, kg, grade_ppb: @grades.get(load) })
+  origins.sort_by(origin => origin.load)
+  origins
 }
 
 // Whether the origins are just the loads in the mix, once each and in order, with their weights and

@@ -7,7 +7,7 @@ import /ore/column { Column }
 import /ore/estimate { Estimate }
 import /ore/pad { Pad, PileSpec, Point }
 import /ore/spread { spread }
-import /stockpile { Balance, Move, Revision, Scoop, Survey, Tip, Yard }
+import /stockpile { Balance, Move, Origin, Revision, Scoop, Survey, Tip, Yard }
 
 // Each of the two piles has four cells by three.
 const plan = PileSpec { cells_x: 4, cells_y: 3, cell_mm: 1000, kg_per_m3: 6, repose_degrees: 37 }
@@ -266,13 +266,12 @@ fn Model.expect_same(self, yard: Yard) {
   for pile, columns in @columns {
     for cell, column in columns { expect drilled(yard, pile, cell) == column }
     expect yard.pile_estimate(pile) == @estimate(joined(columns))
+    @expect_origins(yard.pile_loads(pile), joined(columns))
   }
 
   for dug in @digs {
     expect yard.dig_estimate(dug.id) == @estimate(dug.ore)
-    origins = yard.dig_origins(dug.id)
-    expect origins.flat_map(origin => List.filled(origin.kg, origin.load)) == dug.ore.sorted()
-    expect origins.all(origin => origin.grade_ppb == @grades.get(origin.load))
+    @expect_origins(yard.dig_origins(dug.id), dug.ore)
   }
 
   for from in -2..=2 {
@@ -291,6 +290,11 @@ fn Model.expect_same(self, yard: Yard) {
     expect remaining_kg + removed_kg == tipped_kg
     expect yard.load_balance(load) == Balance { tipped_kg, remaining_kg, removed_kg }
   }
+}
+
+fn Model.expect_origins(self, origins: [Origin], ore: [Int]) {
+  expect origins.flat_map(origin => List.filled(origin.kg, origin.load)) == ore.sorted()
+  expect origins.all(origin => origin.kg > 0 and origin.grade_ppb == @grades.get(origin.load))
 }
 
 fn joined<T: Copy + Owned>(lists: [List<T>]) -> List<T> { lists.flat_map(list => copy list) }

@@ -2,7 +2,7 @@
 
 import /ore/estimate { Estimate }
 import /ore/pad { Point }
-import /stockpile { Balance, Move, Scoop, Tip }
+import /stockpile { Balance, Move, Origin, Scoop, Tip }
 import ./two_piles {
   across, between, first_cell, layers, second_cell, top_half, two_piles, weights, wide,
 }
@@ -15,6 +15,17 @@ test "a move lifts what a dig would, and lands it blended" {
   expect layers(yard, 1, first_cell) == [(7, 5000)]
   expect yard.load_balance(3) == Balance { tipped_kg: 4000, remaining_kg: 4000, removed_kg: 0 }
   expect yard.mill_feed(Int.min_value(), Int.max_value()) == Estimate {}
+}
+
+test "a pile lists the loads that are in it now" {
+  var yard = two_piles()
+  _ = yard.record_move(1, across(5000))
+  expect yard.pile_loads(1) == [Origin { load: 7, kg: 5000, grade_ppb: 2000 }]
+  expect yard.pile_loads(2) == [
+    Origin { load: 3, kg: 4000, grade_ppb: none },
+    Origin { load: 7, kg: 1000, grade_ppb: 2000 },
+  ]
+  expect yard.pile_loads(9) fails :unknown_pile
 }
 
 test "moved ore gets its result, and only its digs are revised" {

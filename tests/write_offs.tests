@@ -37,7 +37,7 @@ test "a write-off that finds nothing is recorded, so its repeat takes no later o
 
   expect yard.record_write_off(2, 6, Survey { ..bare, height_mm: Int.max_value() }) == Estimate {}
   expect yard.record_write_off(3, 6, bare) == top_half
-  expect yard.pile_estimate(2) == Estimate {}
+  expect yard.pile_estimate(2) == Estimate {} and yard.pile_loads(2).is_empty()
 }
 
 test "a survey's pile, point, reach and height are checked in that order" {
