@@ -8,6 +8,7 @@ import ./ore/estimate {
   Estimate, Grade, Grades, estimate, gold_ug, max_grade_ppb, new_result_is_seen,
   other_results_are_ignored, same_estimate, tested_kg, untested_kg,
 }
+import ./ore/ledger { Account, Ledger }
 import ./ore/mix { LoadId, Mix }
 import ./ore/pad { Pad, PileSpec, Point }
 import ./ore/pile { Pile, kg_in }
@@ -113,6 +114,7 @@ type WriteOff { time: Int, survey: Survey, mix: Mix }
 // stored, so none can be out of date.
 pub type Yard {
   piles: Map<PileId, Pile> = Map(),
+  ledgers: Map<PileId, Ledger> = Map(),
   tips: Map<LoadId, Tip> = Map(),
   digs: Map<DigId, Dig> = Map(),
   moves: Map<MoveId, Move> = Map(),
@@ -127,6 +129,12 @@ pub type Yard {
     tipped_kg(@tips, id)
       == remaining_kg(@piles, id) + milled_kg(@digs, id) + written_off_kg(@write_offs, id)
   }
+  // Each pile has a ledger, which accounts for what's in it and agrees with the reports on record.
+  claim every id, _ in @ledgers { @piles.has(id) }
+  claim every id, pile in @piles { @ledgers.get(id) is some(ledger) and ledger.leaves(pile.mix) }
+  claim books_tips(@ledgers, @tips)
+  claim books_digs(@ledgers, @digs)
+  claim books_write_offs(@ledgers, @write_offs)
   // Only a load that has been tipped has a report, and only one with a report has a grade.
   claim every load, _ in @issued { @tips.has(load) }
   claim every load, _ in @grades { @issued.has(load) }
@@ -163,6 +171,34 @@ spec fn written_off_kg(write_offs: Map<WriteOffId, WriteOff>, id: LoadId) -> Int
   write_offs.values().sum(loss => loss.mix.kg_of(id))
 }
 
+spec fn books_tips(ledgers: Map<PileId, Ledger>, tips: Map<LoadId, Tip>) -> Bool {
+  every id: PileId {
+    every load: LoadId {
+      (if ledgers.get(id) is some(ledger) { ledger.tipped.kg_of(load) } else { 0 })
+        == if tips.get(load) is some(tip) and tip.pile == id { tip.kg } else { 0 }
+    }
+  }
+}
+
+spec fn books_digs(ledgers: Map<PileId, Ledger>, digs: Map<DigId, Dig>) -> Bool {
+  every id: PileId {
+    every load: LoadId {
+      (if ledgers.get(id) is some(ledger) { ledger.milled.kg_of(load) } else { 0 })
+        == digs.values().sum(dig => if dig.scoop.pile == id { dig.mix.kg_of(load) } else { 0 })
+    }
+  }
+}
+
+spec fn books_write_offs(ledgers: Map<PileId, Ledger>, losses: Map<WriteOffId, WriteOff>) -> Bool {
+  every id: PileId {
+    every load: LoadId {
+      (if ledgers.get(id) is some(ledger) { ledger.written_off.kg_of(load) } else { 0 })
+        == losses.values()
+          .sum(loss => if loss.survey.pile == id { loss.mix.kg_of(load) } else { 0 })
+    }
+  }
+}
+
 export fn Yard.new() -> Yard { Yard {} }
 
 // Adds an empty pile.
@@ -184,6 +220,7 @@ export fn Yard.add_pile(edit self, id: PileId, plan: PileSpec) fails Problem {
 
   pad = Pad.of(plan) else fail :bad_pile_spec
   @piles[id] = Pile(pad)
+  @ledgers[id] = Ledger {}
 }
 
 // Spreads a load over its pile. It's untested until it has a result.
@@ -208,6 +245,7 @@ export fn Yard.record_tip(edit self, tip: Tip) fails Problem {
   @check_tip(tip.pile, tip.at, tip.kg)
 
   @piles[tip.pile].tip(tip.load, tip.at, tip.kg)
+  @ledgers[tip.pile].tipped.add(tip.load, tip.kg)
   @tips[tip.load] = tip
 }
 
@@ -262,6 +300,7 @@ export fn Yard.record_dig(edit self, id: DigId, time: Int, scoop: Scoop) -> Esti
   }
 
   list_dig(edit @digs_by_load, id, mix)
+  @ledgers[scoop.pile].milled.add_all(mix)
   @digs[id] = Dig { time, scoop, mix }
   found
 }
@@ -286,6 +325,7 @@ export fn Yard.record_move(edit self, id: MoveId, move: Move) -> Estimate fails 
   }
 
   claim if succeeds and from != move.to_pile { @is_carried_over(old self, move) }
+  claim if from == move.to_pile { identical(@ledgers, old @ledgers) }
   claim every other: PileId {
     other == from or other == move.to_pile or identical(@piles.get(other), (old @piles).get(other))
   }
@@ -303,6 +343,11 @@ export fn Yard.record_move(edit self, id: MoveId, move: Move) -> Estimate fails 
 
   mix = @piles[scoop.pile].dig(scoop.at, scoop.reach_mm, scoop.kg)
   @piles[move.to_pile].land(mix, move.to)
+  if move.to_pile != scoop.pile {
+    @ledgers[scoop.pile].moved_out.add_all(mix)
+    @ledgers[move.to_pile].moved_in.add_all(mix)
+  }
+
   @moves[id] = move
   estimate(mix, @grades)
 }
@@ -352,6 +397,7 @@ export fn Yard.record_write_off(edit self, id: WriteOffId, time: Int, survey: Su
 
   mix = @piles[survey.pile].write_off(survey.at, survey.reach_mm, survey.height_mm)
   found = estimate(mix, @grades)
+  @ledgers[survey.pile].written_off.add_all(mix)
   @write_offs[id] = WriteOff { time, survey, mix }
   found
 }
@@ -422,6 +468,17 @@ export fn Yard.pile_estimate(self, id: PileId) -> Estimate fails Problem {
 
   pile = @piles.get(id) else fail :unknown_pile
   estimate(pile.mix, @grades)
+}
+
+// Returns what's known of all the ore that has come to a pile or left it, by all the results so
+// far.
+export fn Yard.pile_account(self, id: PileId) -> Account fails Problem {
+  claim succeeds == @piles.has(id)
+  claim if succeeds { result.describes(@ledgers[id], @piles[id].mix, @grades) }
+  claim if succeeds { result.is_balanced() }
+
+  pile = @piles.get(id) else fail :unknown_pile
+  @ledgers[id].account(pile.mix, @grades)
 }
 
 // Returns what's known of an earlier dig, by all the results so far.

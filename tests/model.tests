@@ -5,6 +5,7 @@
 import sim
 import /ore/column { Column }
 import /ore/estimate { Estimate }
+import /ore/ledger { Account }
 import /ore/pad { Pad, PileSpec, Point }
 import /ore/spread { spread }
 import /stockpile { Balance, Move, Origin, Revision, Scoop, Survey, Tip, Yard }
@@ -32,6 +33,7 @@ type Step =
   | assay(LoadNumber, Time, u16?)
 
 data Dug { id: Int, time: Int, scoop: Scoop, ore: List<Int> }
+data Moved { move: Move, ore: List<Int> }
 data Lost { time: Int, survey: Survey, ore: List<Int> }
 data Assay { load: Int, time: Int, grade: u16? }
 
@@ -40,7 +42,7 @@ type Model {
   columns: List<List<List<Int>>> = List.filled(2, List.filled(12, List<Int>())),
   digs: List<Dug> = [],
   tips: Map<Int, Tip> = Map(),
-  moves: Map<Int, Move> = Map(),
+  moves: Map<Int, Moved> = Map(),
   write_offs: Map<Int, Lost> = Map(),
   grades: Map<Int, Int> = Map(),
   assays: List<Assay> = [],
@@ -78,6 +80,23 @@ fn Model.fed(self, from: Int, until: Int) -> List<Int> {
 
 fn Model.lost(self, from: Int, until: Int) -> List<Int> {
   @write_offs.values().filter(lost => from <= lost.time < until).flat_map(lost => copy lost.ore)
+}
+
+fn Model.account(self, pile: Int) -> Account {
+  tips = @tips.values().filter(tip => tip.pile == pile)
+  carried = @moves.values().filter(moved => moved.move.scoop.pile != moved.move.to_pile)
+  moves_in = carried.filter(moved => moved.move.to_pile == pile)
+  moves_out = carried.filter(moved => moved.move.scoop.pile == pile)
+  digs = @digs.filter(dug => dug.scoop.pile == pile)
+  write_offs = @write_offs.values().filter(lost => lost.survey.pile == pile)
+  Account {
+    tipped: @estimate(tips.flat_map(tip => List.filled(tip.kg, tip.load))),
+    moved_in: @estimate(moves_in.flat_map(moved => copy moved.ore)),
+    moved_out: @estimate(moves_out.flat_map(moved => copy moved.ore)),
+    milled: @estimate(digs.flat_map(dug => copy dug.ore)),
+    written_off: @estimate(write_offs.flat_map(lost => copy lost.ore)),
+    remaining: @estimate(joined(@columns[pile])),
+  }
 }
 
 fn Model.tip(edit self, edit yard: Yard, tip: Tip) {
@@ -160,7 +179,7 @@ fn Model.dig(edit self, edit yard: Yard, id: Int, time: Int, scoop: Scoop) {
 fn Model.move(edit self, edit yard: Yard, id: Int, move: Move) {
   if @moves.get(id) is some(first) {
     expect yard.record_move(id, move) fails problem
-      and problem == if move == first { :duplicate_move } else { :conflicting_move }
+      and problem == if move == first.move { :duplicate_move } else { :conflicting_move }
     return
   }
 
@@ -172,7 +191,7 @@ fn Model.move(edit self, edit yard: Yard, id: Int, move: Move) {
 
   var line = @lift(move.scoop).sorted()
   expect yard.record_move(id, move) == @estimate(line)
-  @moves[id] = move
+  @moves[id] = Moved { move, ore: line }
   for cell, due in @shape(move.to_pile, move.to, line.size) {
     places = List.filled_by(due, i => i * line.size / due)
     for place in places { @columns[move.to_pile][cell].push(line[place]) }
@@ -267,6 +286,7 @@ fn Model.expect_same(self, yard: Yard) {
     for cell, column in columns { expect drilled(yard, pile, cell) == column }
     expect yard.pile_estimate(pile) == @estimate(joined(columns))
     @expect_origins(yard.pile_loads(pile), joined(columns))
+    expect yard.pile_account(pile) == @account(pile)
   }
 
   for dug in @digs {
