@@ -38,8 +38,15 @@ pub data Survey { pile: PileId, at: Point, reach_mm: Int, height_mm: Int }
 // How a laboratory result changed what's known of an earlier dig.
 pub data Revision { dig: DigId, time: Int, before: Estimate, after: Estimate }
 
-// How a load is divided between its pile and the digs.
-pub data Balance { tipped_kg: Int, remaining_kg: Int, removed_kg: Int }
+// How a load is divided. What remains covers all piles, and what's removed is milled or written
+// off.
+pub data Balance {
+  tipped_kg: Int,
+  remaining_kg: Int,
+  removed_kg: Int,
+  milled_kg: Int,
+  written_off_kg: Int,
+}
 
 // The part of a dig or a pile that came from one load. An untested load has no grade.
 pub data Origin { load: LoadId, kg: Int, grade_ppb: Grade? }
@@ -135,6 +142,9 @@ pub type Yard {
   claim books_tips(@ledgers, @tips)
   claim books_digs(@ledgers, @digs)
   claim books_write_offs(@ledgers, @write_offs)
+  claim every id: LoadId {
+    @ledgers.values().sum(ledger => ledger.written_off.kg_of(id)) == written_off_kg(@write_offs, id)
+  }
   // Only a load that has been tipped has a report, and only one with a report has a grade.
   claim every load, _ in @issued { @tips.has(load) }
   claim every load, _ in @grades { @issued.has(load) }
@@ -530,14 +540,24 @@ export fn Yard.load_balance(self, load: LoadId) -> Balance fails Problem {
   claim if succeeds {
     result.tipped_kg == @tips[load].kg
       and result.remaining_kg == remaining_kg(@piles, load)
-      and result.removed_kg == milled_kg(@digs, load) + written_off_kg(@write_offs, load)
+      and result.milled_kg == milled_kg(@digs, load)
+      and result.written_off_kg == written_off_kg(@write_offs, load)
+      and result.removed_kg == result.milled_kg + result.written_off_kg
   }
 
   tip = @tips.get(load) else fail :unknown_load
-  var remaining = 0
+  var remaining = 0, written_off = 0
   for _, pile in @piles { remaining += pile.mix.kg_of(load) }
+  for _, ledger in @ledgers { written_off += ledger.written_off.kg_of(load) }
 
-  Balance { tipped_kg: tip.kg, remaining_kg: remaining, removed_kg: tip.kg - remaining }
+  removed = tip.kg - remaining
+  Balance {
+    tipped_kg: tip.kg,
+    remaining_kg: remaining,
+    removed_kg: removed,
+    milled_kg: removed - written_off,
+    written_off_kg: written_off,
+  }
 }
 
 // Returns the loads that a dig took ore from, in order of their numbers.

@@ -182,8 +182,10 @@ test "a dig that's reported late counts at its own time" {
 
 test "a load is divided between what remains and what was removed" {
   yard = dug_yard()
-  expect yard.load_balance(1) == Balance { tipped_kg: 40, remaining_kg: 28, removed_kg: 12 }
-  expect yard.load_balance(3) == Balance { tipped_kg: 70, remaining_kg: 70, removed_kg: 0 }
+  expect yard.load_balance(1)
+    == Balance { tipped_kg: 40, remaining_kg: 28, removed_kg: 12, milled_kg: 12, written_off_kg: 0 }
+  expect yard.load_balance(3)
+    == Balance { tipped_kg: 70, remaining_kg: 70, removed_kg: 0, milled_kg: 0, written_off_kg: 0 }
   expect yard.load_balance(9) fails :unknown_load
 }
 

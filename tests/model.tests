@@ -308,7 +308,8 @@ fn Model.expect_same(self, yard: Yard) {
     written_off_kg = @write_offs.values().sum(lost => lost.ore.count(other => other == load))
     removed_kg = milled_kg + written_off_kg
     expect remaining_kg + removed_kg == tipped_kg
-    expect yard.load_balance(load) == Balance { tipped_kg, remaining_kg, removed_kg }
+    expect yard.load_balance(load)
+      == Balance { tipped_kg, remaining_kg, removed_kg, milled_kg, written_off_kg }
   }
 }
 

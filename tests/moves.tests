@@ -13,7 +13,14 @@ test "a move lifts what a dig would, and lands it blended" {
   expect yard.record_move(1, across(5000)) == top_half
   expect layers(yard, 2, each(first_cell, second_cell)) == [(3, 2000), (7, 500)]
   expect layers(yard, 1, first_cell) == [(7, 5000)]
-  expect yard.load_balance(3) == Balance { tipped_kg: 4000, remaining_kg: 4000, removed_kg: 0 }
+  expect yard.load_balance(3) == Balance {
+    tipped_kg: 4000,
+    remaining_kg: 4000,
+    removed_kg: 0,
+    milled_kg: 0,
+    written_off_kg: 0,
+  }
+
   expect yard.mill_feed(Int.min_value(), Int.max_value()) == Estimate {}
 }
 

@@ -147,8 +147,13 @@ test "another truck with a used number isn't called a repeat" {
 
   expect yard.record_tip(other) fails :conflicting_load
   expect yard.record_tip(first_tip) fails :duplicate_load
-  expect yard.load_balance(1)
-    == Balance { tipped_kg: 90_000, remaining_kg: 72_000, removed_kg: 18_000 }
+  expect yard.load_balance(1) == Balance {
+    tipped_kg: 90_000,
+    remaining_kg: 72_000,
+    removed_kg: 18_000,
+    milled_kg: 18_000,
+    written_off_kg: 0,
+  }
 }
 
 test "another dig with a used number isn't called a repeat, even once the pile is empty" {

@@ -21,7 +21,13 @@ test "a write-off follows the results, but is neither mill feed nor a revision" 
   expect yard.mill_feed(0, 10) == after
   expect yard.losses(6, 7) == Estimate { tested_kg: 600, gold_ug: 3_000_000 }
   expect yard.losses(0, 6) == Estimate {}
-  expect yard.load_balance(3) == Balance { tipped_kg: 4000, remaining_kg: 1400, removed_kg: 2600 }
+  expect yard.load_balance(3) == Balance {
+    tipped_kg: 4000,
+    remaining_kg: 1400,
+    removed_kg: 2600,
+    milled_kg: 2000,
+    written_off_kg: 600,
+  }
 }
 
 test "a write-off that finds nothing is recorded, so its repeat takes no later ore" {

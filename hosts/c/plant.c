@@ -115,8 +115,10 @@ static void run_balance(stockpile_Yard *yard, const int64_t *n) {
     return;
   }
 
-  printf("%" PRId64 " kg tipped, %" PRId64 " kg remaining, %" PRId64 " kg removed\n",
+  printf("%" PRId64 " kg tipped, %" PRId64 " kg remaining, %" PRId64 " kg removed",
          answer.ok.tipped_kg, answer.ok.remaining_kg, answer.ok.removed_kg);
+  printf(" (%" PRId64 " kg milled, %" PRId64 " kg written off)\n", answer.ok.milled_kg,
+         answer.ok.written_off_kg);
 }
 
 static void run_origins(stockpile_Yard *yard, const int64_t *n) {

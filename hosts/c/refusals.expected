@@ -21,4 +21,4 @@ result 1: refused: that load has a different report from the laboratory with the
 origins 2: refused: no such dig has been recorded
 stock 1: no tested ore, 600 kg untested
 feed 0: no tested ore, 400 kg untested
-balance 1: 1000 kg tipped, 600 kg remaining, 400 kg removed
+balance 1: 1000 kg tipped, 600 kg remaining, 400 kg removed (400 kg milled, 0 kg written off)

@@ -27,7 +27,7 @@ withdraw 102: digs revised: 1
 feed 24: 17.84 g of gold in 16248 kg (1.10 g/t), 13752 kg untested
 stock 1: 360.16 g of gold in 165752 kg (2.17 g/t), 71248 kg untested
 stock 2: no tested ore, 88000 kg untested
-balance 102: 85000 kg tipped, 71248 kg remaining, 13752 kg removed
+balance 102: 85000 kg tipped, 71248 kg remaining, 13752 kg removed (13752 kg milled, 0 kg written off)
 tip 101: refused: that load has already been tipped
 dig 3: refused: only 17602 kg is in reach
 result 999: refused: no such load has been tipped
