@@ -9,7 +9,7 @@ compile() {
 }
 
 compile hosts/c/plant.c -o dist/plant
-for journal in week refusals; do
+for journal in week blending refusals; do
   dist/plant < "hosts/c/$journal.journal" > "dist/$journal.out"
   diff "hosts/c/$journal.expected" "dist/$journal.out"
 done
@@ -27,6 +27,9 @@ printf 'tip 1 1\nfeed 0 1x\nfeed 0 99999999999999999999\nblast 1\n' | expect_unr
 
 # A result or a withdrawal needs its time.
 printf 'result 1 4200\nwithdraw 1\n' | expect_unreadable
+
+# A move has the most numbers of any line, and takes neither fewer nor more.
+printf 'move 1 1 0 0 0 5 1 0\nmove 1 1 0 0 0 5 1 0 0 0\n' | expect_unreadable
 
 # A stray byte spoils a line wherever it is. That's any but white space, #, a sign or a digit.
 for code in $(seq 0 255); do

@@ -1,5 +1,5 @@
 // A small caller. It reads a plant's journal from standard input, makes the call that each line
-// stands for, and prints the answers. week.journal has an example of each command.
+// stands for, and prints the answers. Each command is shown in week.journal or blending.journal.
 //
 // It exits with 1 if a line couldn't be read or an answer couldn't be written. A call that the
 // library refuses is only reported.
@@ -13,7 +13,7 @@
 #include <stdlib.h>
 #include <string.h>
 
-enum { max_numbers = 7 };
+enum { max_numbers = 9 };
 
 static void print_refusal(const stockpile_Problem *problem) {
   stockpile_Text message = stockpile_Problem_message(problem);
@@ -30,6 +30,11 @@ static void print_estimate(const stockpile_Estimate *estimate) {
     printf("no tested ore");
   }
   printf(", %" PRId64 " kg untested\n", estimate->untested_kg);
+}
+
+static void print_figure(const char *name, const stockpile_Estimate *estimate) {
+  printf("  %s: ", name);
+  print_estimate(estimate);
 }
 
 static void print_answer(stockpile_EstimateOrProblem answer) {
@@ -62,12 +67,32 @@ static void print_part(int64_t load, int64_t kg, stockpile_IntOrNone grade_ppb) 
   else puts(", untested");
 }
 
+static void print_origins(stockpile_OriginListOrProblem answer) {
+  if (answer.kind != stockpile_OriginListOrProblem_ok) {
+    print_refusal(&answer.failed);
+    return;
+  }
+
+  printf("loads: %zu\n", answer.ok.size);
+  for (size_t i = 0; i < answer.ok.size; i++) {
+    const stockpile_Origin *origin = &answer.ok.data[i];
+    printf("  ");
+    print_part(origin->load, origin->kg, origin->grade_ppb);
+  }
+  stockpile_drop_OriginList(&answer.ok);
+}
+
 static stockpile_Point point_of(const int64_t *n) {
   return (stockpile_Point){.x_mm = n[0], .y_mm = n[1]};
 }
 
 static stockpile_Scoop scoop_of(const int64_t *n) {
   return (stockpile_Scoop){.pile = n[0], .at = point_of(n + 1), .reach_mm = n[3], .kg = n[4]};
+}
+
+static stockpile_Survey survey_of(const int64_t *n) {
+  return (stockpile_Survey){
+      .pile = n[0], .at = point_of(n + 1), .reach_mm = n[3], .height_mm = n[4]};
 }
 
 static void run_pile(stockpile_Yard *yard, const int64_t *n) {
@@ -91,6 +116,21 @@ static void run_dig(stockpile_Yard *yard, const int64_t *n) {
   print_answer(stockpile_Yard_record_dig(yard, n[0], n[1], &scoop));
 }
 
+static void run_move(stockpile_Yard *yard, const int64_t *n) {
+  stockpile_Move move = {.scoop = scoop_of(n + 1), .to_pile = n[6], .to = point_of(n + 7)};
+  print_answer(stockpile_Yard_record_move(yard, n[0], &move));
+}
+
+static void run_excess(stockpile_Yard *yard, const int64_t *n) {
+  stockpile_Survey survey = survey_of(n);
+  print_answer(stockpile_Yard_preview_write_off(yard, &survey));
+}
+
+static void run_writeoff(stockpile_Yard *yard, const int64_t *n) {
+  stockpile_Survey survey = survey_of(n + 2);
+  print_answer(stockpile_Yard_record_write_off(yard, n[0], n[1], &survey));
+}
+
 static void run_result(stockpile_Yard *yard, const int64_t *n) {
   print_revisions(stockpile_Yard_record_result(yard, n[0], n[1], n[2]));
 }
@@ -108,6 +148,11 @@ static void run_feed(stockpile_Yard *yard, const int64_t *n) {
   print_estimate(&feed);
 }
 
+static void run_losses(stockpile_Yard *yard, const int64_t *n) {
+  stockpile_Estimate losses = stockpile_Yard_losses(yard, n[0], n[1]);
+  print_estimate(&losses);
+}
+
 static void run_balance(stockpile_Yard *yard, const int64_t *n) {
   stockpile_BalanceOrProblem answer = stockpile_Yard_load_balance(yard, n[0]);
   if (answer.kind != stockpile_BalanceOrProblem_ok) {
@@ -121,20 +166,28 @@ static void run_balance(stockpile_Yard *yard, const int64_t *n) {
          answer.ok.written_off_kg);
 }
 
-static void run_origins(stockpile_Yard *yard, const int64_t *n) {
-  stockpile_OriginListOrProblem answer = stockpile_Yard_dig_origins(yard, n[0]);
-  if (answer.kind != stockpile_OriginListOrProblem_ok) {
+static void run_account(stockpile_Yard *yard, const int64_t *n) {
+  stockpile_AccountOrProblem answer = stockpile_Yard_pile_account(yard, n[0]);
+  if (answer.kind != stockpile_AccountOrProblem_ok) {
     print_refusal(&answer.failed);
     return;
   }
 
-  printf("loads: %zu\n", answer.ok.size);
-  for (size_t i = 0; i < answer.ok.size; i++) {
-    const stockpile_Origin *origin = &answer.ok.data[i];
-    printf("  ");
-    print_part(origin->load, origin->kg, origin->grade_ppb);
-  }
-  stockpile_drop_OriginList(&answer.ok);
+  puts("for its whole life");
+  print_figure("tipped", &answer.ok.tipped);
+  print_figure("moved in", &answer.ok.moved_in);
+  print_figure("moved out", &answer.ok.moved_out);
+  print_figure("milled", &answer.ok.milled);
+  print_figure("written off", &answer.ok.written_off);
+  print_figure("remaining", &answer.ok.remaining);
+}
+
+static void run_origins(stockpile_Yard *yard, const int64_t *n) {
+  print_origins(stockpile_Yard_dig_origins(yard, n[0]));
+}
+
+static void run_loads(stockpile_Yard *yard, const int64_t *n) {
+  print_origins(stockpile_Yard_pile_loads(yard, n[0]));
 }
 
 static void run_core(stockpile_Yard *yard, const int64_t *n) {
@@ -162,7 +215,9 @@ static const struct {
     {"pile", 6, run_pile},       {"tip", 5, run_tip},       {"preview", 5, run_preview},
     {"dig", 7, run_dig},         {"result", 3, run_result}, {"withdraw", 2, run_withdraw},
     {"stock", 1, run_stock},     {"feed", 2, run_feed},     {"balance", 1, run_balance},
-    {"origins", 1, run_origins}, {"core", 3, run_core},
+    {"origins", 1, run_origins}, {"core", 3, run_core},     {"move", 9, run_move},
+    {"excess", 5, run_excess},   {"losses", 2, run_losses}, {"writeoff", 7, run_writeoff},
+    {"account", 1, run_account}, {"loads", 1, run_loads},
 };
 
 // Returns false, having done nothing, if the line isn't a command and the numbers that it takes.

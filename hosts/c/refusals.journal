@@ -3,6 +3,8 @@ pile 1 1 1 1000 1800 37
 tip 1 1 0 0 1000
 dig 1 0 1 0 0 0 400
 withdraw 1 20
+move 1 1 0 0 0 100 1 0 0
+writeoff 1 0 1 0 0 0 1000
 
 pile 1 1 1 1000 1800 37
 pile 1 1 1 1000 1800 38
@@ -21,6 +23,13 @@ result 2 0 2500
 result 1 10 2500
 result 1 20 2500
 origins 2
+move 1 1 0 0 0 100 1 0 0
+move 1 1 0 0 0 100 1 0 1
+writeoff 1 0 1 0 0 0 1000
+writeoff 1 0 1 0 0 0 0
+excess 1 0 0 0 -1
+account 2
+loads 2
 
 stock 1
 feed 0 1
