@@ -1,10 +1,13 @@
 // Tests the library from C at full size: a year at a large plant, and then its largest pile. It
 // keeps its own books, as a plant's program would, and checks that the library's agree.
+//
+// `full_size ROUTINE DAYS` runs just that plant, with one of the routines below.
 
 #include "stockpile.h"
 
 #include <stdio.h>
 #include <stdlib.h>
+#include <string.h>
 #include <time.h>
 
 #define CHECK(condition)                                         \
@@ -15,15 +18,25 @@
     }                                                            \
   } while (0)
 
-enum { days = 365, loads_per_day = 274, piles = 4, laboratory_days = 5, scoop_kg = 20000 };
-enum { loads = days * loads_per_day, build_up_days = 15 };
+enum { max_days = 365, loads_per_day = 274, piles = 4, laboratory_days = 5, scoop_kg = 20000 };
+enum { build_up_days = 15, blending_pile = piles };
 
-static int64_t load_kg[loads];
+static enum {
+  standard,  // Trucks tip all over the piles, and nothing is moved.
+  one_spot,  // They all tip at the middle of a pile.
+  blending,  // A quarter of the ore is carried by the bucket to a fifth pile, and dug from there.
+  anywhere,  // As much is carried between any two places on the four, so some is moved many times.
+} routine;
+
+static const char *const routine_names[] = {"standard", "one-spot", "blending", "anywhere"};
+
+static int64_t days = max_days, moves;
+static int64_t load_kg[max_days * loads_per_day];
 
 // What the plant believes was fed on each day, from the digs' answers and their revisions alone.
 static struct {
   int64_t tested_kg, untested_kg, gold_ug;
-} fed[days];
+} fed[max_days];
 
 static int64_t random_below(int64_t limit) {
   static uint64_t state = 1;
@@ -49,6 +62,23 @@ static void book(int64_t day, const stockpile_Estimate *estimate, int sign) {
   fed[day].gold_ug += sign * gold_ug(estimate);
 }
 
+static void move_ore(stockpile_Yard *yard, int64_t wanted_kg) {
+  for (int misses = 0; wanted_kg > 0;) {
+    stockpile_Move move = {.scoop = {.at = random_point(), .reach_mm = 3000, .kg = scoop_kg}};
+    move.scoop.pile = random_below(piles);
+    move.to_pile = routine == blending ? blending_pile : random_below(piles);
+    move.to = random_point();
+    stockpile_EstimateOrProblem moved = stockpile_Yard_record_move(yard, moves, &move);
+    if (moved.kind == stockpile_EstimateOrProblem_failed) {
+      CHECK(moved.failed.kind == stockpile_Problem_not_enough_ore && ++misses < 100000);
+      continue;
+    }
+
+    moves++;
+    wanted_kg -= scoop_kg;
+  }
+}
+
 // Each day, the trucks tip and an earlier day's results arrive. Once the piles have built up, the
 // loaders take as much as was tipped.
 static int64_t run_day(stockpile_Yard *yard, int64_t day, int64_t digs) {
@@ -56,13 +86,16 @@ static int64_t run_day(stockpile_Yard *yard, int64_t day, int64_t digs) {
   for (int64_t load = day * loads_per_day; load < (day + 1) * loads_per_day; load++) {
     load_kg[load] = 120000 + random_below(60000);
     stockpile_Tip tip = {.load = load, .pile = load % piles, .at = random_point(), .kg = load_kg[load]};
+    if (routine == one_spot) tip.at = (stockpile_Point){.x_mm = 75000, .y_mm = 40000};
     CHECK(stockpile_Yard_record_tip(yard, &tip).kind == stockpile_NothingOrProblem_ok);
     if (day >= build_up_days) wanted_kg += tip.kg;
   }
 
+  if (routine == blending || routine == anywhere) move_ore(yard, wanted_kg / 4);
+
   for (int misses = 0; wanted_kg > 0;) {
     stockpile_Scoop scoop = {.at = random_point(), .reach_mm = 3000, .kg = scoop_kg};
-    scoop.pile = random_below(piles);
+    scoop.pile = routine == blending && random_below(4) == 0 ? blending_pile : random_below(piles);
     stockpile_EstimateOrProblem shown = stockpile_Yard_preview_dig(yard, &scoop);
     if (shown.kind == stockpile_EstimateOrProblem_failed) {
       CHECK(shown.failed.kind == stockpile_Problem_not_enough_ore && ++misses < 100000);
@@ -93,7 +126,7 @@ static int64_t run_day(stockpile_Yard *yard, int64_t day, int64_t digs) {
 
 static void check_books(const stockpile_Yard *yard, int64_t digs) {
   int64_t untested_kg = 0, gold = 0, removed_kg = 0;
-  for (int64_t load = 0; load < loads; load++) {
+  for (int64_t load = 0; load < days * loads_per_day; load++) {
     stockpile_BalanceOrProblem balance = stockpile_Yard_load_balance(yard, load);
     CHECK(balance.kind == stockpile_BalanceOrProblem_ok);
     CHECK(balance.ok.remaining_kg + balance.ok.removed_kg == load_kg[load]);
@@ -111,7 +144,7 @@ static void check_books(const stockpile_Yard *yard, int64_t digs) {
     untested_kg -= feed.untested_kg;
     gold -= gold_ug(&feed);
   }
-  for (int64_t pile = 0; pile < piles; pile++) {
+  for (int64_t pile = 0; pile <= blending_pile; pile++) {
     stockpile_EstimateOrProblem stock = stockpile_Yard_pile_estimate(yard, pile);
     CHECK(stock.kind == stockpile_EstimateOrProblem_ok);
     untested_kg -= stock.ok.untested_kg;
@@ -120,24 +153,53 @@ static void check_books(const stockpile_Yard *yard, int64_t digs) {
   CHECK(untested_kg == 0 && gold == 0);
 }
 
-static void test_a_year(void) {
+static int64_t weight(const stockpile_Estimate *estimate) {
+  return estimate->tested_kg + estimate->untested_kg;
+}
+
+// Writes off all that's left on each pile, and checks its account.
+static void close_accounts(stockpile_Yard *yard, int64_t digs) {
+  int64_t moved_kg = 0, milled_kg = 0;
+  for (int64_t pile = 0; pile <= blending_pile; pile++) {
+    stockpile_Survey survey = {.pile = pile, .reach_mm = INT64_MAX, .height_mm = 0};
+    stockpile_EstimateOrProblem lost = stockpile_Yard_record_write_off(yard, pile, 0, &survey);
+    CHECK(lost.kind == stockpile_EstimateOrProblem_ok);
+
+    stockpile_AccountOrProblem answer = stockpile_Yard_pile_account(yard, pile);
+    CHECK(answer.kind == stockpile_AccountOrProblem_ok);
+    const stockpile_Account *account = &answer.ok;
+    CHECK(weight(&account->written_off) == weight(&lost.ok) && weight(&account->remaining) == 0);
+    CHECK(gold_ug(&account->tipped) + gold_ug(&account->moved_in) ==
+          gold_ug(&account->moved_out) + gold_ug(&account->milled) + gold_ug(&lost.ok));
+    moved_kg += weight(&account->moved_in);
+    milled_kg += weight(&account->milled);
+  }
+
+  stockpile_Estimate feed = stockpile_Yard_mill_feed(yard, 0, days);
+  CHECK(weight(&feed) == digs * scoop_kg && milled_kg == digs * scoop_kg);
+  if (routine == blending) CHECK(moved_kg == moves * scoop_kg);
+}
+
+static void test_a_plant(void) {
   stockpile_Yard yard;
   stockpile_Yard_new(&yard);
   stockpile_PileSpec plan = {
       .cells_x = 150, .cells_y = 80, .cell_mm = 1000, .kg_per_m3 = 1800, .repose_degrees = 37};
-  for (int64_t pile = 0; pile < piles; pile++) {
+  for (int64_t pile = 0; pile <= blending_pile; pile++) {
     CHECK(stockpile_Yard_add_pile(&yard, pile, &plan).kind == stockpile_NothingOrProblem_ok);
   }
 
   int64_t digs = 0;
   for (int64_t day = 0; day < days; day++) digs = run_day(&yard, day, digs);
   check_books(&yard, digs);
+  close_accounts(&yard, digs);
   stockpile_drop_Yard(&yard);
-  printf("%d loads and %lld digs", loads, (long long)digs);
+  printf("%s, with %lld loads, %lld digs and %lld moves", routine_names[routine],
+         (long long)days * loads_per_day, (long long)digs, (long long)moves);
 }
 
 // Tips the heaviest load, of pure gold, in a corner of the largest grid, and digs all of it from
-// the opposite corner.
+// the opposite corner. Another is moved to that corner, and then written off.
 static void test_the_limits(int64_t cell_mm, int64_t kg_per_m3, int64_t repose_degrees) {
   stockpile_Yard yard;
   stockpile_Yard_new(&yard);
@@ -157,6 +219,14 @@ static void test_the_limits(int64_t cell_mm, int64_t kg_per_m3, int64_t repose_d
   stockpile_EstimateOrProblem dug = stockpile_Yard_record_dig(&yard, 1, 0, &scoop);
   CHECK(dug.kind == stockpile_EstimateOrProblem_ok);
   CHECK(gold_ug(&dug.ok) == tip.kg * stockpile_max_grade_ppb);
+
+  tip.load = 2;
+  CHECK(stockpile_Yard_record_tip(&yard, &tip).kind == stockpile_NothingOrProblem_ok);
+  stockpile_Move move = {.scoop = scoop, .to_pile = 1, .to = scoop.at};
+  CHECK(stockpile_Yard_record_move(&yard, 1, &move).kind == stockpile_EstimateOrProblem_ok);
+  stockpile_Survey survey = {.pile = 1, .at = tip.at, .reach_mm = INT64_MAX, .height_mm = 0};
+  stockpile_EstimateOrProblem lost = stockpile_Yard_record_write_off(&yard, 1, 0, &survey);
+  CHECK(lost.kind == stockpile_EstimateOrProblem_ok && lost.ok.untested_kg == tip.kg);
   stockpile_drop_Yard(&yard);
   printf("the largest grid, with cells of %lld mm", (long long)cell_mm);
 }
@@ -168,9 +238,18 @@ static void print_time(void) {
   last = now;
 }
 
-int main(void) {
-  test_a_year();
+int main(int argc, char **argv) {
+  CHECK(argc == 1 || argc == 3);
+  if (argc == 3) {
+    while (strcmp(argv[1], routine_names[routine]) != 0) CHECK(routine++ < anywhere);
+    days = atoi(argv[2]);
+    CHECK(1 <= days && days <= max_days);
+  }
+
+  test_a_plant();
   print_time();
+  if (argc == 3) return 0;
+
   test_the_limits(stockpile_max_cell_mm, stockpile_max_kg_per_m3, 89);
   print_time();
   test_the_limits(100, 1800, 37);

@@ -1,0 +1,8 @@
+#!/bin/sh
+# Runs the plants whose time and memory README.md gives. It takes about four minutes.
+# Run test/hosts.sh first, which builds the program.
+set -eu
+
+for plant in 'standard 365' 'blending 365' 'anywhere 365' 'one-spot 60'; do
+  env time -f '  %M kB' dist/full_size $plant
+done
