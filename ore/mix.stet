@@ -30,7 +30,7 @@ pub fn Mix.add(edit self, load: LoadId, kg: Int) {
 
   claim @total_kg() == (old self).total_kg() + kg
 
-  @parts[load] = @kg_of(load) + kg
+  @parts.get_or_insert(load, 0) += kg
 }
 
 pub fn Mix.add_all(edit self, more: Mix) {
