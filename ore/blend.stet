@@ -10,11 +10,7 @@ pub type Blend { lots: List<Lot>, pub readonly kg: Int }
   claim @kg == @lots.sum(lot => lot.kg)
   claim every i in 1..@lots.size { @lots[i - 1].load < @lots[i].load }
 
-pub spec fn Blend.kg_of(self, load: LoadId) -> Int {
-  claim 0 <= result <= @kg
-
-  kg_among(@lots, load)
-}
+pub spec fn Blend.kg_of(self, load: LoadId) -> Int { kg_among(@lots, load) }
 
 spec fn kg_among(lots: [Lot], load: LoadId) -> Int {
   lots.sum(lot => if lot.load == load { lot.kg } else { 0 })
@@ -25,7 +21,9 @@ pub fn Blend.new(mix: Mix) -> Blend {
   claim every id: LoadId { result.kg_of(id) == mix.kg_of(id) }
 
   var lots = mix.parts.map((load, kg) => Lot { load, kg })
-  lots.sort_by_int(lot => lot.load)
+  prove lots.sum(lot => lot.kg) == mix.total_kg()
+  prove every id: LoadId { kg_among(lots, id) == mix.kg_of(id) }
+  lots.sort_by(lot => lot.load)
   Blend { kg: lots.sum(lot => lot.kg), lots }
 }
 
@@ -40,12 +38,27 @@ pub fn Blend.serve(edit self, due: Int, edit column: Column) {
 
   // Each load gives its fair share, to within a kilogram.
   claim @lots.size == (old @lots).size and every i, lot in old @lots {
-    @lots[i].load == lot.load and ((lot.kg - @lots[i].kg) * old @kg - lot.kg * due).abs() < old @kg
+    @lots[i].load == lot.load and is_fair(lot.kg - @lots[i].kg, lot.kg, due, old @kg)
   }
 
   // Of the first `passed` places, the column takes `passed * due / @kg`, rounded up.
   var passed = 0, taken = 0
-  for edit lot in @lots {
+  for at, edit lot in @lots {
+    invariant @kg == old @kg and @lots.size == (old @lots).size
+    invariant every i, other in @lots { other.load == (old @lots)[i].load }
+    invariant every i in at..@lots.size { @lots[i] == (old @lots)[i] }
+    invariant passed == (old @lots)[..at].sum(done => done.kg)
+    invariant 0 <= taken * @kg - passed * due < @kg
+    invariant @lots.sum(other => other.kg) == @kg - taken
+    invariant column.height() == (old column).height() + taken and (old column).is_base_of(column)
+    invariant every id: LoadId {
+      kg_among(@lots, id) + column.kg_of(id) == kg_among(old @lots, id) + (old column).kg_of(id)
+    }
+
+    invariant every i in 0..at {
+      is_fair((old @lots)[i].kg - @lots[i].kg, (old @lots)[i].kg, due, @kg)
+    }
+
     passed += lot.kg
     if passed * due > taken * @kg {
       share = (passed * due).ceil_div(@kg) - taken
@@ -56,4 +69,8 @@ pub fn Blend.serve(edit self, due: Int, edit column: Column) {
   }
 
   @kg -= due
+}
+
+spec fn is_fair(share: Int, kg: Int, due: Int, total: Int) -> Bool {
+  -total < share * total - kg * due < total
 }

@@ -59,7 +59,7 @@ pub fn Column.add_layer(edit self, load: LoadId, kg: Int) {
     @kg_of(id) == (old self).kg_of(id) + (if id == load { kg } else { 0 })
   }
 
-  claim @height() == (old self).height() + kg
+  claim @height() == (old self).height() + kg and (old self).is_base_of(self)
   claim every base: Column {
     if base.kg_of(load) == 0 and (old self).is_topped_with(base, load) {
       @is_topped_with(base, load)

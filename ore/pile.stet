@@ -73,7 +73,18 @@ pub fn Pile.land(edit self, ore: Mix, point: Point) {
   var blend = Blend(ore)
   var deposits = spread.spread(@pad, @columns, point, blend.kg)
   deposits.sort_by_int(deposit => deposit.cell)
-  for deposit in deposits { blend.serve(deposit.kg, edit @columns[deposit.cell]) }
+  for at, deposit in deposits {
+    invariant blend.kg == ore.total_kg() - deposits[..at].sum(done => done.kg)
+    invariant every cell, column in @columns { (old @columns)[cell].is_base_of(column) }
+    invariant every id: LoadId {
+      kg_in(@columns, id) + blend.kg_of(id) == kg_in(old @columns, id) + ore.kg_of(id)
+    }
+
+    blend.serve(deposit.kg, edit @columns[deposit.cell])
+  }
+
+  prove blend.kg == 0
+  prove every id: LoadId { blend.kg_of(id) == 0 }
 
   @mix.add_all(ore)
 }
