@@ -1,7 +1,9 @@
 // All the ore that has come to one pile or left it. It's kept by load, so that an account follows
 // the laboratory's results without visiting every report.
 
-import ./estimate { Estimate, Grades, estimate }
+part proofs/ledger
+
+import ./estimate { Estimate, Grades, estimate, gold_ug, tested_kg, untested_kg }
 import ./mix { LoadId, Mix }
 
 // A pile's whole life. `tipped` and `moved_in` add up to the other four. A move within the pile is
@@ -33,7 +35,9 @@ pub spec fn Ledger.leaves(self, remaining: Mix) -> Bool {
 
 pub fn Ledger.account(self, remaining: Mix, grades: Grades) -> Account {
   claim result.describes(self, remaining, grades)
-  claim if @leaves(remaining) { result.is_balanced() }
+  claim if @leaves(remaining) { result.is_balanced() } by {
+    estimates_balance(self, remaining, grades)
+  }
 
   Account {
     tipped: estimate(@tipped, grades),
