@@ -254,6 +254,10 @@ export fn Yard.record_tip(edit self, tip: Tip) fails Problem {
 
   @check_tip(tip.pile, tip.at, tip.kg)
 
+  // A new load has no ore anywhere, so it joins no layer that's already there.
+  prove milled_kg(@digs, tip.load) >= 0 and written_off_kg(@write_offs, tip.load) >= 0
+  prove remaining_kg(@piles, tip.load) == 0
+  prove kg_in(@piles[tip.pile].columns, tip.load) <= remaining_kg(@piles, tip.load)
   @piles[tip.pile].tip(tip.load, tip.at, tip.kg)
   @ledgers[tip.pile].tipped.add(tip.load, tip.kg)
   @tips[tip.load] = tip
@@ -303,7 +307,7 @@ export fn Yard.record_dig(edit self, id: DigId, time: Int, scoop: Scoop) -> Esti
 
   @check(scoop)
 
-  mix = @piles[scoop.pile].dig(scoop.at, scoop.reach_mm, scoop.kg)
+  mix = lift(edit @piles, scoop)
   found = estimate(mix, @grades)
   prove every load: LoadId {
     every other in listed(@digs_by_load, load) { @digs.has(other) }
@@ -330,11 +334,21 @@ export fn Yard.record_move(edit self, id: MoveId, move: Move) -> Estimate fails 
   claim (fails :duplicate_move) == ((old @moves).get(id) == move)
   claim (fails :conflicting_move) == ((old @moves).get(id) is some(known) and known != move)
   claim if fails :not_enough_ore(kg) { @falls_short(move.scoop, kg) }
+  claim if succeeds { @moves.get(id) == move }
   claim if succeeds {
-    @moves.get(id) == move and (old self).preview_dig(move.scoop) == result
+    if (old self).preview_dig(move.scoop) returns shown { shown == result }
+  }
+
+  claim if succeeds {
+    lifted = (old @piles)[from].preview(move.scoop.at, move.scoop.reach_mm, move.scoop.kg)
+    result.describes(lifted, @grades) and every load: LoadId {
+      (old @piles)[from].mix.kg_of(load) - @piles[from].mix.kg_of(load)
+        == if from == move.to_pile { 0 } else { lifted.kg_of(load) }
+    }
   }
 
   claim if succeeds and from != move.to_pile { @is_carried_over(old self, move) }
+  claim if succeeds and from != move.to_pile { @books_move(old self, from, move.to_pile) }
   claim if from == move.to_pile { identical(@ledgers, old @ledgers) }
   claim every other: PileId {
     other == from or other == move.to_pile or identical(@piles.get(other), (old @piles).get(other))
@@ -351,15 +365,16 @@ export fn Yard.record_move(edit self, id: MoveId, move: Move) -> Estimate fails 
   @check(scoop)
   @check_tip(move.to_pile, move.to, scoop.kg)
 
-  mix = @piles[scoop.pile].dig(scoop.at, scoop.reach_mm, scoop.kg)
-  @piles[move.to_pile].land(mix, move.to)
+  mix = lift(edit @piles, scoop)
+  found = estimate(mix, @grades)
+  land(edit @piles, mix, move.to_pile, move.to)
   if move.to_pile != scoop.pile {
     @ledgers[scoop.pile].moved_out.add_all(mix)
     @ledgers[move.to_pile].moved_in.add_all(mix)
   }
 
   @moves[id] = move
-  estimate(mix, @grades)
+  found
 }
 
 // Returns what a write-off would contain if it were made now.
@@ -550,6 +565,8 @@ export fn Yard.load_balance(self, load: LoadId) -> Balance fails Problem {
   for _, pile in @piles { remaining += pile.mix.kg_of(load) }
   for _, ledger in @ledgers { written_off += ledger.written_off.kg_of(load) }
 
+  prove remaining == remaining_kg(@piles, load)
+  prove written_off == @ledgers.values().sum(ledger => ledger.written_off.kg_of(load))
   removed = tip.kg - remaining
   Balance {
     tipped_kg: tip.kg,
@@ -643,10 +660,26 @@ spec fn Yard.is_carried_over(self, earlier: Yard, move: Move) -> Bool {
     and built.is_built_on(ground)
 }
 
-spec fn Yard.only_changes_pile(self, earlier: Yard, pile: PileId) -> Bool {
-  every id: PileId {
-    id == pile or identical(@piles.get(id), earlier.piles.get(id))
+// Whether no ore has been booked as moved but out of `from` and into `to`. Since a ledger accounts
+// for what's in its pile, that settles how much.
+spec fn Yard.books_move(self, earlier: Yard, from: PileId, to: PileId) -> Bool {
+  every id, was in earlier.ledgers {
+    @ledgers.get(id) is some(now)
+      and (id == from or identical(now.moved_out, was.moved_out))
+      and (id == to or identical(now.moved_in, was.moved_in))
   }
+}
+
+spec fn Yard.only_changes_pile(self, earlier: Yard, pile: PileId) -> Bool {
+  differs_only_at(@piles, earlier.piles, pile)
+}
+
+spec fn differs_only_at(
+  piles: Map<PileId, Pile>,
+  earlier: Map<PileId, Pile>,
+  pile: PileId,
+) -> Bool {
+  every id: PileId { id == pile or identical(piles.get(id), earlier.get(id)) }
 }
 
 // Whether every pile's plan and every tip, dig, move and write-off is as it was in `earlier`, and
@@ -727,6 +760,39 @@ fn Yard.check_reach(self, id: PileId, at: Point, reach_mm: Int) fails Problem {
   pile = @piles.get(id) else fail :unknown_pile
   if not pile.pad.has(at) { fail :off_the_pile }
   if reach_mm < 0 { fail :bad_reach }
+}
+
+fn lift(edit piles: Map<PileId, Pile>, scoop: Scoop) -> Mix {
+  require piles.has(scoop.pile)
+  claim piles.has(scoop.pile) and differs_only_at(piles, old piles, scoop.pile)
+  claim identical(result, (old piles)[scoop.pile].preview(scoop.at, scoop.reach_mm, scoop.kg))
+  claim piles[scoop.pile].is_dug_from((old piles)[scoop.pile], scoop.at, scoop.reach_mm)
+  claim piles[scoop.pile].is_dug_highest_first((old piles)[scoop.pile], scoop.at, scoop.reach_mm)
+  claim every load: LoadId {
+    piles[scoop.pile].mix.kg_of(load)
+      == (old piles)[scoop.pile].mix.kg_of(load) - result.kg_of(load)
+  }
+
+  claim every load: LoadId {
+    remaining_kg(piles, load) == remaining_kg(old piles, load) - result.kg_of(load)
+  }
+
+  piles[scoop.pile].dig(scoop.at, scoop.reach_mm, scoop.kg)
+}
+
+fn land(edit piles: Map<PileId, Pile>, mix: Mix, id: PileId, at: Point) {
+  require piles.has(id)
+  claim piles.has(id) and differs_only_at(piles, old piles, id)
+  claim piles[id].is_built_on((old piles)[id])
+  claim every load: LoadId {
+    piles[id].mix.kg_of(load) == (old piles)[id].mix.kg_of(load) + mix.kg_of(load)
+  }
+
+  claim every load: LoadId {
+    remaining_kg(piles, load) == remaining_kg(old piles, load) + mix.kg_of(load)
+  }
+
+  piles[id].land(mix, at)
 }
 
 fn list_dig(edit index: Map<LoadId, Set<DigId>>, id: DigId, mix: Mix) {
@@ -814,6 +880,8 @@ spec fn Yard.only_regrades(self, earlier: Yard, load: LoadId) -> Bool {
   identical(@piles, earlier.piles)
     and identical(@tips, earlier.tips)
     and identical(@digs, earlier.digs)
+    and identical(@write_offs, earlier.write_offs)
+    and identical(@ledgers, earlier.ledgers)
     and (every id: LoadId { id == load or @grades.get(id) == earlier.grades.get(id) })
     and (every id: LoadId { id == load or @issued.get(id) == earlier.issued.get(id) })
     and every mix: Mix { mix.has(load) or same_estimate(mix, earlier.grades, @grades) }

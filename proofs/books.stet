@@ -1,5 +1,5 @@
 // What a plant can rely on if it keeps its own books from the revisions. Each law starts from what
-// `record_result` and `withdraw_result` claim.
+// the calls that change a yard claim.
 
 part of stockpile
 
@@ -36,6 +36,17 @@ pub proof fn revisions_keep_the_books(
     == changes.sum(change => change.after.gold_ug - change.before.gold_ug)
 
   changes_add_up(later.digs.entry_list(), earlier.grades, later.grades, revisions, from, until)
+}
+
+// A move or a write-off leaves the digs and the results as they were, and so every period's feed.
+pub proof fn only_digs_and_results_change_the_feed(
+  earlier: Yard,
+  later: Yard,
+  from: Int,
+  until: Int,
+) {
+  require identical(later.digs, earlier.digs), later.has_same_results(earlier)
+  claim later.mill_feed(from, until) == earlier.mill_feed(from, until)
 }
 
 proof fn changes_add_up(
