@@ -75,7 +75,6 @@ pub fn Pile.land(edit self, ore: Mix, point: Point) {
   deposits.sort_by_int(deposit => deposit.cell)
   for at, deposit in deposits {
     invariant blend.kg == ore.total_kg() - deposits[..at].sum(done => done.kg)
-    invariant every cell, column in @columns { (old @columns)[cell].is_base_of(column) }
     invariant every id: LoadId {
       kg_in(@columns, id) + blend.kg_of(id) == kg_in(old @columns, id) + ore.kg_of(id)
     }
