@@ -8,6 +8,16 @@ compile() {
   cc -O2 -Wall -Wextra -Werror -iquote dist/c "$@" dist/c/libstockpile.a -pthread -lm
 }
 
+# A plant may have stored the problems' numbers, so each keeps its own.
+number=0
+for problem in bad_pile_spec bad_weight bad_reach bad_grade off_the_pile unknown_pile unknown_load \
+  unknown_dig duplicate_pile duplicate_load duplicate_dig not_enough_ore outdated_result \
+  conflicting_result conflicting_pile conflicting_load conflicting_dig duplicate_move \
+  conflicting_move duplicate_write_off conflicting_write_off bad_height; do
+  echo "_Static_assert(stockpile_Problem_$problem == $number, \"$problem\");"
+  number=$((number + 1))
+done | cc -fsyntax-only -include dist/c/stockpile.h -x c -
+
 compile hosts/c/plant.c -o dist/plant
 for journal in week blending refusals; do
   dist/plant < "hosts/c/$journal.journal" > "dist/$journal.out"

@@ -37,6 +37,14 @@ static uint64_t read_about(int64_t n) {
   uint64_t sum = shown.ok.gold_ug.low * 31 + stockpile_Yard_mill_feed(&yard, 0, n).gold_ug.low;
   for (size_t i = 0; i < origins.ok.size; i++) sum = sum * 31 + (uint64_t)origins.ok.data[i].kg;
   for (size_t i = 0; i < core.ok.size; i++) sum = sum * 31 + (uint64_t)core.ok.data[i].kg;
+
+  stockpile_Survey survey = {.pile = 1, .at = scoop.at, .reach_mm = 1000, .height_mm = 500};
+  stockpile_EstimateOrProblem excess = stockpile_Yard_preview_write_off(&yard, &survey);
+  stockpile_AccountOrProblem account = stockpile_Yard_pile_account(&yard, 1);
+  CHECK(excess.kind == stockpile_EstimateOrProblem_ok);
+  CHECK(account.kind == stockpile_AccountOrProblem_ok);
+  sum = (sum * 31 + excess.ok.gold_ug.low) * 31 + account.ok.milled.gold_ug.low;
+
   stockpile_drop_OriginList(&origins.ok);
   stockpile_drop_StratumList(&core.ok);
   return sum;
