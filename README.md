@@ -2,7 +2,8 @@
 
 A three-dimensional record of the truckloads tipped onto ore piles, as a library for a C program.
 You tell it where each load was tipped and where the loaders dug. It tells you the gold in a pile, a
-proposed dig or a shift's mill feed, and revises those as the laboratory's results arrive.
+proposed dig or a shift's mill feed, and revises those as the laboratory's results arrive. It also
+accounts for ore that's moved between piles, or written off after a survey.
 
 Each pile is a grid of columns, and each column is a stack of layers from different loads. A load
 spreads at the ore's angle of repose, and a dig takes from the highest columns in its reach.
@@ -15,6 +16,7 @@ spreads at the ore's angle of repose, and a dig takes from the highest columns i
 
 [plant.c](hosts/c/plant.c) is a small caller, which runs a journal of
 [a few days at a plant](hosts/c/week.journal) and prints [these answers](hosts/c/week.expected).
+[Another journal](hosts/c/blending.journal) shows a move, a write-off and the piles' accounts.
 
 ## Call it
 
@@ -72,25 +74,34 @@ int main(void) {
 | `record_tip` | Spreads a weighed load over a pile |
 | `preview_dig` | Estimates a proposed dig, and changes nothing |
 | `record_dig` | Takes a weighed dig to the mill, and estimates it |
+| `record_move` | Lifts what a dig would, lands it blended on the same pile or another, and estimates it |
+| `preview_write_off`, `record_write_off` | Estimates the ore above a surveyed height, or writes it off |
 | `record_result`, `withdraw_result` | Sets or clears a load's grade, and lists the earlier digs that this revises |
 | `pile_estimate`, `dig_estimate`, `mill_feed` | Estimates a pile, an earlier dig, or the digs of a period |
-| `load_balance` | Says how much of a load remains, and how much was removed |
-| `dig_origins`, `core` | Lists the loads in a dig, or the layers under a point |
+| `losses` | Estimates the write-offs of a period |
+| `pile_account` | Estimates a pile's ore for its whole life: tipped, moved in, moved out, milled, written off and remaining |
+| `load_balance` | Says how much of a load remains in all piles, and how much was removed: milled or written off |
+| `dig_origins`, `pile_loads`, `core` | Lists the loads in a dig or a pile, or the layers under a point |
 
 - **Units** are whole kilograms, millimeters from the pile's corner, and parts per billion. You choose
-  the numbers of piles, loads and digs, and the unit of time.
+  the numbers of piles, loads, digs, moves and write-offs, and the unit of time.
 - **Make cells at least 100 mm wide.** A column holds whole kilograms, which are too coarse to give
   a finer grid its shape.
 - **Spreading has two limits,** both beside dug faces. Slopes are measured in a straight line from
   the tipping point, so ore that gets round the end of a thin rib heaps up behind it, higher than
   real ore could. And a load fills one hollow before it looks for the next, so a load on a peak
   between two pits can all go into one.
+- **Moved ore's order within a cell is only a convention.** Real ore lands mixed, but each cell's
+  share is stacked with the lowest load number at the bottom. So a dig or a write-off that takes
+  only part of that share gets the higher numbers first.
+- **A survey can't add ore.** If it finds more than is on record, those cells stay as they are.
 - **An estimate** has `tested_kg`, `untested_kg` and the exact gold in the tested part. Read that with
   `stockpile_Estimate_gold_grams` or `stockpile_Estimate_grams_per_tonne`.
 - **Send a report again** if you aren't sure that it arrived. A used number is refused before
-  anything else is checked. It's `duplicate_pile`, `duplicate_load` or `duplicate_dig` if the report
-  is exactly the one that was accepted, and you can ignore that. Otherwise it's `conflicting_pile`,
-  `conflicting_load` or `conflicting_dig`. That report isn't on record, so have someone look at it.
+  anything else is checked. It's `duplicate_pile`, `duplicate_load`, `duplicate_dig`,
+  `duplicate_move` or `duplicate_write_off` if the report is exactly the one that was accepted, and
+  you can ignore that. Otherwise it's the matching `conflicting_` problem. That report isn't on
+  record, so have someone look at it.
 - **A result or a withdrawal has the time at which the laboratory issued it,** which is compared only
   with that load's latest. An earlier one is refused as `outdated_result`. With the same time, a
   repeat is accepted and revises nothing, and anything else is `conflicting_result`.
@@ -104,44 +115,68 @@ int main(void) {
 - **Nothing is saved.** After a restart, replay your journal in the same order. Keep every accepted
   report in it, even a result that revised nothing.
 
-A year of 100,000 loads and 720,000 digs, each previewed first, takes about 25 seconds and 510 MB.
-That's with tips all over the piles. A load on a heap's peak leaves a layer on all of it, so a year
-at one spot takes five times as long, and 1.2 GB. With no digs, 4,000 such loads need that memory.
+## Time and memory
+
+[slow/years.sh](slow/years.sh) measures these, on piles of 150 by 80 one-meter cells. A year has
+100,000 loads and 720,000 scattered digs of 20 t, each previewed first.
+
+| The plant | Time | Memory |
+|-|-|-|
+| A year with tips all over four piles, and no moves | 20 s | 530 MB |
+| That year, with a quarter of the ore moved in 180,000 buckets to all over a blending pile | 40 s | 1.3 GB |
+| That year, with as many buckets moved among the four piles, so some ore is moved many times | 55 s | 2.4 GB |
+| Just 60 days with each pile's tips at one spot, and no moves | 55 s | 1.5 GB |
+
+None of these is an upper bound, since memory grows with the layers. A tip or a move onto a heap's
+peak leaves a layer on all of it. A move can leave a layer of each of its loads on every cell that it
+covers, and its time goes by its loads times those cells. One move of 9,000 t from 100 loads onto
+100 mm cells takes under a second and 240 MB. One of a million tonnes from 10,000 loads onto
+one-meter cells takes 12 s and 5.5 GB.
 
 ## What's proved
 
 These hold for every call that returns. They're proved of the Stet source, so they rely on the
 compiler, and on a caller that keeps the header's rules.
 
-- Every load's kilograms are exactly divided between the piles' layers and the digs, and
-  `load_balance` reports that division.
+- Every load's kilograms are exactly divided between the piles' layers, the digs and the write-offs,
+  however often they're moved, and `load_balance` reports that division.
+- Every pile's account balances exactly, in tested weight, untested weight and gold. Its tipped,
+  milled and written-off ore is just that of the pile's own tips, digs and write-offs.
+- No move or write-off changes any period's mill feed.
 - An estimate's untested weight is exactly the ore that has no result, and its gold is exactly each
-  tested load's kilograms times its grade. That covers piles, digs and mill feed. The untested
-  weight has no effect on the grams, or the grams per tonne, that you read from an estimate.
+  tested load's kilograms times its grade. That covers piles, accounts, digs, moves, write-offs, mill
+  feed and losses. The untested weight has no effect on the grams, or the grams per tonne, that you
+  read from an estimate.
 - A result moves no ore, and changes no estimate of ore that has none of its load.
 - A result's revisions are just the digs that changed, once each and in the order that they were
   recorded, with the right figures for before and after. For any period, their changes add up to the
   change in `mill_feed`, so books that are kept from them count no gold twice.
-- A new pile is empty and has the plan that you gave. Adding it, tipping on it or digging from it
-  leaves the other piles alone.
+- A new pile is empty and has the plan that you gave. Adding it, or a tip, dig or write-off on it,
+  leaves the other piles alone. A move changes only the piles that it names.
 - A tip adds its weight of its own load on top, and leaves the layers below as they were. Where on
   the pile it lands is only tested.
 - A dig takes exactly its weight, from the tops of the columns in its reach. It cuts no column while
   another in reach stands more than a kilogram higher.
-- A dig that's made straight after its preview has the same estimate.
-- A recorded dig is never rewritten, only a tip adds a load, and only a result or its withdrawal
-  changes a grade.
-- `dig_origins` lists just the loads in a dig, once each and in order. `core` lists just the layers
-  of the cell that the point is on. Both give the right weights, and the grades as of now.
-- A refused call changes nothing, and no pile, load or dig is recorded twice. One whose number
-  has been used is called a duplicate if it's exactly the report on record, and conflicting if not.
+- A move answers with the estimate of what its dig would take. Between two piles, it carries just
+  that ore, from the top of one to the top of the other, and books it as moved out and moved in.
+  Within one pile, it changes no account.
+- A write-off cuts each column in reach down to the whole kilograms under its height, and no other.
+- A dig or a write-off that's made straight after its preview has the same estimate.
+- A recorded dig or write-off is never rewritten, only a tip adds a load, and only a result or its
+  withdrawal changes a grade.
+- `dig_origins` and `pile_loads` list just the loads in a dig or a pile, once each and in order.
+  `core` lists just the layers of the cell that the point is on, and no two that touch are of one
+  load. All three give the right weights, and the grades as of now.
+- A refused call changes nothing, and no pile, load, dig, move or write-off is recorded twice. One
+  whose number has been used is called a duplicate if it's exactly the report on record, and
+  conflicting if not.
 - A load's grade comes from the latest-issued report that was accepted for it, in whatever order
   they arrived. A valid result or withdrawal is refused just when it's earlier than the load's latest
   (`outdated_result`), or has the same time and says something else (`conflicting_result`).
-- Sending an accepted report again changes nothing, however much later it's sent. A pile, tip or dig
-  is then always called a duplicate, and a result or withdrawal lists no revisions.
-- A valid pile, tip or dig with a new number is always accepted. For a dig, that counts the ore on
-  every cell in reach, and `not_enough_ore` gives that count.
+- Sending an accepted report again changes nothing, however much later it's sent. A result or
+  withdrawal then lists no revisions, and any other report is always called a duplicate.
+- A valid pile, tip, dig, move or write-off with a new number is always accepted. For a dig or a
+  move, that counts the ore on every cell in reach, and `not_enough_ore` gives that count.
 
 **The header's "not proved".** A release's stockpile.h lists `Yard`'s three `every method` claims as
 "stated in the Stet source, and not proved", among them that a dig is never rewritten. They are
@@ -157,6 +192,9 @@ calls every claim "not proved", since that command runs no proofs.
   last kilograms, against slow models that follow the same rules. Other tests check that ore rests
   no steeper than its angle of repose, and that a thin layer favors no side of a heap or a floor.
   None of it has been compared with a survey of a real pile.
+- Where moved ore lands, just which kilograms each cell gets and in what order, and the layers that a
+  move within one pile leaves, against a model that follows every kilogram. That model also checks
+  that nothing but a move is counted as moved in or out.
 - The conversions to grams, to grams per tonne, and from a layer's weight to a core's millimeters.
 - Which `Problem` a refused call gives, if it isn't a duplicate, conflicting or outdated, and each
   problem's message.

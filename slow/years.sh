@@ -1,5 +1,5 @@
 #!/bin/sh
-# Runs the plants whose time and memory README.md gives. It takes about four minutes.
+# Runs the plants whose time and memory README.md gives. It takes about three minutes.
 # Run test/hosts.sh first, which builds the program.
 set -eu
 
