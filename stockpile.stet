@@ -307,7 +307,11 @@ export fn Yard.record_dig(edit self, id: DigId, time: Int, scoop: Scoop) -> Esti
 
   @check(scoop)
 
-  mix = lift(edit @piles, scoop)
+  mix = @piles[scoop.pile].dig(scoop.at, scoop.reach_mm, scoop.kg)
+  prove every load: LoadId {
+    remaining_kg(@piles, load) + mix.kg_of(load) == remaining_kg(old @piles, load)
+  }
+
   found = estimate(mix, @grades)
   prove every load: LoadId {
     every other in listed(@digs_by_load, load) { @digs.has(other) }
