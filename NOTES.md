@@ -1,11 +1,17 @@
 # Notes
 
 ## Open questions about the spec
-None.
+- **Should a tip be cancellable once some of its ore has been milled or written off?** The ticket
+  doesn't say. That would rewrite a dig or a write-off, or leave ore in it that was never tipped
+  (rules 1, 7 and 11). So it's refused as `ore_already_removed`, even for one kilogram. That includes
+  the mistakes that you've already written off.
+- **May the corrected tip be exactly one that was cancelled?** The ticket frees the load's number,
+  but such a tip can't be told from a late repeat of the mistake, which mustn't bring the ore back
+  (rule 9). So it's `duplicate_load`. To undo a wrong cancellation, move the tip by a millimeter.
 
 ## Rules that must always hold
 1. Every kilogram that I tipped is in exactly one pile, dig or write-off, and still belongs to its
-   load, however often it's moved.
+   load, however often it's moved, unless I cancel its tip.
 2. Untested ore is shown to me separately, and never lowers a grade as if it were barren.
 3. A laboratory result changes the estimates of ore that contains its load, and no others. I'm told
    of each earlier dig to the mill that it changes, once, in the order that I reported them.
@@ -17,11 +23,14 @@ None.
 8. A load's grade comes from the latest-issued report that I've had accepted for it, in whatever
    order they arrived.
 9. Sending an accepted report again changes nothing, however much later I send it.
-10. A pile, tip, dig, move or write-off is called a duplicate only if exactly that report is already
-    on record.
+10. A pile, tip, dig, move, write-off or cancellation is called a duplicate only if exactly that
+    report is already on record. A cancelled tip's report stays on record, though its ore doesn't.
 11. Every pile's account balances exactly, in tested weight, untested weight and gold: tipped plus
     moved in equals moved out, milled, written off and remaining.
 12. No move or write-off changes any period's mill feed.
+13. A cancelled tip leaves no ore in any pile.
+14. A cancellation leaves every other load's ore in the same cells, in the same order, and with the
+    same grade.
 
 ## Other rules
 - A load has one grade throughout, and a pile has one density and one angle of repose.
@@ -36,7 +45,14 @@ None.
   a period includes its start and not its end.
 - A dig that weighs more than the ore in its reach is refused, and the refusal says how much is
   there. The plant can report it again with a longer reach.
-- All of a dig goes to the mill. A tip, dig, move or write-off can't be taken back.
+- All of a dig goes to the mill. A dig, move, write-off or cancellation can't be taken back.
+- A cancellation is checked for its number, then for its load, and then for ore that's been removed.
+- Ore above a cancelled load sinks within its own cell, and doesn't spread again, however steep that
+  leaves it. Layers of one load that then touch become one.
+- A tip can be cancelled after its ore has been moved. The load then leaves every pile, and every
+  account's tipped, moved in and moved out. Those moves stay on record, for the rest of their ore.
+- A cancelled load keeps its latest laboratory report, and that report's time, for its next tip. A
+  report that arrives in between is refused, and has to be sent again after that tip.
 - Moved ore lands in the shape of a tip of its weight, on the ground that's left once it's lifted.
 - It lands blended. Cells are served by rising y, then x. With the R kilograms still to land lined
   up by rising load number, a cell that's due D stacks those at places i × R ÷ D, rounded down, for
