@@ -127,6 +127,18 @@ pub fn Column.remove_above(edit self, level: Int) {
   prove every id: LoadId { kg_above(@layers, level, id) == 0 }
 }
 
+// Takes out a load's layers, and lets the ore above them sink.
+pub fn Column.remove_load(edit self, load: LoadId) {
+  if not @layers.any(layer => layer.load == load) { return }
+
+  var kept = Column()
+  for layer in @layers {
+    if layer.load != load { kept.add_layer(layer.load, layer.top - layer.bottom) }
+  }
+
+  self = kept
+}
+
 proof fn nothing_above(layers: [Layer], level: Int, load: LoadId) {
   require is_stacked(layers), layers.is_empty() or layers[layers.size - 1].top <= level
   claim kg_above(layers, level, load) == 0

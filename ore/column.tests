@@ -45,3 +45,15 @@ test "a cut leaves the column's ore, less what was above it" {
   expect ore_above(column, 0) == expected.parts
   expect column.height() == min(level, 160)
 }
+
+fn layers_without(load: LoadId) -> List<(LoadId, Int, Int)> {
+  var column = three_layers()
+  column.remove_load(load)
+  column.layers.map(layer => (layer.load, layer.bottom, layer.top))
+}
+
+test "ore sinks when a load is taken from under it, and joins its own load" {
+  expect layers_without(1) == [(2, 0, 50)]
+  expect layers_without(2) == [(1, 0, 110)]
+  expect layers_without(3) == [(1, 0, 100), (2, 100, 150), (1, 150, 160)]
+}

@@ -39,6 +39,8 @@ pub fn Mix.add_all(edit self, more: Mix) {
   for load, kg in more.parts { @add(load, kg) }
 }
 
+pub fn Mix.remove_load(edit self, load: LoadId) { @parts.swap_remove(load) }
+
 pub fn Mix.subtract(edit self, part: Mix) {
   proved require every id: LoadId { part.kg_of(id) <= @kg_of(id) }
   claim every id: LoadId { @kg_of(id) == (old self).kg_of(id) - part.kg_of(id) }

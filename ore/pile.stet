@@ -186,6 +186,14 @@ pub spec fn Pile.is_dug_highest_first(self, earlier: Pile, point: Point, reach_m
   }
 }
 
+// Takes out all of a load. The ore above it sinks within its own cell.
+pub fn Pile.remove_load(edit self, load: LoadId) {
+  if not @mix.has(load) { return }
+
+  for edit column in @columns { column.remove_load(load) }
+  @mix.remove_load(load)
+}
+
 fn Pile.heights(self, cells: [Cell]) -> List<Int> { cells.map(cell => @columns[cell].height()) }
 
 fn Pile.plan(self, point: Point, reach_mm: Int, kg: Int) -> List<Cut> {

@@ -50,3 +50,10 @@ test "moved ore lands as a cone, with both its loads in every cell" {
     == [[5, 10], [9, 20], [13, 30], [9, 20], [4, 10]]
   expect to.mix.parts == Map.of_pairs([(1, 40), (2, 50)])
 }
+
+test "a load is taken out of every cell, and nothing spreads again" {
+  var pile = two_loads()
+  pile.remove_load(1)
+  expect pile.columns.map(column => column.height()) == [10, 10, 10, 10, 10]
+  expect pile.mix.parts == Map.of_pairs([(2, 50)])
+}
