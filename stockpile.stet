@@ -18,6 +18,7 @@ pub type PileId = Int
 pub type DigId = Int
 pub type MoveId = Int
 pub type WriteOffId = Int
+pub type CancellationId = Int
 
 // This is far more than any truck, and keeps the yard's totals within 64 bits.
 export const max_load_kg = 1_000_000_000
@@ -85,6 +86,11 @@ pub type Problem =
   | duplicate_write_off
   | conflicting_write_off
   | bad_height
+  // These two are as for a dig.
+  | duplicate_cancellation
+  | conflicting_cancellation
+  // Some of the load has been milled or written off, so its tip can't be cancelled.
+  | ore_already_removed
 
 // Says what went wrong, for an operator or a log.
 export fn Problem.message(self) -> Text {
@@ -111,6 +117,9 @@ export fn Problem.message(self) -> Text {
     :duplicate_write_off => "that write-off has already been recorded"
     :conflicting_write_off => "that number was used for a different write-off"
     :bad_height => "the height is negative"
+    :duplicate_cancellation => "that cancellation has already been recorded"
+    :conflicting_cancellation => "that number was used for a different cancellation"
+    :ore_already_removed => "some of that load has already been milled or written off"
   }
 }
 
@@ -126,6 +135,9 @@ pub type Yard {
   digs: Map<DigId, Dig> = Map(),
   moves: Map<MoveId, Move> = Map(),
   write_offs: Map<WriteOffId, WriteOff> = Map(),
+  cancellations: Map<CancellationId, LoadId> = Map(),
+  // These are no longer in `tips`. They're kept so that a late repeat isn't taken for a correction.
+  cancelled_tips: Set<Tip> = Set(),
   grades: Grades = Map(),
   // When the laboratory issued each load's latest report. With no grade, that was a withdrawal.
   issued: Map<LoadId, Int> = Map(),
@@ -233,7 +245,8 @@ export fn Yard.add_pile(edit self, id: PileId, plan: PileSpec) fails Problem {
   @ledgers[id] = Ledger {}
 }
 
-// Spreads a load over its pile. It's untested until it has a result.
+// Spreads a load over its pile. It's untested until it has a result, unless it corrects a cancelled
+// tip, whose latest laboratory report it keeps. An exact repeat of a cancelled tip is a duplicate.
 export fn Yard.record_tip(edit self, tip: Tip) fails Problem {
   claim if fails { identical(self, old self) }
   claim succeeds == (not (old @tips).has(tip.load) and (old self).can_tip(tip.pile, tip.at, tip.kg))
@@ -248,6 +261,7 @@ export fn Yard.record_tip(edit self, tip: Tip) fails Problem {
   claim identical(@digs, old @digs) and @has_same_results(old self)
   claim every id: LoadId { id == tip.load or @tips.get(id) == (old @tips).get(id) }
 
+  if @cancelled_tips.has(tip) { fail :duplicate_load }
   if @tips.get(tip.load) is some(known) {
     fail if known == tip { :duplicate_load } else { :conflicting_load }
   }
@@ -261,6 +275,30 @@ export fn Yard.record_tip(edit self, tip: Tip) fails Problem {
   @piles[tip.pile].tip(tip.load, tip.at, tip.kg)
   @ledgers[tip.pile].tipped.add(tip.load, tip.kg)
   @tips[tip.load] = tip
+}
+
+// Takes a tip that was entered by mistake out of every pile and account, and returns what was known
+// of its ore. The ore above it sinks within its own cell. The load's number is then free for the
+// corrected tip.
+//
+// It's too late once any of the load has been milled or written off, since that's never rewritten.
+export fn Yard.cancel_tip(edit self, id: CancellationId, load: LoadId) -> Estimate fails Problem {
+  if @cancellations.get(id) is some(known) {
+    fail if known == load { :duplicate_cancellation } else { :conflicting_cancellation }
+  }
+
+  tip = @tips.get(load) else fail :unknown_load
+  if @load_balance(load).removed_kg > 0 { fail :ore_already_removed }
+
+  for _, edit pile in @piles { pile.remove_load(load) }
+  for _, edit ledger in @ledgers { ledger.remove_load(load) }
+  @tips.swap_remove(load)
+  @cancelled_tips.add(tip)
+  @cancellations[id] = load
+
+  var ore = Mix()
+  ore.add(load, tip.kg)
+  estimate(ore, @grades)
 }
 
 // Returns what a dig would contain if it were made now.

@@ -33,6 +33,13 @@ pub spec fn Ledger.leaves(self, remaining: Mix) -> Bool {
   }
 }
 
+// Strikes out a load's tip and its moves. What was milled or written off can't be struck out.
+pub fn Ledger.remove_load(edit self, load: LoadId) {
+  @tipped.remove_load(load)
+  @moved_in.remove_load(load)
+  @moved_out.remove_load(load)
+}
+
 pub fn Ledger.account(self, remaining: Mix, grades: Grades) -> Account {
   claim result.describes(self, remaining, grades)
   claim if @leaves(remaining) { result.is_balanced() } by {

@@ -1,22 +1,8 @@
 // A pile's account says where all its ore came from, and where it went.
 
-import /ore/estimate { Estimate }
 import /ore/ledger { Account }
 import /stockpile { Move, Scoop, Tip }
-import ./two_piles { across, between, first_cell, low_spot, moved_and_dug, two_piles }
-
-fn ore(grams: Int, tested_kg: Int, untested_kg: Int = 0) -> Estimate {
-  Estimate { tested_kg, untested_kg, gold_ug: i128(grams) * 1_000_000 }
-}
-
-const empty = Account {
-  tipped: Estimate {},
-  moved_in: Estimate {},
-  moved_out: Estimate {},
-  milled: Estimate {},
-  written_off: Estimate {},
-  remaining: Estimate {},
-}
+import ./two_piles { across, between, empty, first_cell, low_spot, moved_and_dug, ore, two_piles }
 
 test "an account covers a pile's whole life, by the results so far" {
   var yard = moved_and_dug()

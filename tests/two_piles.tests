@@ -1,6 +1,7 @@
-// The yard that the tests of moves, write-offs and accounts start from.
+// The yard that the tests of moves, write-offs, accounts and cancellations start from.
 
 import /ore/estimate { Estimate }
+import /ore/ledger { Account }
 import /ore/pad { PileSpec, Point }
 import /stockpile { Move, Scoop, Survey, Tip, Yard }
 
@@ -62,4 +63,17 @@ pub fn moved_and_dug() -> Yard {
   _ = yard.record_move(1, across(5000))
   _ = yard.record_dig(1, 5, Scoop { pile: 2, at: between, reach_mm: 1000, kg: 3000 })
   yard
+}
+
+pub fn ore(grams: Int, tested_kg: Int, untested_kg: Int = 0) -> Estimate {
+  Estimate { tested_kg, untested_kg, gold_ug: i128(grams) * 1_000_000 }
+}
+
+pub const empty = Account {
+  tipped: Estimate {},
+  moved_in: Estimate {},
+  moved_out: Estimate {},
+  milled: Estimate {},
+  written_off: Estimate {},
+  remaining: Estimate {},
 }
