@@ -31,6 +31,7 @@ type Step =
   | move(ReportNumber, Place, u8, Weight, Place)
   | write_off(ReportNumber, Time, Place, u8, Height)
   | assay(LoadNumber, Time, u16?)
+  | cancel(ReportNumber, LoadNumber)
 
 data Dug { id: Int, time: Int, scoop: Scoop, ore: List<Int> }
 data Moved { move: Move, ore: List<Int> }
@@ -44,6 +45,7 @@ type Model {
   tips: Map<Int, Tip> = Map(),
   moves: Map<Int, Moved> = Map(),
   write_offs: Map<Int, Lost> = Map(),
+  cancellations: Map<Int, Tip> = Map(),
   grades: Map<Int, Int> = Map(),
   assays: List<Assay> = [],
 }
@@ -100,6 +102,11 @@ fn Model.account(self, pile: Int) -> Account {
 }
 
 fn Model.tip(edit self, edit yard: Yard, tip: Tip) {
+  if @cancellations.values().has(tip) {
+    expect yard.record_tip(tip) fails :duplicate_load
+    return
+  }
+
   if @tips.get(tip.load) is some(first) {
     expect yard.record_tip(tip) fails problem
       and problem == if tip == first { :duplicate_load } else { :conflicting_load }
@@ -111,6 +118,34 @@ fn Model.tip(edit self, edit yard: Yard, tip: Tip) {
   for cell, kg in @shape(tip.pile, tip.at, tip.kg) {
     @columns[tip.pile][cell].grow_by(kg, tip.load)
   }
+}
+
+fn Model.cancel(edit self, edit yard: Yard, id: Int, load: Int) {
+  if @cancellations.get(id) is some(first) {
+    is_repeat = load == first.load
+    expect yard.cancel_tip(id, load) fails problem
+      and problem == if is_repeat { :duplicate_cancellation } else { :conflicting_cancellation }
+    return
+  }
+
+  tip = @tips.get(load) else {
+    expect yard.cancel_tip(id, load) fails :unknown_load
+    return
+  }
+
+  if @digs.any(dug => dug.ore.has(load)) or @write_offs.any((_, lost) => lost.ore.has(load)) {
+    expect yard.cancel_tip(id, load) fails :ore_already_removed
+    return
+  }
+
+  expect yard.cancel_tip(id, load) == @estimate(List.filled(tip.kg, load))
+  for edit columns in @columns {
+    for edit column in columns { column.retain(other => other != load) }
+  }
+
+  for _, edit moved in @moves { moved.ore.retain(other => other != load) }
+  @tips.swap_remove(load)
+  @cancellations[id] = tip
 }
 
 // Returns what each cell is due from a tip.
@@ -278,6 +313,7 @@ fn Model.run(edit self, edit yard: Yard, step: Step) {
       @write_off(edit yard, id, time, Survey { pile, at, reach_mm, height_mm })
     }
     :assay(load, time, grade) => @assay(edit yard, Assay { load, time, grade })
+    :cancel(id, load) => @cancel(edit yard, id, load)
   }
 }
 
@@ -299,6 +335,10 @@ fn Model.expect_same(self, yard: Yard) {
       expect yard.mill_feed(from, until) == @estimate(@fed(from, until))
       expect yard.losses(from, until) == @estimate(@lost(from, until))
     }
+  }
+
+  for load in 0..6 {
+    if not @tips.has(load) { expect yard.load_balance(load) fails :unknown_load }
   }
 
   for load, tip in @tips {
@@ -361,6 +401,7 @@ test "no numbers from a caller can stop a call" (
 
   _ = yard.record_write_off(1, kg, Survey { pile: 1, at, reach_mm, height_mm: grade }) catch _ {}
   _ = yard.record_result(1, kg, grade) catch _ {}
+  _ = yard.cancel_tip(kg, 2) catch _ {}
   _ = yard.core(1, at) catch _ {}
 
   balance = yard.load_balance(1)
