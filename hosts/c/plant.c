@@ -1,5 +1,5 @@
 // A small caller. It reads a plant's journal from standard input, makes the call that each line
-// stands for, and prints the answers. Each command is shown in week.journal or blending.journal.
+// stands for, and prints the answers. Each command is shown in a journal in this folder.
 //
 // It exits with 1 if a line couldn't be read or an answer couldn't be written. A call that the
 // library refuses is only reported.
@@ -104,6 +104,10 @@ static void run_pile(stockpile_Yard *yard, const int64_t *n) {
 static void run_tip(stockpile_Yard *yard, const int64_t *n) {
   stockpile_Tip tip = {.load = n[0], .pile = n[1], .at = point_of(n + 2), .kg = n[4]};
   print_outcome(stockpile_Yard_record_tip(yard, &tip));
+}
+
+static void run_cancel(stockpile_Yard *yard, const int64_t *n) {
+  print_answer(stockpile_Yard_cancel_tip(yard, n[0], n[1]));
 }
 
 static void run_preview(stockpile_Yard *yard, const int64_t *n) {
@@ -217,7 +221,7 @@ static const struct {
     {"stock", 1, run_stock},     {"feed", 2, run_feed},     {"balance", 1, run_balance},
     {"origins", 1, run_origins}, {"core", 3, run_core},     {"move", 9, run_move},
     {"excess", 5, run_excess},   {"losses", 2, run_losses}, {"writeoff", 7, run_writeoff},
-    {"account", 1, run_account}, {"loads", 1, run_loads},
+    {"account", 1, run_account}, {"loads", 1, run_loads},   {"cancel", 2, run_cancel},
 };
 
 // Returns false, having done nothing, if the line isn't a command and the numbers that it takes.

@@ -4,6 +4,8 @@ dig 1: no tested ore, 400 kg untested
 withdraw 1: digs revised: 0
 move 1: no tested ore, 100 kg untested
 writeoff 1: no tested ore, 0 kg untested
+tip 3: ok
+cancel 1: no tested ore, 50 kg untested
 pile 1: refused: that pile already exists
 pile 1: refused: that number was used for a different pile
 pile 2: refused: the pile's size, density or angle of repose is out of range
@@ -28,6 +30,10 @@ writeoff 1: refused: that number was used for a different write-off
 excess 1: refused: the height is negative
 account 2: refused: there's no such pile
 loads 2: refused: there's no such pile
+cancel 1: refused: that cancellation has already been recorded
+cancel 1: refused: that number was used for a different cancellation
+cancel 2: refused: no such load has been tipped
+cancel 2: refused: some of that load has already been milled or written off
 stock 1: no tested ore, 600 kg untested
 feed 0: no tested ore, 400 kg untested
 balance 1: 1000 kg tipped, 600 kg remaining, 400 kg removed (400 kg milled, 0 kg written off)

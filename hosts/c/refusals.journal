@@ -5,6 +5,8 @@ dig 1 0 1 0 0 0 400
 withdraw 1 20
 move 1 1 0 0 0 100 1 0 0
 writeoff 1 0 1 0 0 0 1000
+tip 3 1 0 0 50
+cancel 1 3
 
 pile 1 1 1 1000 1800 37
 pile 1 1 1 1000 1800 38
@@ -30,6 +32,10 @@ writeoff 1 0 1 0 0 0 0
 excess 1 0 0 0 -1
 account 2
 loads 2
+cancel 1 3
+cancel 1 1
+cancel 2 3
+cancel 2 1
 
 stock 1
 feed 0 1
