@@ -3,6 +3,6 @@
 # Run test/hosts.sh first, which builds the program.
 set -eu
 
-for plant in 'standard 365' 'blending 365' 'anywhere 365' 'one-spot 60'; do
+for plant in 'standard 365' 'blending 365' 'anywhere 365' 'one-spot 60' 'mistakes 365'; do
   env time -f '  %M kB' dist/full_size $plant
 done

@@ -66,4 +66,4 @@ dist/readers
 
 compile hosts/c/full_size.c -o dist/full_size
 dist/full_size
-for routine in blending anywhere; do dist/full_size $routine 30; done
+for routine in blending anywhere mistakes; do dist/full_size $routine 30; done

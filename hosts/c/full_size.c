@@ -26,9 +26,11 @@ static enum {
   one_spot,  // They all tip at the middle of a pile.
   blending,  // A quarter of the ore is carried by the bucket to a fifth pile, and dug from there.
   anywhere,  // As much is carried between any two places on the four, so some is moved many times.
+  mistakes,  // One tip in a hundred is first entered wrongly, and cancelled.
 } routine;
 
-static const char *const routine_names[] = {"standard", "one-spot", "blending", "anywhere"};
+static const char *const routine_names[] = {
+    "standard", "one-spot", "blending", "anywhere", "mistakes"};
 
 static int64_t days = max_days, moves;
 static int64_t load_kg[max_days * loads_per_day];
@@ -62,6 +64,12 @@ static void book(int64_t day, const stockpile_Estimate *estimate, int sign) {
   fed[day].gold_ug += sign * gold_ug(estimate);
 }
 
+static void tip_and_cancel(stockpile_Yard *yard, stockpile_Tip tip) {
+  CHECK(stockpile_Yard_record_tip(yard, &tip).kind == stockpile_NothingOrProblem_ok);
+  stockpile_EstimateOrProblem cancelled = stockpile_Yard_cancel_tip(yard, tip.load, tip.load);
+  CHECK(cancelled.kind == stockpile_EstimateOrProblem_ok && cancelled.ok.untested_kg == tip.kg);
+}
+
 static void move_ore(stockpile_Yard *yard, int64_t wanted_kg) {
   for (int misses = 0; wanted_kg > 0;) {
     stockpile_Move move = {.scoop = {.at = random_point(), .reach_mm = 3000, .kg = scoop_kg}};
@@ -87,6 +95,9 @@ static int64_t run_day(stockpile_Yard *yard, int64_t day, int64_t digs) {
     load_kg[load] = 120000 + random_below(60000);
     stockpile_Tip tip = {.load = load, .pile = load % piles, .at = random_point(), .kg = load_kg[load]};
     if (routine == one_spot) tip.at = (stockpile_Point){.x_mm = 75000, .y_mm = 40000};
+    if (routine == mistakes && load % 100 == 0) {
+      tip_and_cancel(yard, (stockpile_Tip){.load = load, .pile = 1, .at = tip.at, .kg = tip.kg * 10});
+    }
     CHECK(stockpile_Yard_record_tip(yard, &tip).kind == stockpile_NothingOrProblem_ok);
     if (day >= build_up_days) wanted_kg += tip.kg;
   }
@@ -199,7 +210,7 @@ static void test_a_plant(void) {
 }
 
 // Tips the heaviest load, of pure gold, in a corner of the largest grid, and digs all of it from
-// the opposite corner. Another is moved to that corner, and then written off.
+// the opposite corner. Another is moved to that corner, and then written off. A third is cancelled.
 static void test_the_limits(int64_t cell_mm, int64_t kg_per_m3, int64_t repose_degrees) {
   stockpile_Yard yard;
   stockpile_Yard_new(&yard);
@@ -227,6 +238,9 @@ static void test_the_limits(int64_t cell_mm, int64_t kg_per_m3, int64_t repose_d
   stockpile_Survey survey = {.pile = 1, .at = tip.at, .reach_mm = INT64_MAX, .height_mm = 0};
   stockpile_EstimateOrProblem lost = stockpile_Yard_record_write_off(&yard, 1, 0, &survey);
   CHECK(lost.kind == stockpile_EstimateOrProblem_ok && lost.ok.untested_kg == tip.kg);
+
+  tip.load = 3;
+  tip_and_cancel(&yard, tip);
   stockpile_drop_Yard(&yard);
   printf("the largest grid, with cells of %lld mm", (long long)cell_mm);
 }
@@ -241,7 +255,7 @@ static void print_time(void) {
 int main(int argc, char **argv) {
   CHECK(argc == 1 || argc == 3);
   if (argc == 3) {
-    while (strcmp(argv[1], routine_names[routine]) != 0) CHECK(routine++ < anywhere);
+    while (strcmp(argv[1], routine_names[routine]) != 0) CHECK(routine++ < mistakes);
     days = atoi(argv[2]);
     CHECK(1 <= days && days <= max_days);
   }
