@@ -43,6 +43,23 @@ pub spec fn Column.is_topped_with(self, base: Column, load: LoadId) -> Bool {
   }
 }
 
+// Whether this is `earlier` without the load, and with every other kilogram in the same order.
+pub spec fn Column.is_rid_of(self, earlier: Column, load: LoadId) -> Bool {
+  kilograms(@layers) == kilograms(earlier.layers).filter(id => id != load)
+}
+
+// The load of each kilogram, from the ground up.
+spec fn kilograms(layers: [Layer]) -> [LoadId] {
+  last = layers.last() else return []
+  kilograms(layers[..layers.size - 1]) + repeated(last.load, last.top - last.bottom)
+}
+
+spec fn repeated(load: LoadId, kg: Int) -> [LoadId] {
+  claim result.size == max(kg, 0) and every id in result { id == load }
+
+  if kg <= 0 { [] } else { repeated(load, kg - 1) + [load] }
+}
+
 pub fn Column.new() -> Column { Column {} }
 
 pub fn Column.height(self) -> Int {
@@ -65,6 +82,8 @@ pub fn Column.add_layer(edit self, load: LoadId, kg: Int) {
       @is_topped_with(base, load)
     }
   }
+
+  claim kilograms(@layers) == kilograms(old @layers) + repeated(load, kg)
 
   bottom = @height()
   if @layers.last()?.load == load {
@@ -129,10 +148,22 @@ pub fn Column.remove_above(edit self, level: Int) {
 
 // Takes out a load's layers, and lets the ore above them sink.
 pub fn Column.remove_load(edit self, load: LoadId) {
+  claim every id: LoadId {
+    @kg_of(id) == if id == load { 0 } else { (old self).kg_of(id) }
+  }
+
+  claim @is_rid_of(old self, load)
+
+  proof layers_go_with_their_kilograms(@layers, load)
   if not @layers.any(layer => layer.load == load) { return }
 
   var kept = Column()
-  for layer in @layers {
+  for at, layer in @layers {
+    invariant kilograms(kept.layers) == kilograms(@layers[..at].filter(done => done.load != load))
+    invariant every id: LoadId {
+      kept.kg_of(id) == if id == load { 0 } else { kg_above(@layers[..at], 0, id) }
+    }
+
     if layer.load != load { kept.add_layer(layer.load, layer.top - layer.bottom) }
   }
 
@@ -152,4 +183,23 @@ proof fn stack_adds_up(layers: [Layer]) {
     == if layers.last() is some(last) { last.top } else { 0 }
 
   if not layers.is_empty() { stack_adds_up(layers[..layers.size - 1]) }
+}
+
+proof fn layers_go_with_their_kilograms(layers: [Layer], load: LoadId) {
+  claim kilograms(layers.filter(layer => layer.load != load))
+    == kilograms(layers).filter(id => id != load)
+
+  if not layers.is_empty() {
+    layers_go_with_their_kilograms(layers[..layers.size - 1], load)
+  }
+}
+
+pub proof fn nothing_to_remove(column: Column, load: LoadId) {
+  require column.kg_of(load) == 0
+  claim column.is_rid_of(column, load)
+
+  prove every layer in column.layers { layer.load != load }
+
+  filter_all(column.layers, layer => layer.load != load)
+  layers_go_with_their_kilograms(column.layers, load)
 }

@@ -39,7 +39,18 @@ pub fn Mix.add_all(edit self, more: Mix) {
   for load, kg in more.parts { @add(load, kg) }
 }
 
-pub fn Mix.remove_load(edit self, load: LoadId) { @parts.swap_remove(load) }
+pub fn Mix.remove_load(edit self, load: LoadId) {
+  claim @is_rid_of(old self, load)
+
+  @parts.swap_remove(load)
+}
+
+// Whether this has none of the load, and all of `earlier`'s other ore.
+pub spec fn Mix.is_rid_of(self, earlier: Mix, load: LoadId) -> Bool {
+  every id: LoadId {
+    @kg_of(id) == if id == load { 0 } else { earlier.kg_of(id) }
+  }
+}
 
 pub fn Mix.subtract(edit self, part: Mix) {
   proved require every id: LoadId { part.kg_of(id) <= @kg_of(id) }

@@ -1,7 +1,7 @@
 // One stockpile, as a grid of layered columns.
 
 import ./blend { Blend }
-import ./column { Column, kg_above }
+import ./column { Column, kg_above, nothing_to_remove }
 import ./mix { LoadId, Mix }
 import ./pad { Cell, Pad, Point }
 import ./scoop
@@ -188,10 +188,26 @@ pub spec fn Pile.is_dug_highest_first(self, earlier: Pile, point: Point, reach_m
 
 // Takes out all of a load. The ore above it sinks within its own cell.
 pub fn Pile.remove_load(edit self, load: LoadId) {
-  if not @mix.has(load) { return }
+  claim @is_rid_of(old self, load)
+
+  if not @mix.has(load) {
+    prove every column in @columns { column.is_rid_of(column, load) } by {
+      prove column.kg_of(load) <= kg_in(@columns, load)
+      nothing_to_remove(column, load)
+    }
+
+    return
+  }
 
   for edit column in @columns { column.remove_load(load) }
   @mix.remove_load(load)
+}
+
+// Whether the load is gone, and all the other ore is in the same cells and in the same order.
+pub spec fn Pile.is_rid_of(self, earlier: Pile, load: LoadId) -> Bool {
+  @pad == earlier.pad
+    and @mix.is_rid_of(earlier.mix, load)
+    and every cell, column in @columns { column.is_rid_of(earlier.columns[cell], load) }
 }
 
 fn Pile.heights(self, cells: [Cell]) -> List<Int> { cells.map(cell => @columns[cell].height()) }
