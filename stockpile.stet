@@ -1,11 +1,11 @@
 // Records the truckloads that are tipped onto ore piles, and the ore that's dug for the mill, moved
 // or written off. It estimates the gold in each from the laboratory's results.
 
-part proofs/books
+part proofs/books, proofs/cancellations
 
 import ./ore/column { Layer }
 import ./ore/estimate {
-  Estimate, Grade, Grades, estimate, gold_ug, max_grade_ppb, new_result_is_seen,
+  Estimate, Grade, Grades, estimate, estimate_load, gold_ug, max_grade_ppb, new_result_is_seen,
   other_results_are_ignored, same_estimate, tested_kg, untested_kg,
 }
 import ./ore/ledger { Account, Ledger }
@@ -157,15 +157,16 @@ pub type Yard {
   claim every id: LoadId {
     @ledgers.values().sum(ledger => ledger.written_off.kg_of(id)) == written_off_kg(@write_offs, id)
   }
+  claim every load, tip in @tips { tip.load == load }
   // Only a load that has been tipped has a report, and only one with a report has a grade.
-  claim every load, _ in @issued { @tips.has(load) }
+  claim every load, _ in @issued { @tips.has(load) or was_cancelled(@cancelled_tips, load) }
   claim every load, _ in @grades { @issued.has(load) }
   // Only a tip adds a load, only the laboratory gives it a grade, and no report is forgotten.
   // These three are proved of each method, though the C header says that they aren't. So each call
-  // also claims them for itself.
-  claim every method except [record_tip] { identical(@tips, old @tips) }
+  // also claims them for itself. `cancel_tip` claims just what it changes.
+  claim every method except [record_tip, cancel_tip] { identical(@tips, old @tips) }
   claim every pub method except [record_result, withdraw_result] { @has_same_results(old self) }
-  claim every method { @remembers(old self) }
+  claim every method except [cancel_tip] { @remembers(old self) }
   // The index lists just the digs that contain each load, in the order that they were recorded.
   claim every load: LoadId {
     listed(@digs_by_load, load)
@@ -174,6 +175,10 @@ pub type Yard {
 
 spec fn listed(index: Map<LoadId, Set<DigId>>, load: LoadId) -> [DigId] {
   if index.get(load) is some(digs) { digs.keys() } else { [] }
+}
+
+spec fn was_cancelled(cancelled: Set<Tip>, load: LoadId) -> Bool {
+  any tip in cancelled { tip.load == load }
 }
 
 spec fn tipped_kg(tips: Map<LoadId, Tip>, id: LoadId) -> Int {
@@ -248,11 +253,15 @@ export fn Yard.add_pile(edit self, id: PileId, plan: PileSpec) fails Problem {
 // Spreads a load over its pile. It's untested until it has a result, unless it corrects a cancelled
 // tip, whose latest laboratory report it keeps. An exact repeat of a cancelled tip is a duplicate.
 export fn Yard.record_tip(edit self, tip: Tip) fails Problem {
+  spec is_repeat = (old @tips).get(tip.load) == tip or (old @cancelled_tips).has(tip)
+  spec is_used = (old @tips).has(tip.load)
+
   claim if fails { identical(self, old self) }
-  claim succeeds == (not (old @tips).has(tip.load) and (old self).can_tip(tip.pile, tip.at, tip.kg))
-  claim (fails :duplicate_load) == ((old @tips).get(tip.load) == tip)
-  claim (fails :conflicting_load) == ((old @tips).get(tip.load) is some(known) and known != tip)
-  claim if succeeds { @tips.get(tip.load) == tip and not @grades.has(tip.load) }
+  claim succeeds == (not is_repeat and not is_used and (old self).can_tip(tip.pile, tip.at, tip.kg))
+  claim (fails :duplicate_load) == is_repeat
+  claim (fails :conflicting_load) == (is_used and not is_repeat)
+  claim if succeeds { @tips.get(tip.load) == tip }
+  claim if succeeds and @grades.has(tip.load) { was_cancelled(@cancelled_tips, tip.load) }
   claim if succeeds {
     @piles[tip.pile].is_topped_with((old @piles)[tip.pile], tip.load)
   }
@@ -283,22 +292,75 @@ export fn Yard.record_tip(edit self, tip: Tip) fails Problem {
 //
 // It's too late once any of the load has been milled or written off, since that's never rewritten.
 export fn Yard.cancel_tip(edit self, id: CancellationId, load: LoadId) -> Estimate fails Problem {
+  spec is_new = not (old @cancellations).has(id)
+  spec is_tipped = (old @tips).has(load)
+  spec is_whole = milled_kg(old @digs, load) == 0 and written_off_kg(old @write_offs, load) == 0
+
+  claim if fails { identical(self, old self) }
+  claim succeeds == (is_new and is_tipped and is_whole)
+  claim (fails :duplicate_cancellation) == ((old @cancellations).get(id) == load)
+  claim (fails :conflicting_cancellation) == (not is_new and (old @cancellations).get(id) != load)
+  claim (fails :unknown_load) == (is_new and not is_tipped)
+  claim (fails :ore_already_removed) == (is_new and is_tipped and not is_whole)
+  claim if succeeds {
+    kg = (old @tips)[load].kg
+    if @grades.get(load) is some(grade) {
+      result.tested_kg == kg and result.untested_kg == 0 and result.gold_ug == kg * grade
+    } else {
+      result == Estimate { untested_kg: kg }
+    }
+  }
+
+  // None of the load is left, and all other ore keeps its cell, its order and its grade.
+  claim if succeeds { remaining_kg(@piles, load) == 0 }
+  claim if succeeds { piles_are_rid_of(@piles, old @piles, load) }
+  claim if succeeds { ledgers_are_rid_of(@ledgers, old @ledgers, load) }
+  claim @has_same_results(old self)
+
+  // No report is forgotten, not even the tip's.
+  claim if succeeds {
+    every other: LoadId {
+      @tips.get(other) == if other == load { none } else { (old @tips).get(other) }
+    }
+  }
+
+  claim if succeeds {
+    every report: Tip {
+      @cancelled_tips.has(report)
+        == ((old @cancelled_tips).has(report) or report == (old @tips)[load])
+    }
+  }
+
+  claim if succeeds {
+    @cancellations.get(id) == load and every other: CancellationId {
+      other == id or @cancellations.get(other) == (old @cancellations).get(other)
+    }
+  }
+
+  claim identical(@digs, old @digs) and identical(@write_offs, old @write_offs)
+  claim identical(@moves, old @moves)
+
   if @cancellations.get(id) is some(known) {
     fail if known == load { :duplicate_cancellation } else { :conflicting_cancellation }
   }
 
   tip = @tips.get(load) else fail :unknown_load
+  prove milled_kg(@digs, load) >= 0 and written_off_kg(@write_offs, load) >= 0
   if @load_balance(load).removed_kg > 0 { fail :ore_already_removed }
 
-  for _, edit pile in @piles { pile.remove_load(load) }
-  for _, edit ledger in @ledgers { ledger.remove_load(load) }
+  remove_from_piles(edit @piles, load)
+  remove_from_ledgers(edit @ledgers, load)
+  prove every key, pile in @piles {
+    @ledgers.get(key) is some(ledger) and ledger.leaves(pile.mix)
+  } by {
+    prove (old @piles).has(key)
+    account_balances_without(old self, load, key, pile, @ledgers[key])
+  }
+
   @tips.swap_remove(load)
   @cancelled_tips.add(tip)
   @cancellations[id] = load
-
-  var ore = Mix()
-  ore.add(load, tip.kg)
-  estimate(ore, @grades)
+  estimate_load(load, tip.kg, @grades)
 }
 
 // Returns what a dig would contain if it were made now.
@@ -511,8 +573,8 @@ export fn Yard.withdraw_result(edit self, load: LoadId, time: Int) -> List<Revis
 
   claim if fails { identical(self, old self) }
   claim succeeds == ((old @tips).has(load) and not is_outdated and not is_conflicting)
-  claim (fails :outdated_result) == is_outdated
-  claim (fails :conflicting_result) == is_conflicting
+  claim (fails :outdated_result) == ((old @tips).has(load) and is_outdated)
+  claim (fails :conflicting_result) == ((old @tips).has(load) and is_conflicting)
   claim if succeeds { not @grades.has(load) and @issued.get(load) == time }
   claim if succeeds {
     @only_regrades(old self, load) and @is_reported(old self, result)
@@ -712,6 +774,24 @@ spec fn Yard.books_move(self, earlier: Yard, from: PileId, to: PileId) -> Bool {
   }
 }
 
+spec fn piles_are_rid_of(
+  piles: Map<PileId, Pile>,
+  earlier: Map<PileId, Pile>,
+  load: LoadId,
+) -> Bool {
+  piles.keys() == earlier.keys()
+    and every id, was in earlier { piles.get(id) is some(now) and now.is_rid_of(was, load) }
+}
+
+spec fn ledgers_are_rid_of(
+  ledgers: Map<PileId, Ledger>,
+  earlier: Map<PileId, Ledger>,
+  load: LoadId,
+) -> Bool {
+  ledgers.keys() == earlier.keys()
+    and every id, was in earlier { ledgers.get(id) is some(now) and now.is_rid_of(was, load) }
+}
+
 spec fn Yard.only_changes_pile(self, earlier: Yard, pile: PileId) -> Bool {
   differs_only_at(@piles, earlier.piles, pile)
 }
@@ -725,13 +805,16 @@ spec fn differs_only_at(
 }
 
 // Whether every pile's plan and every tip, dig, move and write-off is as it was in `earlier`, and
-// so is each load's latest laboratory report, unless it has one that was issued later.
+// so is each load's latest laboratory report, unless it has one that was issued later. The
+// cancellations are just the same.
 spec fn Yard.remembers(self, earlier: Yard) -> Bool {
   (every id, pile in earlier.piles { @has_pile(id, pile.pad.plan) })
     and (every load, tip in earlier.tips { @tips.get(load) == tip })
     and (every id, dig in earlier.digs { identical(@digs.get(id), dig) })
     and (every id, move in earlier.moves { @moves.get(id) == move })
     and (every id, loss in earlier.write_offs { identical(@write_offs.get(id), loss) })
+    and identical(@cancellations, earlier.cancellations)
+    and identical(@cancelled_tips, earlier.cancelled_tips)
     and every load, time in earlier.issued {
       @issued.get(load) is some(latest)
         and (latest > time or (latest == time and @grades.get(load) == earlier.grades.get(load)))
@@ -835,6 +918,25 @@ fn land(edit piles: Map<PileId, Pile>, mix: Mix, id: PileId, at: Point) {
   }
 
   piles[id].land(mix, at)
+}
+
+fn remove_from_piles(edit piles: Map<PileId, Pile>, load: LoadId) {
+  claim piles_are_rid_of(piles, old piles, load)
+  claim every id: LoadId {
+    remaining_kg(piles, id) == if id == load { 0 } else { remaining_kg(old piles, id) }
+  }
+
+  for _, edit pile in piles { pile.remove_load(load) }
+}
+
+fn remove_from_ledgers(edit ledgers: Map<PileId, Ledger>, load: LoadId) {
+  claim ledgers_are_rid_of(ledgers, old ledgers, load)
+  claim every id: LoadId {
+    ledgers.values().sum(ledger => ledger.written_off.kg_of(id))
+      == (old ledgers).values().sum(ledger => ledger.written_off.kg_of(id))
+  }
+
+  for _, edit ledger in ledgers { ledger.remove_load(load) }
 }
 
 fn list_dig(edit index: Map<LoadId, Set<DigId>>, id: DigId, mix: Mix) {

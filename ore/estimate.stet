@@ -55,6 +55,12 @@ pub fn estimate(mix: Mix, grades: Grades) -> Estimate {
   total
 }
 
+// Estimates ore that's all of one load.
+pub fn estimate_load(load: LoadId, kg: Int, grades: Grades) -> Estimate {
+  grade = grades.get(load) else return Estimate { untested_kg: kg }
+  Estimate { tested_kg: kg, gold_ug: i128(kg) * grade }
+}
+
 pub spec fn Estimate.describes(self, mix: Mix, grades: Grades) -> Bool {
   @tested_kg == tested_kg(mix, grades)
     and @untested_kg == untested_kg(mix, grades)

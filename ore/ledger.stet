@@ -35,9 +35,19 @@ pub spec fn Ledger.leaves(self, remaining: Mix) -> Bool {
 
 // Strikes out a load's tip and its moves. What was milled or written off can't be struck out.
 pub fn Ledger.remove_load(edit self, load: LoadId) {
+  claim @is_rid_of(old self, load)
+
   @tipped.remove_load(load)
   @moved_in.remove_load(load)
   @moved_out.remove_load(load)
+}
+
+pub spec fn Ledger.is_rid_of(self, earlier: Ledger, load: LoadId) -> Bool {
+  @tipped.is_rid_of(earlier.tipped, load)
+    and @moved_in.is_rid_of(earlier.moved_in, load)
+    and @moved_out.is_rid_of(earlier.moved_out, load)
+    and identical(@milled, earlier.milled)
+    and identical(@written_off, earlier.written_off)
 }
 
 pub fn Ledger.account(self, remaining: Mix, grades: Grades) -> Account {

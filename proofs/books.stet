@@ -38,7 +38,8 @@ pub proof fn revisions_keep_the_books(
   changes_add_up(later.digs.entry_list(), earlier.grades, later.grades, revisions, from, until)
 }
 
-// A move or a write-off leaves the digs and the results as they were, and so every period's feed.
+// A move, a write-off or a cancellation leaves the digs and the results as they were, and so every
+// period's feed.
 pub proof fn only_digs_and_results_change_the_feed(
   earlier: Yard,
   later: Yard,

@@ -1,0 +1,33 @@
+// Why the accounts still balance once a tip is cancelled.
+
+part of stockpile
+
+proof fn account_balances_without(
+  earlier: Yard,
+  load: LoadId,
+  id: PileId,
+  pile: Pile,
+  ledger: Ledger,
+) {
+  require milled_kg(earlier.digs, load) == 0, written_off_kg(earlier.write_offs, load) == 0
+  require earlier.piles.get(id) is some(was) and pile.mix.is_rid_of(was.mix, load)
+  require earlier.ledgers.get(id) is some(books) and ledger.is_rid_of(books, load)
+  claim ledger.leaves(pile.mix)
+
+  no_removal_is_booked(earlier, id, load)
+  prove earlier.ledgers[id].leaves(earlier.piles[id].mix)
+}
+
+// If none of a load is in a dig or a write-off, then no pile has booked any of it as removed.
+proof fn no_removal_is_booked(yard: Yard, pile: PileId, load: LoadId) {
+  require milled_kg(yard.digs, load) == 0, written_off_kg(yard.write_offs, load) == 0
+  require yard.ledgers.has(pile)
+  claim yard.ledgers[pile].milled.kg_of(load) == 0
+  claim yard.ledgers[pile].written_off.kg_of(load) == 0
+
+  prove yard.digs.values().sum(dig => if dig.scoop.pile == pile { dig.mix.kg_of(load) } else { 0 })
+    <= milled_kg(yard.digs, load)
+  prove yard.write_offs.values()
+      .sum(loss => if loss.survey.pile == pile { loss.mix.kg_of(load) } else { 0 })
+    <= written_off_kg(yard.write_offs, load)
+}
