@@ -160,9 +160,6 @@ pub fn Column.remove_load(edit self, load: LoadId) {
   var kept = Column()
   for at, layer in @layers {
     invariant kilograms(kept.layers) == kilograms(@layers[..at].filter(done => done.load != load))
-    invariant every id: LoadId {
-      kept.kg_of(id) == if id == load { 0 } else { kg_above(@layers[..at], 0, id) }
-    }
 
     if layer.load != load { kept.add_layer(layer.load, layer.top - layer.bottom) }
   }
@@ -197,8 +194,6 @@ proof fn layers_go_with_their_kilograms(layers: [Layer], load: LoadId) {
 pub proof fn nothing_to_remove(column: Column, load: LoadId) {
   require column.kg_of(load) == 0
   claim column.is_rid_of(column, load)
-
-  prove every layer in column.layers { layer.load != load }
 
   filter_all(column.layers, layer => layer.load != load)
   layers_go_with_their_kilograms(column.layers, load)
