@@ -3,7 +3,8 @@
 A three-dimensional record of the truckloads tipped onto ore piles, as a library for a C program.
 You tell it where each load was tipped and where the loaders dug. It tells you the gold in a pile, a
 proposed dig or a shift's mill feed, and revises those as the laboratory's results arrive. It also
-accounts for ore that's moved between piles, or written off after a survey.
+accounts for ore that's moved between piles, or written off after a survey, and lets you cancel a
+tip that was entered by mistake.
 
 Each pile is a grid of columns, and each column is a stack of layers from different loads. A load
 spreads at the ore's angle of repose, and a dig takes from the highest columns in its reach.
@@ -72,6 +73,7 @@ int main(void) {
 |-|-|
 | `add_pile` | Adds an empty pile, with its grid, density and angle of repose |
 | `record_tip` | Spreads a weighed load over a pile |
+| `cancel_tip` | Takes a mistaken tip out of every pile and account, and estimates its ore |
 | `preview_dig` | Estimates a proposed dig, and changes nothing |
 | `record_dig` | Takes a weighed dig to the mill, and estimates it |
 | `record_move` | Lifts what a dig would, lands it blended on the same pile or another, and estimates it |
@@ -84,7 +86,7 @@ int main(void) {
 | `dig_origins`, `pile_loads`, `core` | Lists the loads in a dig or a pile, or the layers under a point |
 
 - **Units** are whole kilograms, millimeters from the pile's corner, and parts per billion. You choose
-  the numbers of piles, loads, digs, moves and write-offs, and the unit of time.
+  the numbers of piles, loads, digs, moves, write-offs and cancellations, and the unit of time.
 - **Make cells at least 100 mm wide.** A column holds whole kilograms, which are too coarse to give
   a finer grid its shape.
 - **Spreading has two limits,** both beside dug faces. Slopes are measured in a straight line from
@@ -99,9 +101,9 @@ int main(void) {
   `stockpile_Estimate_gold_grams` or `stockpile_Estimate_grams_per_tonne`.
 - **Send a report again** if you aren't sure that it arrived. A used number is refused before
   anything else is checked. It's `duplicate_pile`, `duplicate_load`, `duplicate_dig`,
-  `duplicate_move` or `duplicate_write_off` if the report is exactly the one that was accepted, and
-  you can ignore that. Otherwise it's the matching `conflicting_` problem. That report isn't on
-  record, so have someone look at it.
+  `duplicate_move`, `duplicate_write_off` or `duplicate_cancellation` if the report is exactly one
+  that was accepted, and you can ignore that. Otherwise it's the matching `conflicting_` problem.
+  That report isn't on record, so have someone look at it.
 - **A result or a withdrawal has the time at which the laboratory issued it,** which is compared only
   with that load's latest. An earlier one is refused as `outdated_result`. With the same time, a
   repeat is accepted and revises nothing, and anything else is `conflicting_result`.
@@ -113,7 +115,30 @@ int main(void) {
 - **Running out of memory** aborts the process. To survive it, make every call in `stockpile_TRY`
   with one heap, from `stockpile_Yard_new` on. The yard is still lost, so replay into a new one.
 - **Nothing is saved.** After a restart, replay your journal in the same order. Keep every accepted
-  report in it, even a result that revised nothing.
+  report in it, even a result that revised nothing, or a tip that was cancelled.
+
+## Correct a tip
+
+Cancel it, under a number of the cancellation's own, and enter the right tip with the same load
+number. Here a 90 t truck for pile 2 was keyed in as 900 t on pile 1:
+
+    tip 101 1 10000 10000 900000
+    cancel 1 101
+    tip 101 2 10000 10000 90000
+
+In C, the middle line is `stockpile_Yard_cancel_tip(yard, 1, 101)`, which answers with the estimate
+of the ore that it takes off the record. [correction.journal](hosts/c/correction.journal) is a whole
+example, with [these answers](hosts/c/correction.expected).
+
+- **The load's layers go,** wherever they've been moved, and the ore above them sinks within its own
+  cell. No account counts the load as tipped or moved, and it's neither mill feed nor a loss.
+- **The corrected tip lands on top,** with the load's latest laboratory report. Until then the load
+  is `unknown_load`, so a result that arrives in between has to be sent again.
+- **Cancel before any of the load is milled or written off.** After that it's refused as
+  `ore_already_removed`, since a dig or a write-off is never rewritten.
+- **The corrected tip has to differ from each cancelled one.** An exact repeat is `duplicate_load`
+  and adds no ore, so sending the mistake again does no harm. If you cancelled a tip that was right,
+  enter it again a millimeter away.
 
 ## Time and memory
 
@@ -125,6 +150,7 @@ int main(void) {
 | A year with tips all over four piles, and no moves | 20 s | 530 MB |
 | That year, with a quarter of the ore moved in 180,000 buckets to all over a blending pile | 40 s | 1.3 GB |
 | That year, with as many buckets moved among the four piles, so some ore is moved many times | 55 s | 2.4 GB |
+| The first year, with 1,000 mistaken tips that are cancelled at once | 20 s | 530 MB |
 | Just 60 days with each pile's tips at one spot, and no moves | 55 s | 1.5 GB |
 
 None of these is an upper bound, since memory grows with the layers. A tip or a move onto a heap's
@@ -133,16 +159,19 @@ covers, and its time goes by its loads times those cells. One move of 9,000 t fr
 100 mm cells takes under a second and 240 MB. One of a million tonnes from 10,000 loads onto
 one-meter cells takes 12 s and 5.5 GB.
 
+A cancellation looks through every layer of the piles that hold its load. That takes about 30 ms
+with 1,000 loads tipped at one spot, 0.1 s on the largest grid, and 1.5 s after that largest move.
+
 ## What's proved
 
 These hold for every call that returns. They're proved of the Stet source, so they rely on the
 compiler, and on a caller that keeps the header's rules.
 
 - Every load's kilograms are exactly divided between the piles' layers, the digs and the write-offs,
-  however often they're moved, and `load_balance` reports that division.
+  however often they're moved, and `load_balance` reports that division. A cancelled tip has none.
 - Every pile's account balances exactly, in tested weight, untested weight and gold. Its tipped,
-  milled and written-off ore is just that of the pile's own tips, digs and write-offs.
-- No move or write-off changes any period's mill feed.
+  milled and written-off ore is just that of the pile's own uncancelled tips, digs and write-offs.
+- No move, write-off or cancellation changes any period's mill feed.
 - An estimate's untested weight is exactly the ore that has no result, and its gold is exactly each
   tested load's kilograms times its grade. That covers piles, accounts, digs, moves, write-offs, mill
   feed and losses. The untested weight has no effect on the grams, or the grams per tonne, that you
@@ -161,15 +190,20 @@ compiler, and on a caller that keeps the header's rules.
   that ore, from the top of one to the top of the other, and books it as moved out and moved in.
   Within one pile, it changes no account.
 - A write-off cuts each column in reach down to the whole kilograms under its height, and no other.
+- A cancelled tip leaves no ore in any pile or account. Every other load's kilograms stay in the same
+  cells, in the same order and with the same grade, and stay in the accounts as they were. The answer
+  is the tip's weight, at the load's grade or untested.
+- A cancellation with a new number is accepted just when its load is tipped and none of it has been
+  milled or written off. Neither it nor the corrected tip changes any laboratory report.
 - A dig or a write-off that's made straight after its preview has the same estimate.
-- A recorded dig or write-off is never rewritten, only a tip adds a load, and only a result or its
-  withdrawal changes a grade.
+- A recorded dig or write-off is never rewritten, only a tip adds a load, only a cancellation
+  removes one, and only a result or its withdrawal changes a grade.
 - `dig_origins` and `pile_loads` list just the loads in a dig or a pile, once each and in order.
   `core` lists just the layers of the cell that the point is on, and no two that touch are of one
   load. All three give the right weights, and the grades as of now.
-- A refused call changes nothing, and no pile, load, dig, move or write-off is recorded twice. One
-  whose number has been used is called a duplicate if it's exactly the report on record, and
-  conflicting if not.
+- A refused call changes nothing, and no pile, load, dig, move, write-off or cancellation is
+  recorded twice. One whose number is in use is called a duplicate if it's exactly a report on
+  record, and conflicting if not. A cancelled tip's report stays on record, and is always a duplicate.
 - A load's grade comes from the latest-issued report that was accepted for it, in whatever order
   they arrived. A valid result or withdrawal is refused just when it's earlier than the load's latest
   (`outdated_result`), or has the same time and says something else (`conflicting_result`).
@@ -184,7 +218,8 @@ proved: `stet prove --list-claims` gives the verdict for each method, and a rele
 new method breaks one. Each call that changes a yard also claims them for itself, and the header
 lists those as proved. They wouldn't cover a new function in stockpile.stet that changed a yard
 without being one of its methods. The header from `stet build`, which test/hosts.sh leaves in dist/c,
-calls every claim "not proved", since that command runs no proofs.
+calls every claim "not proved", since that command runs no proofs. Two of the three leave out
+`cancel_tip`, whose own claims say just what it changes, and that it rewrites no dig or write-off.
 
 ## What's only tested
 
