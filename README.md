@@ -165,61 +165,74 @@ with 1,000 loads tipped at one spot, 0.1 s on the largest grid, and 1.5 s after 
 ## What's proved
 
 These hold for every call that returns. They're proved of the Stet source, so they rely on the
-compiler, and on a caller that keeps the header's rules.
+compiler, and on a caller that keeps the header's rules. **Where on a pile ore lands is only tested,**
+for both tips and moves, and the gold in a scoop depends on that.
 
+**Weights and gold**
 - Every load's kilograms are exactly divided between the piles' layers, the digs and the write-offs,
-  however often they're moved, and `load_balance` reports that division. A cancelled tip has none.
+  however often they're moved, and `load_balance` reports that division.
 - Every pile's account balances exactly, in tested weight, untested weight and gold. Its tipped,
   milled and written-off ore is just that of the pile's own uncancelled tips, digs and write-offs.
 - No move, write-off or cancellation changes any period's mill feed.
 - An estimate's untested weight is exactly the ore that has no result, and its gold is exactly each
   tested load's kilograms times its grade. That covers piles, accounts, digs, moves, write-offs, mill
-  feed and losses. The untested weight has no effect on the grams, or the grams per tonne, that you
-  read from an estimate.
-- A result moves no ore, and changes no estimate of ore that has none of its load.
-- A result's revisions are just the digs that changed, once each and in the order that they were
-  recorded, with the right figures for before and after. For any period, their changes add up to the
-  change in `mill_feed`, so books that are kept from them count no gold twice.
-- A new pile is empty and has the plan that you gave. Adding it, or a tip, dig or write-off on it,
-  leaves the other piles alone. A move changes only the piles that it names.
-- A tip adds its weight of its own load on top, and leaves the layers below as they were. Where on
-  the pile it lands is only tested.
-- A dig takes exactly its weight, from the tops of the columns in its reach. It cuts no column while
-  another in reach stands more than a kilogram higher.
-- A move answers with the estimate of what its dig would take. Between two piles, it carries just
-  that ore, from the top of one to the top of the other, and books it as moved out and moved in.
-  Within one pile, it changes no account.
-- A write-off cuts each column in reach down to the whole kilograms under its height, and no other.
-- A cancelled tip leaves no ore in any pile or account. Every other load's kilograms stay in the same
-  cells, in the same order and with the same grade, and stay in the accounts as they were. The answer
-  is the tip's weight, at the load's grade or untested.
-- A cancellation with a new number is accepted just when its load is tipped and none of it has been
-  milled or written off. Neither it nor the corrected tip changes any laboratory report.
-- A dig or a write-off that's made straight after its preview has the same estimate.
-- A recorded dig or write-off is never rewritten, only a tip adds a load, only a cancellation
-  removes one, and only a result or its withdrawal changes a grade.
+  feed and losses. Untested ore has no effect on an estimate's grams, or its grams per tonne.
 - `dig_origins` and `pile_loads` list just the loads in a dig or a pile, once each and in order.
   `core` lists just the layers of the cell that the point is on, and no two that touch are of one
   load. All three give the right weights, and the grades as of now.
-- A refused call changes nothing, and no pile, load, dig, move, write-off or cancellation is
-  recorded twice. One whose number is in use is called a duplicate if it's exactly a report on
-  record, and conflicting if not. A cancelled tip's report stays on record, and is always a duplicate.
-- A load's grade comes from the latest-issued report that was accepted for it, in whatever order
-  they arrived. A valid result or withdrawal is refused just when it's earlier than the load's latest
-  (`outdated_result`), or has the same time and says something else (`conflicting_result`).
-- Sending an accepted report again changes nothing, however much later it's sent. A result or
-  withdrawal then lists no revisions, and any other report is always called a duplicate.
-- A valid pile, tip, dig, move or write-off with a new number is always accepted. For a dig or a
-  move, that counts the ore on every cell in reach, and `not_enough_ore` gives that count.
 
-**The header's "not proved".** A release's stockpile.h lists `Yard`'s three `every method` claims as
-"stated in the Stet source, and not proved", among them that a dig is never rewritten. They are
-proved: `stet prove --list-claims` gives the verdict for each method, and a release is refused if a
-new method breaks one. Each call that changes a yard also claims them for itself, and the header
-lists those as proved. They wouldn't cover a new function in stockpile.stet that changed a yard
-without being one of its methods. The header from `stet build`, which test/hosts.sh leaves in dist/c,
-calls every claim "not proved", since that command runs no proofs. Two of the three leave out
-`cancel_tip`, whose own claims say just what it changes, and that it rewrites no dig or write-off.
+**Laboratory results**
+- A load's grade comes from the latest-issued result or withdrawal that was accepted for it, in
+  whatever order they arrived. Nothing else changes a grade.
+- A result moves no ore, and changes only the estimates of ore that contains its load.
+- A result's revisions are just the digs that changed, once each and in the order that they were
+  recorded, with the right figures for before and after. For any period, their changes add up to the
+  change in `mill_feed`, so books that are kept from them count no gold twice.
+
+**Piles, tips, digs, moves and write-offs**
+- A new pile is empty, and has the plan that you gave.
+- A new pile, tip, dig, move or write-off changes only the piles that it names.
+- A tip adds its weight of its own load on top, and leaves the layers below as they were.
+- A dig takes exactly its weight, from the tops of the columns in its reach. It cuts no column while
+  another in reach stands more than a kilogram higher.
+- A move answers with the estimate of what a dig of the same scoop would take. Between two piles, it
+  carries just that ore, from the top of one to the top of the other, and books it as moved out and
+  moved in. Within one pile, it changes no account, but what it does to the layers is only tested.
+- A write-off cuts each column in reach down to the surveyed height, in whole kilograms, and leaves
+  the other columns alone.
+- A dig or a write-off that's made straight after its preview has the same estimate.
+- A recorded dig or write-off is never rewritten. Only a tip adds a load, and only a cancellation
+  removes one.
+
+**Cancellations**
+- A cancelled tip leaves no ore in any pile or account. Every other load's kilograms stay in the same
+  cells, in the same order and with the same grade, and stay in the accounts as they were.
+- A cancellation answers with the tip's weight, at the load's grade or untested.
+- Neither a cancellation nor the corrected tip changes any laboratory report.
+
+**What's accepted and refused**
+- A refused call changes nothing.
+- A pile, tip, dig, move or write-off with a new number is always accepted if its figures are within
+  their limits, and its points are on piles that exist. So is a corrected tip, unless it's exactly a
+  cancelled one. A dig or a move also needs enough ore in reach, and `not_enough_ore` says exactly
+  how much is there.
+- A cancellation with a new number is accepted just when its load is tipped and none of it has been
+  milled or written off.
+- A result for a tipped load, with a grade that's within its limits, is refused in just two cases:
+  it's earlier than the load's latest report (`outdated_result`), or it has the same time and says
+  something else (`conflicting_result`). The same goes for a withdrawal.
+- Any other report whose number is in use is refused. It's called a duplicate if it's exactly one that
+  was accepted, and conflicting if not.
+- Sending an accepted report again changes nothing, however much later it's sent. A result or
+  withdrawal then lists no revisions. Any other report is called a duplicate, even a tip that has
+  since been cancelled.
+
+**Why stockpile.h says "not proved".** `stet build` runs no proofs, so its header says that of every
+claim. That's the one that test/hosts.sh leaves in dist/c. A release's header says it only of `Yard`'s
+three `every method` claims, such as that a dig is never rewritten. Those are proved too, as
+`stet prove --list-claims` shows, and a release is refused if a new method breaks one. Two of them
+leave out `cancel_tip`, which has its own proof that it rewrites no dig or write-off. None would cover
+a new function that changed a yard without being one of its methods.
 
 ## What's only tested
 
@@ -229,7 +242,9 @@ calls every claim "not proved", since that command runs no proofs. Two of the th
   None of it has been compared with a survey of a real pile.
 - Where moved ore lands, just which kilograms each cell gets and in what order, and the layers that a
   move within one pile leaves, against a model that follows every kilogram. That model also checks
-  that nothing but a move is counted as moved in or out.
+  that nothing but a move is counted as moved in or out. The blend isn't always even: a move that's
+  spread thinly over a large heap can leave its loads on different sides of it, as
+  [REVIEWS.md](REVIEWS.md) shows.
 - The conversions to grams, to grams per tonne, and from a layer's weight to a core's millimeters.
 - Which `Problem` a refused call gives, if it isn't a duplicate, conflicting or outdated, and each
   problem's message.
