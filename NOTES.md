@@ -1,13 +1,7 @@
 # Notes
 
 ## Open questions about the spec
-- **Should a tip be cancellable once some of its ore has been milled or written off?** The ticket
-  doesn't say. That would rewrite a dig or a write-off, or leave ore in it that was never tipped
-  (rules 1, 7 and 11). So it's refused as `ore_already_removed`, even for one kilogram. That includes
-  the mistakes that you've already written off.
-- **May the corrected tip be exactly one that was cancelled?** The ticket frees the load's number,
-  but such a tip can't be told from a late repeat of the mistake, which mustn't bring the ore back
-  (rule 9). So it's `duplicate_load`. To undo a wrong cancellation, move the tip by a millimeter.
+None.
 
 ## Rules that must always hold
 1. Every kilogram that I tipped is in exactly one pile, dig or write-off, and still belongs to its
@@ -31,6 +25,8 @@
 13. A cancelled tip leaves no ore in any pile.
 14. A cancellation leaves every other load's ore in the same cells, in the same order, and with the
     same grade.
+15. A tip can't be cancelled once even a kilogram of it has been milled or written off.
+16. A tip that's exactly a cancelled one is a duplicate, and never brings the ore back.
 
 ## Other rules
 - A load has one grade throughout, and a pile has one density and one angle of repose.
