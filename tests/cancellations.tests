@@ -2,7 +2,7 @@
 
 import /ore/estimate { Estimate }
 import /ore/ledger { Account }
-import /ore/pad { Point }
+import /ore/pad { PileSpec, Point }
 import /stockpile { Move, Scoop, Survey, Tip, Yard }
 import ./two_piles { across, between, empty, first_cell, layers, ore, second_cell, two_piles }
 
@@ -109,6 +109,36 @@ test "a load that was moved leaves both piles, and both accounts balance" {
   expect yard.pile_account(1)
     == Account { ..empty, tipped: ore(12, 6000, 2000), moved_out: moved, remaining: ore(12, 6000) }
   expect yard.pile_account(2) == Account { ..empty, moved_in: moved, remaining: moved }
+}
+
+// Each pile is one cell. Pile 1 has 6,000 kg of load 7, untested, under 4,000 of load 3 at 5 g/t.
+fn two_columns() -> Yard {
+  plan = PileSpec { cells_x: 1, cells_y: 1, cell_mm: 1000, kg_per_m3: 2000, repose_degrees: 45 }
+  var yard = Yard()
+  for pile in [1, 2] { yard.add_pile(pile, plan) }
+  yard.record_tip(Tip { load: 7, pile: 1, at: first_cell, kg: 6000 })
+  yard.record_tip(mistake)
+  _ = yard.record_result(3, 1, 5000)
+  yard
+}
+
+fn carry(from: Int, to_pile: Int, kg: Int) -> Move {
+  Move { scoop: Scoop { pile: from, at: first_cell, reach_mm: 0, kg }, to_pile, to: first_cell }
+}
+
+test "a cancellation doesn't erase ore that was weighed onto another pile" {
+  var yard = two_columns()
+  _ = yard.record_move(1, carry(1, 2, 1000))
+  _ = yard.cancel_tip(1, 3) catch _ {}
+  expect yard.pile_estimate(2) == ore(5, 1000)
+}
+
+test "a move within one pile doesn't stop a cancellation" {
+  var yard = two_columns()
+  _ = yard.record_move(1, carry(1, 1, 1000))
+  expect yard.cancel_tip(1, 3) == ore(20, 4000)
+  expect yard.pile_estimate(1) == ore(0, 0, 6000)
+  expect yard.record_move(1, carry(1, 1, 1000)) fails :duplicate_move
 }
 
 test "one kilogram that's milled or written off, on any pile, stops a cancellation" {
