@@ -167,6 +167,8 @@ pub type Yard {
   claim every method except [record_tip, cancel_tip] { identical(@tips, old @tips) }
   claim every pub method except [record_result, withdraw_result] { @has_same_results(old self) }
   claim every method except [cancel_tip] { @remembers(old self) }
+  // Only a move changes what an account has as moved in or out.
+  claim every method except [record_move] { @books_same_moves(old self) }
   // The index lists just the digs that contain each load, in the order that they were recorded.
   claim every load: LoadId {
     listed(@digs_by_load, load)
@@ -771,6 +773,14 @@ spec fn Yard.books_move(self, earlier: Yard, from: PileId, to: PileId) -> Bool {
     @ledgers.get(id) is some(now)
       and (id == from or identical(now.moved_out, was.moved_out))
       and (id == to or identical(now.moved_in, was.moved_in))
+  }
+}
+
+spec fn Yard.books_same_moves(self, earlier: Yard) -> Bool {
+  every id, was in earlier.ledgers {
+    @ledgers.get(id) is some(now)
+      and identical(now.moved_out, was.moved_out)
+      and identical(now.moved_in, was.moved_in)
   }
 }
 
