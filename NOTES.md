@@ -27,6 +27,7 @@ None.
     same grade.
 15. A tip can't be cancelled once even a kilogram of it has been milled or written off.
 16. A tip that's exactly a cancelled one is a duplicate, and never brings the ore back.
+17. No cancellation changes what any pile's account shows as moved in or out.
 
 ## Other rules
 - A load has one grade throughout, and a pile has one density and one angle of repose.
@@ -42,11 +43,11 @@ None.
 - A dig that weighs more than the ore in its reach is refused, and the refusal says how much is
   there. The plant can report it again with a longer reach.
 - All of a dig goes to the mill. A dig, move, write-off or cancellation can't be taken back.
-- A cancellation is checked for its number, then for its load, and then for ore that's been removed.
+- A cancellation is checked for its number, then for its load, then for ore that's been removed, and
+  then for ore that's been moved to another pile.
 - Ore above a cancelled load sinks within its own cell, and doesn't spread again, however steep that
   leaves it. Layers of one load that then touch become one.
-- A tip can be cancelled after its ore has been moved. The load then leaves every pile, and every
-  account's tipped, moved in and moved out. Those moves stay on record, for the rest of their ore.
+- A move within one pile stays on record when one of its loads is cancelled.
 - A cancelled load keeps its latest laboratory report, and that report's time, for its next tip. A
   report that arrives in between is refused, and has to be sent again after that tip.
 - Moved ore lands in the shape of a tip of its weight, on the ground that's left once it's lifted.

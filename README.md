@@ -73,7 +73,7 @@ int main(void) {
 |-|-|
 | `add_pile` | Adds an empty pile, with its grid, density and angle of repose |
 | `record_tip` | Spreads a weighed load over a pile |
-| `cancel_tip` | Takes a mistaken tip out of every pile and account, and estimates its ore |
+| `cancel_tip` | Takes a mistaken tip out of its pile and account, and estimates its ore |
 | `preview_dig` | Estimates a proposed dig, and changes nothing |
 | `record_dig` | Takes a weighed dig to the mill, and estimates it |
 | `record_move` | Lifts what a dig would, lands it blended on the same pile or another, and estimates it |
@@ -130,12 +130,13 @@ In C, the middle line is `stockpile_Yard_cancel_tip(yard, 1, 101)`, which answer
 of the ore that it takes off the record. [correction.journal](hosts/c/correction.journal) is a whole
 example, with [these answers](hosts/c/correction.expected).
 
-- **The load's layers go,** wherever they've been moved, and the ore above them sinks within its own
-  cell. No account counts the load as tipped or moved, and it's neither mill feed nor a loss.
+- **The load's layers go,** wherever on its pile they've been moved, and the ore above them sinks
+  within its own cell. No account counts the load as tipped, and it's neither mill feed nor a loss.
 - **The corrected tip lands on top,** with the load's latest laboratory report. Until then the load
   is `unknown_load`, so a result that arrives in between has to be sent again.
-- **Cancel before any of the load is milled or written off.** After that it's refused as
-  `ore_already_removed`, since a dig or a write-off is never rewritten.
+- **Cancel before any of the load leaves its pile.** Once some is milled or written off, it's refused
+  as `ore_already_removed`. Otherwise, once some has been moved to another pile, it's refused as
+  `ore_already_moved`, even if that ore has come back.
 - **The corrected tip has to differ from each cancelled one.** An exact repeat is `duplicate_load`
   and adds no ore, so sending the mistake again does no harm. If you cancelled a tip that was right,
   enter it again a millimeter away.
@@ -207,6 +208,7 @@ for both tips and moves, and the gold in a scoop depends on that.
 **Cancellations**
 - A cancelled tip leaves no ore in any pile or account. Every other load's kilograms stay in the same
   cells, in the same order and with the same grade, and stay in the accounts as they were.
+- No cancellation changes what any pile's account shows as moved in or out.
 - A cancellation answers with the tip's weight, at the load's grade or untested.
 - Neither a cancellation nor the corrected tip changes any laboratory report.
 
@@ -217,7 +219,7 @@ for both tips and moves, and the gold in a scoop depends on that.
   cancelled one. A dig or a move also needs enough ore in reach, and `not_enough_ore` says exactly
   how much is there.
 - A cancellation with a new number is accepted just when its load is tipped and none of it has been
-  milled or written off.
+  milled, written off or booked as moved in or out.
 - A result for a tipped load, with a grade that's within its limits, is refused in just two cases:
   it's earlier than the load's latest report (`outdated_result`), or it has the same time and says
   something else (`conflicting_result`). The same goes for a withdrawal.

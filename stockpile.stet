@@ -91,6 +91,8 @@ pub type Problem =
   | conflicting_cancellation
   // Some of the load has been milled or written off, so its tip can't be cancelled.
   | ore_already_removed
+  // Nor can it once some has been moved to another pile, even if that has come back.
+  | ore_already_moved
 
 // Says what went wrong, for an operator or a log.
 export fn Problem.message(self) -> Text {
@@ -120,6 +122,7 @@ export fn Problem.message(self) -> Text {
     :duplicate_cancellation => "that cancellation has already been recorded"
     :conflicting_cancellation => "that number was used for a different cancellation"
     :ore_already_removed => "some of that load has already been milled or written off"
+    :ore_already_moved => "some of that load has already been moved to another pile"
   }
 }
 
@@ -288,22 +291,27 @@ export fn Yard.record_tip(edit self, tip: Tip) fails Problem {
   @tips[tip.load] = tip
 }
 
-// Takes a tip that was entered by mistake out of every pile and account, and returns what was known
+// Takes a tip that was entered by mistake out of its pile and account, and returns what was known
 // of its ore. The ore above it sinks within its own cell. The load's number is then free for the
 // corrected tip.
 //
-// It's too late once any of the load has been milled or written off, since that's never rewritten.
+// It's too late once any of the load has been milled, written off or moved to another pile, since
+// none of those is ever rewritten.
 export fn Yard.cancel_tip(edit self, id: CancellationId, load: LoadId) -> Estimate fails Problem {
   spec is_new = not (old @cancellations).has(id)
   spec is_tipped = (old @tips).has(load)
   spec is_whole = milled_kg(old @digs, load) == 0 and written_off_kg(old @write_offs, load) == 0
+  spec is_moved = any _, ledger in old @ledgers {
+    ledger.moved_in.kg_of(load) > 0 or ledger.moved_out.kg_of(load) > 0
+  }
 
   claim if fails { identical(self, old self) }
-  claim succeeds == (is_new and is_tipped and is_whole)
+  claim succeeds == (is_new and is_tipped and is_whole and not is_moved)
   claim (fails :duplicate_cancellation) == ((old @cancellations).get(id) == load)
   claim (fails :conflicting_cancellation) == (not is_new and (old @cancellations).get(id) != load)
   claim (fails :unknown_load) == (is_new and not is_tipped)
   claim (fails :ore_already_removed) == (is_new and is_tipped and not is_whole)
+  claim (fails :ore_already_moved) == (is_new and is_tipped and is_whole and is_moved)
   claim if succeeds {
     kg = (old @tips)[load].kg
     if @grades.get(load) is some(grade) {
@@ -349,9 +357,10 @@ export fn Yard.cancel_tip(edit self, id: CancellationId, load: LoadId) -> Estima
   tip = @tips.get(load) else fail :unknown_load
   prove milled_kg(@digs, load) >= 0 and written_off_kg(@write_offs, load) >= 0
   if @load_balance(load).removed_kg > 0 { fail :ore_already_removed }
+  if @ledgers.any((_, ledger) => ledger.has_moved(load)) { fail :ore_already_moved }
 
   remove_from_piles(edit @piles, load)
-  remove_from_ledgers(edit @ledgers, load)
+  @ledgers[tip.pile].tipped.remove_load(load)
   prove every key, pile in @piles {
     @ledgers.get(key) is some(ledger) and ledger.leaves(pile.mix)
   } by {
@@ -937,16 +946,6 @@ fn remove_from_piles(edit piles: Map<PileId, Pile>, load: LoadId) {
   }
 
   for _, edit pile in piles { pile.remove_load(load) }
-}
-
-fn remove_from_ledgers(edit ledgers: Map<PileId, Ledger>, load: LoadId) {
-  claim ledgers_are_rid_of(ledgers, old ledgers, load)
-  claim every id: LoadId {
-    ledgers.values().sum(ledger => ledger.written_off.kg_of(id))
-      == (old ledgers).values().sum(ledger => ledger.written_off.kg_of(id))
-  }
-
-  for _, edit ledger in ledgers { ledger.remove_load(load) }
 }
 
 fn list_dig(edit index: Map<LoadId, Set<DigId>>, id: DigId, mix: Mix) {

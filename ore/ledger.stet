@@ -33,19 +33,14 @@ pub spec fn Ledger.leaves(self, remaining: Mix) -> Bool {
   }
 }
 
-// Strikes out a load's tip and its moves. What was milled or written off can't be struck out.
-pub fn Ledger.remove_load(edit self, load: LoadId) {
-  claim @is_rid_of(old self, load)
+// Whether any of a load has ever come from another pile, or gone to one.
+pub fn Ledger.has_moved(self, load: LoadId) -> Bool { @moved_in.has(load) or @moved_out.has(load) }
 
-  @tipped.remove_load(load)
-  @moved_in.remove_load(load)
-  @moved_out.remove_load(load)
-}
-
+// Whether the load's tip is struck out, and nothing else has changed.
 pub spec fn Ledger.is_rid_of(self, earlier: Ledger, load: LoadId) -> Bool {
   @tipped.is_rid_of(earlier.tipped, load)
-    and @moved_in.is_rid_of(earlier.moved_in, load)
-    and @moved_out.is_rid_of(earlier.moved_out, load)
+    and identical(@moved_in, earlier.moved_in)
+    and identical(@moved_out, earlier.moved_out)
     and identical(@milled, earlier.milled)
     and identical(@written_off, earlier.written_off)
 }

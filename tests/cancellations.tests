@@ -98,16 +98,18 @@ test "layers of one load that come to touch are one layer" {
   expect layers(yard, 2, first_cell) == [(8, 1300)]
 }
 
-test "a load that was moved leaves both piles, and both accounts balance" {
+test "one kilogram that's moved to another pile stops a cancellation" {
   var yard = three_loads()
-  _ = yard.record_move(1, across(5000))
-  expect yard.cancel_tip(1, 3) == ore(20, 4000)
-  expect yard.record_move(1, across(5000)) fails :duplicate_move
-  expect layers(yard, 2, each(first_cell, second_cell)) == [(5, 1000)]
+  _ = yard.record_move(1, across(2001))
+  expect yard.cancel_tip(1, each(3, 5)) fails :ore_already_moved
 
-  moved = ore(0, 0, 2000)
+  // The number is still free, and the load that wasn't moved can go.
+  expect yard.cancel_tip(1, 7) == ore(12, 6000)
+  expect yard.record_move(1, across(2001)) fails :duplicate_move
+  moved = Estimate { tested_kg: 1, untested_kg: 2000, gold_ug: 5000 }
+  left = Estimate { tested_kg: 3999, gold_ug: 19_995_000 }
   expect yard.pile_account(1)
-    == Account { ..empty, tipped: ore(12, 6000, 2000), moved_out: moved, remaining: ore(12, 6000) }
+    == Account { ..empty, tipped: ore(20, 4000, 2000), moved_out: moved, remaining: left }
   expect yard.pile_account(2) == Account { ..empty, moved_in: moved, remaining: moved }
 }
 
@@ -129,8 +131,19 @@ fn carry(from: Int, to_pile: Int, kg: Int) -> Move {
 test "a cancellation doesn't erase ore that was weighed onto another pile" {
   var yard = two_columns()
   _ = yard.record_move(1, carry(1, 2, 1000))
-  _ = yard.cancel_tip(1, 3) catch _ {}
+  expect yard.cancel_tip(1, 3) fails :ore_already_moved
   expect yard.pile_estimate(2) == ore(5, 1000)
+}
+
+test "ore that has come back was still moved, but ore that's been removed is named first" {
+  var yard = two_columns()
+  _ = yard.record_move(1, carry(1, 2, 1000))
+  _ = yard.record_move(2, carry(2, 1, 1000))
+  expect yard.cancel_tip(1, 3) fails :ore_already_moved
+  expect yard.cancel_tip(1, 7) == ore(0, 0, 6000)
+
+  _ = yard.record_dig(1, 5, Scoop { pile: 1, at: first_cell, reach_mm: 0, kg: 1 })
+  expect yard.cancel_tip(2, 3) fails :ore_already_removed
 }
 
 test "a move within one pile doesn't stop a cancellation" {

@@ -84,9 +84,14 @@ fn Model.lost(self, from: Int, until: Int) -> List<Int> {
   @write_offs.values().filter(lost => from <= lost.time < until).flat_map(lost => copy lost.ore)
 }
 
+// The moves from one pile to another.
+fn Model.carried(self) -> List<Moved> {
+  @moves.values().filter(moved => moved.move.scoop.pile != moved.move.to_pile)
+}
+
 fn Model.account(self, pile: Int) -> Account {
   tips = @tips.values().filter(tip => tip.pile == pile)
-  carried = @moves.values().filter(moved => moved.move.scoop.pile != moved.move.to_pile)
+  carried = @carried()
   moves_in = carried.filter(moved => moved.move.to_pile == pile)
   moves_out = carried.filter(moved => moved.move.scoop.pile == pile)
   digs = @digs.filter(dug => dug.scoop.pile == pile)
@@ -138,12 +143,16 @@ fn Model.cancel(edit self, edit yard: Yard, id: Int, load: Int) {
     return
   }
 
+  if @carried().any(moved => moved.ore.has(load)) {
+    expect yard.cancel_tip(id, load) fails :ore_already_moved
+    return
+  }
+
   expect yard.cancel_tip(id, load) == @estimate(List.filled(tip.kg, load))
   for edit columns in @columns {
     for edit column in columns { column.retain(other => other != load) }
   }
 
-  for _, edit moved in @moves { moved.ore.retain(other => other != load) }
   @tips.swap_remove(load)
   @cancellations[id] = tip
 }

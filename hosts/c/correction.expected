@@ -22,3 +22,5 @@ stock 2: 2.00 g of gold in 400 kg (5.00 g/t), 0 kg untested
 tip 3: refused: that load has already been tipped
 cancel 1: refused: that cancellation has already been recorded
 balance 3: 400 kg tipped, 400 kg remaining, 0 kg removed (0 kg milled, 0 kg written off)
+move 1: no tested ore, 100 kg untested
+cancel 2: refused: some of that load has already been moved to another pile

@@ -22,3 +22,7 @@ stock 2
 tip 3 1 500 500 4000
 cancel 1 3
 balance 3
+
+# Once some of a load has gone to another pile, it's too late to cancel it.
+move 1 1 500 500 0 100 2 500 500
+cancel 2 5
