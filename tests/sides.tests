@@ -2,7 +2,7 @@
 // These test that no side of a pile is favored when that happens.
 
 import /ore/pad { PileSpec, Point }
-import /stockpile { Scoop, Tip, Yard }
+import /stockpile { Move, Scoop, Survey, Tip, Yard }
 
 // Here a kilogram stands 56 mm high.
 const fine = PileSpec {
@@ -39,4 +39,31 @@ test "a shallow dig of a level floor takes from both its halves" {
 
   scoop = Scoop { pile: 1, at: Point { x_mm: 1000, y_mm: 1000 }, reach_mm: 2000, kg: 150 }
   expect yard.preview_dig(scoop).grams_per_tonne() == 5.0
+}
+
+// Moves a bucket onto pile 2. Its loads are numbered from 1, and have these weights.
+fn land_bucket(edit yard: Yard, weights: [Int], to: Point) {
+  at = Point { x_mm: 0, y_mm: 0 }
+  yard.add_pile(1, PileSpec { ..fine, cells_x: 1, cells_y: 1, cell_mm: 1000 })
+  for i, kg in weights { yard.record_tip(Tip { load: i + 1, pile: 1, at, kg }) }
+  scoop = Scoop { pile: 1, at, reach_mm: 0, kg: weights.sum() }
+  _ = yard.record_move(1, Move { scoop, to_pile: 2, to })
+}
+
+test "a bucket that's moved onto a large heap has its grade on every side" {
+  grades: List<Int> = if each(true, false) { [0, 10] } else { List.filled_by(20, i => i + 1) }
+  peak = Point { x_mm: 40_000, y_mm: 40_000 }
+  var yard = Yard()
+  yard.add_pile(2, PileSpec { ..fine, cells_x: 320, cells_y: 320, cell_mm: 250 })
+  yard.record_tip(Tip { load: 99, pile: 2, at: peak, kg: 20_000_000 })
+  land_bucket(edit yard, List.filled(grades.size, 20_000 / grades.size), peak)
+  for i, grade in grades { _ = yard.record_result(i + 1, 1, grade * 1000) }
+
+  blended = F64(grades.sum()) / F64(grades.size)
+  for (x, y, kg) in [(40, 25, 2206), (40, 55, 2205), (25, 40, 2200), (55, 40, 2195)] {
+    at = Point { x_mm: x * 1000, y_mm: y * 1000 }
+    side = yard.preview_write_off(Survey { pile: 2, at, reach_mm: 8000, height_mm: 0 })
+    expect side.tested_kg == kg
+    expect side.grams_per_tonne() is some(grade) and 0.95 * blended < grade < 1.05 * blended
+  }
 }
