@@ -67,3 +67,58 @@ test "a bucket that's moved onto a large heap has its grade on every side" {
     expect side.grams_per_tonne() is some(grade) and 0.95 * blended < grade < 1.05 * blended
   }
 }
+
+// Lands a bucket on a heap in the middle of a fine grid. In each half of the grid, every load has
+// to be the same part of the landed ore as it was of the bucket, to within five points in a
+// hundred.
+fn expect_blended(cells_x: Int, cells_y: Int, heap_kg: Int, weights: [Int]) {
+  peak = Point { x_mm: cells_x * 50, y_mm: cells_y * 50 }
+  var yard = Yard()
+  yard.add_pile(2, PileSpec { ..fine, cells_x, cells_y })
+  if heap_kg > 0 {
+    yard.record_tip(Tip { load: 0, pile: 2, at: peak, kg: heap_kg })
+  }
+
+  land_bucket(edit yard, weights, peak)
+
+  // The kilograms of each load in the west, east, south and north halves.
+  var halves = List.filled(4, List.filled(weights.size, 0))
+  for cell in 0..cells_x * cells_y {
+    at = Point { x_mm: cell % cells_x * 100, y_mm: cell / cells_x * 100 }
+    for stratum in yard.core(2, at) {
+      if stratum.load == 0 { continue }
+
+      halves[if at.x_mm < peak.x_mm { 0 } else { 1 }][stratum.load - 1] += stratum.kg
+      halves[if at.y_mm < peak.y_mm { 2 } else { 3 }][stratum.load - 1] += stratum.kg
+    }
+  }
+
+  for half in halves {
+    for i, kg in weights {
+      expect (F64(half[i]) / F64(half.sum()) - F64(kg) / F64(weights.sum())).abs() < 0.05
+    }
+  }
+}
+
+// These range from a cone on bare ground to a landing that most cells get none of.
+type Cells = Int where 30 <= it <= 90
+type HeapTonnes = Int where 0 <= it <= 500
+type LoadKg = Int where 500 <= it <= 3000
+
+test "no side of a landing is favored with any load" (
+  cells_x: Cells,
+  cells_y: Cells,
+  heap: HeapTonnes,
+  first: LoadKg,
+  others: [LoadKg?; 5],
+) {
+  weights = [Int(first)] + others.filter_map(kg => kg).map(kg => Int(kg))
+  expect_blended(cells_x, cells_y, heap * 1000, weights)
+}
+
+// Cells that are due one kilogram and two alternate in a pattern, which a blend mustn't fall into
+// step with. This heap fills its 400 cells, so these weights try every such pattern.
+test "no weight of bucket lands unblended" {
+  kg = each(400..=800)
+  expect_blended(20, 20, 100_000, [kg / 2, kg - kg / 2])
+}
