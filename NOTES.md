@@ -52,8 +52,9 @@ None.
   report that arrives in between is refused, and has to be sent again after that tip.
 - Moved ore lands in the shape of a tip of its weight, on the ground that's left once it's lifted.
 - It lands blended. Cells are served by rising y, then x. With the R kilograms still to land lined
-  up by rising load number, a cell that's due D stacks those at places i × R ÷ D, rounded down, for
-  i from 0 to D − 1.
+  up by rising load number, a cell that's due D stacks those at places (i + F) × R ÷ D, rounded down,
+  for i from 0 to D − 1. F is the fractional part of (D + N) × 0.618033989, where N is the number of
+  the move's earlier cells that were also due D.
 - After its number, a move is checked as its dig and then as its tip, so it can't weigh more than a
   load may.
 - A write-off leaves each cell that a dig would reach with at most height × cell width² × density

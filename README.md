@@ -93,6 +93,12 @@ int main(void) {
   the tipping point, so ore that gets round the end of a thin rib heaps up behind it, higher than
   real ore could. And a load fills one hollow before it looks for the next, so a load on a peak
   between two pits can all go into one.
+- **A blend is only as even as whole kilograms allow.** Each cell gets its share of what's still to
+  land, to within a kilogram of each load, so a cell that gets one kilogram gets just one load. That
+  evens out over an area, but can leave a load a few kilograms out for each row of cells. So trust a
+  thin landing's grade only over hundreds of cells. With half of a bucket barren and half at 10 g/t,
+  and a kilogram on each 250 mm cell, the moved ore is 2.7 to 7.5 g/t within a reach of 1 m, and 4.2
+  to 5.9 within 2 m. A load with only tens of kilograms in the bucket can still favor one side.
 - **Moved ore's order within a cell is only a convention.** Real ore lands mixed, but each cell's
   share is stacked with the lowest load number at the bottom. So a dig or a write-off that takes
   only part of that share gets the higher numbers first.
@@ -244,9 +250,8 @@ a new function that changed a yard without being one of its methods.
   None of it has been compared with a survey of a real pile.
 - Where moved ore lands, just which kilograms each cell gets and in what order, and the layers that a
   move within one pile leaves, against a model that follows every kilogram. That model also checks
-  that nothing but a move is counted as moved in or out. The blend isn't always even: a move that's
-  spread thinly over a large heap can leave its loads on different sides of it, as
-  [REVIEWS.md](REVIEWS.md) shows.
+  that nothing but a move is counted as moved in or out. Other tests check that no side of a landing
+  is favored with any load.
 - The conversions to grams, to grams per tonne, and from a layer's weight to a core's millimeters.
 - Which `Problem` a refused call gives, if it isn't a duplicate, conflicting or outdated, and each
   problem's message.

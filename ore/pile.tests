@@ -47,7 +47,7 @@ test "moved ore lands as a cone, with both its loads in every cell" {
   var from = two_loads(), to = empty_row()
   to.land(from.dig(middle, 2000, 90), middle)
   expect to.columns.map(column => column.layers.map(layer => layer.top))
-    == [[5, 10], [9, 20], [13, 30], [9, 20], [4, 10]]
+    == [[5, 10], [9, 20], [13, 30], [8, 20], [5, 10]]
   expect to.mix.parts == Map.of_pairs([(1, 40), (2, 50)])
 }
 

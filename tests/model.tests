@@ -236,8 +236,11 @@ fn Model.move(edit self, edit yard: Yard, id: Int, move: Move) {
   var line = @lift(move.scoop).sorted()
   expect yard.record_move(id, move) == @estimate(line)
   @moves[id] = Moved { move, ore: line }
-  for cell, due in @shape(move.to_pile, move.to, line.size) {
-    places = List.filled_by(due, i => i * line.size / due)
+  dues = @shape(move.to_pile, move.to, line.size)
+  billion = 1_000_000_000
+  for cell, due in dues {
+    fraction = (due + dues[..cell].count(other => other == due)) * 618_033_989 % billion
+    places = List.filled_by(due, i => (i * billion + fraction) * line.size / (due * billion))
     for place in places { @columns[move.to_pile][cell].push(line[place]) }
     for place in reverse places { _ = line.remove(place) }
   }
