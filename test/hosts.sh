@@ -67,3 +67,6 @@ dist/readers
 compile hosts/c/full_size.c -o dist/full_size
 dist/full_size
 for routine in blending anywhere mistakes; do dist/full_size $routine 30; done
+
+compile hosts/c/late_results.c -o dist/late_results
+dist/late_results 8 5

@@ -3,20 +3,13 @@
 //
 // `full_size ROUTINE DAYS` runs just that plant, with one of the routines below.
 
+#include "check.h"
 #include "stockpile.h"
 
 #include <stdio.h>
 #include <stdlib.h>
 #include <string.h>
 #include <time.h>
-
-#define CHECK(condition)                                         \
-  do {                                                           \
-    if (!(condition)) {                                          \
-      fprintf(stderr, "line %d: %s\n", __LINE__, #condition);    \
-      exit(1);                                                   \
-    }                                                            \
-  } while (0)
 
 enum { max_days = 365, loads_per_day = 274, piles = 4, laboratory_days = 5, scoop_kg = 20000 };
 enum { build_up_days = 15, blending_pile = piles };
@@ -52,11 +45,6 @@ static stockpile_Point random_point(void) {
 }
 
 static int64_t grade_of(int64_t load) { return load * 7919 % 9000; }
-
-static int64_t gold_ug(const stockpile_Estimate *estimate) {
-  CHECK(estimate->gold_ug.high == 0 && estimate->gold_ug.low <= INT64_MAX);
-  return (int64_t)estimate->gold_ug.low;
-}
 
 static void book(int64_t day, const stockpile_Estimate *estimate, int sign) {
   fed[day].tested_kg += sign * estimate->tested_kg;

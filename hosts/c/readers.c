@@ -1,18 +1,11 @@
 // Tests that several threads can read one yard at once, and each get what a lone caller would.
 
+#include "check.h"
 #include "stockpile.h"
 
 #include <pthread.h>
 #include <stdio.h>
 #include <stdlib.h>
-
-#define CHECK(condition)                                         \
-  do {                                                           \
-    if (!(condition)) {                                          \
-      fprintf(stderr, "line %d: %s\n", __LINE__, #condition);    \
-      exit(1);                                                   \
-    }                                                            \
-  } while (0)
 
 enum { loads = 40, readers = 4, rounds = 200 };
 
