@@ -3,6 +3,7 @@
 
 part proofs/books, proofs/cancellations
 
+import cost
 import ./ore/column { Layer }
 import ./ore/estimate {
   Estimate, Grade, Grades, estimate, estimate_load, gold_ug, max_grade_ppb, new_result_is_seen,
@@ -571,6 +572,8 @@ export fn Yard.record_result(edit self, load: LoadId, time: Int, grade_ppb: Int)
     identical(self, old self) and (fails or result.is_empty())
   }
 
+  claim cost.steps() <= steps_to_revise(if succeeds { result.size } else { 0 })
+
   if not @tips.has(load) { fail :unknown_load }
   grade = Grade.of(grade_ppb) else fail :bad_grade
   @regrade(load, time, grade)
@@ -596,6 +599,8 @@ export fn Yard.withdraw_result(edit self, load: LoadId, time: Int) -> List<Revis
   claim if (old @issued).get(load) is some(latest) and time <= latest {
     identical(self, old self) and (fails or result.is_empty())
   }
+
+  claim cost.steps() <= steps_to_revise(if succeeds { result.size } else { 0 })
 
   if not @tips.has(load) { fail :unknown_load }
   @regrade(load, time, none)
@@ -1026,6 +1031,10 @@ fn Yard.regrade(edit self, load: LoadId, time: Int, grade: Grade?) -> List<Revis
 
   revisions
 }
+
+// A laboratory report's work goes by the digs that it revises, and not by the loads in them or by
+// the size of the yard.
+spec fn steps_to_revise(digs: Int) -> Int { 100 * (digs + 1) }
 
 // Whether no ore has moved since `earlier`, and no estimate has changed but those of ore that
 // contains the load.
