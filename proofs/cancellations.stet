@@ -12,6 +12,7 @@ proof fn account_balances_without(
   require milled_kg(earlier.digs, load) == 0, written_off_kg(earlier.write_offs, load) == 0
   require earlier.piles.get(id) is some(was) and pile.mix.is_rid_of(was.mix, load)
   require earlier.ledgers.get(id) is some(books) and ledger.is_rid_of(books, load)
+  require not ledger.has_moved(load)
   claim ledger.leaves(pile.mix)
 
   no_removal_is_booked(earlier, id, load)
