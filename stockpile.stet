@@ -1,13 +1,13 @@
 // Records the truckloads that are tipped onto ore piles, and the ore that's dug for the mill, moved
 // or written off. It estimates the gold in each from the laboratory's results.
 
-part proofs/books, proofs/cancellations
+part proofs/books, proofs/cancellations, proofs/results
 
 import cost
 import ./ore/column { Layer }
 import ./ore/estimate {
   Estimate, Grade, Grades, estimate, estimate_load, gold_ug, max_grade_ppb, new_result_is_seen,
-  other_results_are_ignored, same_estimate, tested_kg, untested_kg,
+  other_results_are_ignored, regrading_is_exact, same_estimate, tested_kg, untested_kg,
 }
 import ./ore/ledger { Account, Ledger }
 import ./ore/mix { LoadId, Mix }
@@ -127,11 +127,12 @@ export fn Problem.message(self) -> Text {
   }
 }
 
-type Dig { time: Int, scoop: Scoop, mix: Mix }
+// A dig can hold hundreds of loads. It keeps its estimate so that a result needn't visit them all.
+type Dig { time: Int, scoop: Scoop, mix: Mix, estimate: Estimate }
+
 type WriteOff { time: Int, survey: Survey, mix: Mix }
 
-// A plant's piles, and everything that has been tipped on them or dug from them. No estimate is
-// stored, so none can be out of date.
+// A plant's piles, and everything that has been tipped on them or dug from them.
 pub type Yard {
   piles: Map<PileId, Pile> = Map(),
   ledgers: Map<PileId, Ledger> = Map(),
@@ -173,14 +174,19 @@ pub type Yard {
   claim every method except [cancel_tip] { @remembers(old self) }
   // Only a move changes what an account has as moved in or out.
   claim every method except [record_move] { @books_same_moves(old self) }
+  // Only the digs store an estimate, and theirs are never out of date.
+  claim every _, dig in @digs { dig.estimate.describes(dig.mix, @grades) }
   // The index lists just the digs that contain each load, in the order that they were recorded.
   claim every load: LoadId {
-    listed(@digs_by_load, load)
-      == @digs.entry_list().filter(dig => dig.value.mix.has(load)).map(dig => dig.key)
+    listed(@digs_by_load, load) == digs_with(@digs.entry_list(), load)
   }
 
 spec fn listed(index: Map<LoadId, Set<DigId>>, load: LoadId) -> [DigId] {
   if index.get(load) is some(digs) { digs.keys() } else { [] }
+}
+
+spec fn digs_with(digs: [MapEntry<DigId, Dig>], load: LoadId) -> [DigId] {
+  digs.filter(dig => dig.value.mix.has(load)).map(dig => dig.key)
 }
 
 spec fn was_cancelled(cancelled: Set<Tip>, load: LoadId) -> Bool {
@@ -372,7 +378,7 @@ export fn Yard.cancel_tip(edit self, id: CancellationId, load: LoadId) -> Estima
   @tips.swap_remove(load)
   @cancelled_tips.add(tip)
   @cancellations[id] = load
-  estimate_load(load, tip.kg, @grades)
+  estimate_load(tip.kg, @grades.get(load))
 }
 
 // Returns what a dig would contain if it were made now.
@@ -431,7 +437,7 @@ export fn Yard.record_dig(edit self, id: DigId, time: Int, scoop: Scoop) -> Esti
 
   list_dig(edit @digs_by_load, id, mix)
   @ledgers[scoop.pile].milled.add_all(mix)
-  @digs[id] = Dig { time, scoop, mix }
+  @digs[id] = Dig { time, scoop, mix, estimate: found }
   found
 }
 
@@ -632,7 +638,7 @@ export fn Yard.dig_estimate(self, id: DigId) -> Estimate fails Problem {
   claim if succeeds { result.describes(@digs[id].mix, @grades) }
 
   dig = @digs.get(id) else fail :unknown_dig
-  estimate(dig.mix, @grades)
+  dig.estimate
 }
 
 // Returns what's known of the ore that went to the mill at or after `from` and before `until`, by
@@ -646,7 +652,7 @@ export fn Yard.mill_feed(self, from: Int, until: Int) -> Estimate {
 
   var total = Estimate {}
   for _, dig in @digs {
-    if from <= dig.time < until { total = total.plus(estimate(dig.mix, @grades)) }
+    if from <= dig.time < until { total = total.plus(dig.estimate) }
   }
 
   total
@@ -834,7 +840,7 @@ spec fn differs_only_at(
 spec fn Yard.remembers(self, earlier: Yard) -> Bool {
   (every id, pile in earlier.piles { @has_pile(id, pile.pad.plan) })
     and (every load, tip in earlier.tips { @tips.get(load) == tip })
-    and (every id, dig in earlier.digs { identical(@digs.get(id), dig) })
+    and (every id, dig in earlier.digs { @digs.get(id) is some(now) and now.is_same_dig(dig) })
     and (every id, move in earlier.moves { @moves.get(id) == move })
     and (every id, loss in earlier.write_offs { identical(@write_offs.get(id), loss) })
     and identical(@cancellations, earlier.cancellations)
@@ -843,6 +849,17 @@ spec fn Yard.remembers(self, earlier: Yard) -> Bool {
       @issued.get(load) is some(latest)
         and (latest > time or (latest == time and @grades.get(load) == earlier.grades.get(load)))
     }
+}
+
+// Whether nothing differs but the estimate, which follows from the ore and the results.
+spec fn Dig.is_same_dig(self, earlier: Dig) -> Bool {
+  @time == earlier.time and @scoop == earlier.scoop and identical(@mix, earlier.mix)
+}
+
+spec fn are_same_digs(digs: [MapEntry<DigId, Dig>], earlier: [MapEntry<DigId, Dig>]) -> Bool {
+  digs.size == earlier.size and every i, dig in digs {
+    dig.key == earlier[i].key and dig.value.is_same_dig(earlier[i].value)
+  }
 }
 
 spec fn Yard.has_same_results(self, earlier: Yard) -> Bool {
@@ -987,6 +1004,8 @@ fn Yard.regrade(edit self, load: LoadId, time: Int, grade: Grade?) -> List<Revis
     @only_regrades(old self, load) and @is_reported(old self, result)
   }
 
+  claim cost.steps() <= steps_to_revise(if succeeds { result.size } else { 0 })
+
   if @issued.get(load) is some(latest) {
     if time < latest { fail :outdated_result }
     if time == latest {
@@ -996,23 +1015,16 @@ fn Yard.regrade(edit self, load: LoadId, time: Int, grade: Grade?) -> List<Revis
   }
 
   @issued[load] = time
-  if @grades.get(load) == grade { return [] }
+  was = @grades.get(load)
+  if was == grade { return [] }
 
-  ids = if @digs_by_load.get(load) is some(digs) { digs.keys() } else { List<DigId>() }
-  before = ids.map(id => estimate(@digs[id].mix, @grades))
   if grade is some(ppb) { @grades[load] = ppb } else { @grades.swap_remove(load) }
+  ids = if @digs_by_load.get(load) is some(digs) { digs.keys() } else { List<DigId>() }
+  revisions = revise_digs(edit @digs, ids, load, was, grade)
 
-  var revisions = List<Revision>()
-  for at, id in ids {
-    invariant revisions.size == at and every i, revision in revisions { revision.dig == ids[i] }
-
-    dig = @digs[id]
-    revisions.push(Revision {
-      dig: id,
-      time: dig.time,
-      before: before[at],
-      after: estimate(dig.mix, @grades),
-    })
+  proof same_digs_hold_same_ore(@digs, old @digs)
+  prove every id, dig in @digs { dig.estimate.describes(dig.mix, @grades) } by {
+    regrading_is_exact((old @digs)[id].estimate, dig.estimate, dig.mix, old @grades, @grades, load)
   }
 
   prove every mix: Mix {
@@ -1032,6 +1044,68 @@ fn Yard.regrade(edit self, load: LoadId, time: Int, grade: Grade?) -> List<Revis
   revisions
 }
 
+// Brings the estimates up to date with a load's new grade. `ids` are the digs that contain it.
+fn revise_digs(
+  edit digs: Map<DigId, Dig>,
+  ids: [DigId],
+  load: LoadId,
+  was: Grade?,
+  now: Grade?,
+) -> List<Revision> {
+  proved require every id in ids { digs.has(id) }
+  proved require every id, dig in digs {
+    if dig.mix.has(load) { ids.has(id) }
+  }
+
+  proved require every i in 0..ids.size {
+    every j in 0..i { ids[j] != ids[i] }
+  }
+
+  claim are_same_digs(digs.entry_list(), (old digs).entry_list())
+  claim every id, dig in digs {
+    (old digs).get(id) is some(earlier)
+      and dig.is_same_dig(earlier)
+      and dig.estimate.is_regraded(earlier.estimate, dig.mix.kg_of(load), was, now)
+  }
+
+  claim result.size == ids.size
+    and every i, revision in result { revision.dig == ids[i] and revision.compares(old digs, digs) }
+  claim cost.steps() <= 50 * (ids.size + 1)
+
+  var revisions = List<Revision>()
+  for at, id in ids {
+    invariant are_same_digs(digs.entry_list(), (old digs).entry_list())
+    invariant every key, dig in digs {
+      (old digs).get(key) is some(earlier)
+        and dig.is_same_dig(earlier)
+        and if ids[..at].has(key) {
+          dig.estimate.is_regraded(earlier.estimate, dig.mix.kg_of(load), was, now)
+        } else {
+          dig.estimate == earlier.estimate
+        }
+    }
+
+    invariant revisions.size == at and every i, revision in revisions {
+      revision.dig == ids[i] and revision.compares(old digs, digs)
+    }
+
+    edit dig = digs[id]
+    before = dig.estimate
+    dig.estimate = before.regraded(dig.mix.kg_of(load), was, now)
+    revisions.push(Revision { dig: id, time: dig.time, before, after: dig.estimate })
+  }
+
+  revisions
+}
+
+spec fn Revision.compares(self, earlier: Map<DigId, Dig>, later: Map<DigId, Dig>) -> Bool {
+  earlier.get(@dig) is some(was)
+    and later.get(@dig) is some(now)
+    and @time == now.time
+    and @before == was.estimate
+    and @after == now.estimate
+}
+
 // A laboratory report's work goes by the digs that it revises, and not by the loads in them or by
 // the size of the yard.
 spec fn steps_to_revise(digs: Int) -> Int { 100 * (digs + 1) }
@@ -1041,7 +1115,7 @@ spec fn steps_to_revise(digs: Int) -> Int { 100 * (digs + 1) }
 spec fn Yard.only_regrades(self, earlier: Yard, load: LoadId) -> Bool {
   identical(@piles, earlier.piles)
     and identical(@tips, earlier.tips)
-    and identical(@digs, earlier.digs)
+    and are_same_digs(@digs.entry_list(), earlier.digs.entry_list())
     and identical(@write_offs, earlier.write_offs)
     and identical(@ledgers, earlier.ledgers)
     and (every id: LoadId { id == load or @grades.get(id) == earlier.grades.get(id) })

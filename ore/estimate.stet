@@ -56,9 +56,32 @@ pub fn estimate(mix: Mix, grades: Grades) -> Estimate {
 }
 
 // Estimates ore that's all of one load.
-pub fn estimate_load(load: LoadId, kg: Int, grades: Grades) -> Estimate {
-  grade = grades.get(load) else return Estimate { untested_kg: kg }
-  Estimate { tested_kg: kg, gold_ug: i128(kg) * grade }
+pub fn estimate_load(kg: Int, grade: Grade?) -> Estimate {
+  ppb = grade else return Estimate { untested_kg: kg }
+  Estimate { tested_kg: kg, gold_ug: i128(kg) * ppb }
+}
+
+// What this becomes when `kg` of its ore goes from one grade to another.
+pub fn Estimate.regraded(self, kg: Int, was: Grade?, now: Grade?) -> Estimate {
+  claim result.is_regraded(self, kg, was, now)
+
+  @plus(estimate_load(-kg, was)).plus(estimate_load(kg, now))
+}
+
+pub spec fn Estimate.is_regraded(
+  self,
+  earlier: Estimate,
+  kg: Int,
+  was: Grade?,
+  now: Grade?,
+) -> Bool {
+  newly_tested = (if now is none { 0 } else { kg }) - (if was is none { 0 } else { kg })
+  @tested_kg == earlier.tested_kg + newly_tested
+    and @untested_kg == earlier.untested_kg - newly_tested
+    and @gold_ug
+      == earlier.gold_ug
+        + (if now is some(ppb) { kg * ppb } else { 0 })
+        - (if was is some(ppb) { kg * ppb } else { 0 })
 }
 
 pub spec fn Estimate.describes(self, mix: Mix, grades: Grades) -> Bool {
@@ -135,6 +158,42 @@ pub proof fn new_result_is_seen(mix: Mix, before: Grades, after: Grades, load: L
     at,
     part => if before.has(part.key) { part.value } else { 0 },
     part => if after.has(part.key) { part.value } else { 0 },
+  )
+  sum_differs_at(
+    parts,
+    at,
+    part => if before.get(part.key) is some(grade) { part.value * grade } else { 0 },
+    part => if after.get(part.key) is some(grade) { part.value * grade } else { 0 },
+  )
+}
+
+// Regrading just one load's part of an estimate gives what estimating all the ore again would.
+pub proof fn regrading_is_exact(
+  earlier: Estimate,
+  later: Estimate,
+  mix: Mix,
+  before: Grades,
+  after: Grades,
+  load: LoadId,
+) {
+  require earlier.describes(mix, before)
+  require every id: LoadId { id == load or before.get(id) == after.get(id) }
+  require later.is_regraded(earlier, mix.kg_of(load), before.get(load), after.get(load))
+  claim later.describes(mix, after)
+
+  parts = mix.parts.entry_list()
+  at = mix.parts.position(load) else return
+  sum_differs_at(
+    parts,
+    at,
+    part => if before.has(part.key) { part.value } else { 0 },
+    part => if after.has(part.key) { part.value } else { 0 },
+  )
+  sum_differs_at(
+    parts,
+    at,
+    part => if before.has(part.key) { 0 } else { part.value },
+    part => if after.has(part.key) { 0 } else { part.value },
   )
   sum_differs_at(
     parts,

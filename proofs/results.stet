@@ -1,0 +1,33 @@
+// Why revising the digs' estimates leaves all that the yard has booked of their ore.
+
+part of stockpile
+
+proof fn same_digs_hold_same_ore(digs: Map<DigId, Dig>, earlier: Map<DigId, Dig>) {
+  require are_same_digs(digs.entry_list(), earlier.entry_list())
+  claim every load: LoadId { milled_kg(digs, load) == milled_kg(earlier, load) }
+  claim every id: PileId {
+    every load: LoadId {
+      digs.values().sum(dig => if dig.scoop.pile == id { dig.mix.kg_of(load) } else { 0 })
+        == earlier.values().sum(dig => if dig.scoop.pile == id { dig.mix.kg_of(load) } else { 0 })
+    }
+  }
+
+  claim every load: LoadId {
+    digs_with(digs.entry_list(), load) == digs_with(earlier.entry_list(), load)
+  } by {
+    same_digs_are_listed(digs.entry_list(), earlier.entry_list(), load)
+  }
+}
+
+proof fn same_digs_are_listed(
+  digs: [MapEntry<DigId, Dig>],
+  earlier: [MapEntry<DigId, Dig>],
+  load: LoadId,
+) {
+  require are_same_digs(digs, earlier)
+  claim digs_with(digs, load) == digs_with(earlier, load)
+
+  if not digs.is_empty() {
+    same_digs_are_listed(digs[..digs.size - 1], earlier[..digs.size - 1], load)
+  }
+}
