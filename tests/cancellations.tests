@@ -193,3 +193,30 @@ test "a tip that was wrongly cancelled can be entered a millimeter away" {
   yard.record_tip(Tip { ..mistake, at: Point { x_mm: 501, y_mm: 500 } })
   expect layers(yard, 1, first_cell) == [(7, 6000), (5, 2000), (3, 4000)]
 }
+
+const right_tip = Tip { load: 3, pile: 2, at: first_cell, kg: 400 }
+
+test "a withdrawal that arrives while a tip is cancelled leaves its correction untested" {
+  var yard = two_columns()
+  _ = yard.cancel_tip(1, 3)
+  expect yard.withdraw_result(3, 2).is_empty()
+  expect yard.load_balance(each(3, 9)) fails :unknown_load
+  expect yard.cancel_tip(2, each(3, 9)) fails :unknown_load
+  expect yard.record_result(3, 1, 5000) fails :outdated_result
+  expect yard.record_result(9, 2, 1000) fails :unknown_load
+  expect yard.withdraw_result(9, 2) fails :unknown_load
+
+  yard.record_tip(right_tip)
+  expect yard.pile_estimate(2) == ore(0, 0, 400)
+}
+
+test "a result that arrives while a tip is cancelled grades its correction" {
+  var yard = two_columns()
+  _ = yard.cancel_tip(1, 3)
+  expect yard.record_result(3, 1, 9000) fails :conflicting_result
+  expect yard.record_result(3, 2, -1) fails :bad_grade
+  expect yard.record_result(3, 2, 9000).is_empty()
+
+  yard.record_tip(right_tip)
+  expect yard.pile_estimate(2) == Estimate { tested_kg: 400, gold_ug: 3_600_000 }
+}
