@@ -164,7 +164,7 @@ pub type Yard {
   }
   claim every load, tip in @tips { tip.load == load }
   // Only a load that has been tipped has a report, and only one with a report has a grade.
-  claim every load, _ in @issued { @tips.has(load) or was_cancelled(@cancelled_tips, load) }
+  claim every load, _ in @issued { @was_ever_tipped(load) }
   claim every load, _ in @grades { @issued.has(load) }
   // Only a tip adds a load, only the laboratory gives it a grade, and no report is forgotten.
   // These three are proved of each method, though the C header says that they aren't. So each call
@@ -187,6 +187,10 @@ spec fn listed(index: Map<LoadId, Set<DigId>>, load: LoadId) -> [DigId] {
 
 spec fn digs_with(digs: [MapEntry<DigId, Dig>], load: LoadId) -> [DigId] {
   digs.filter(dig => dig.value.mix.has(load)).map(dig => dig.key)
+}
+
+spec fn Yard.was_ever_tipped(self, load: LoadId) -> Bool {
+  @tips.has(load) or was_cancelled(@cancelled_tips, load)
 }
 
 spec fn was_cancelled(cancelled: Set<Tip>, load: LoadId) -> Bool {
@@ -557,7 +561,7 @@ export fn Yard.record_write_off(edit self, id: WriteOffId, time: Int, survey: Su
 // repeat, which is accepted and changes nothing.
 export fn Yard.record_result(edit self, load: LoadId, time: Int, grade_ppb: Int) -> List<Revision>
     fails Problem {
-  spec is_valid = (old @tips).has(load) and 0 <= grade_ppb <= 1_000_000_000
+  spec is_valid = (old self).was_ever_tipped(load) and 0 <= grade_ppb <= 1_000_000_000
   spec is_outdated = (old @issued).get(load) is some(latest) and time < latest
   spec is_conflicting = (old @issued).get(load) == time
     and not ((old @grades).get(load) is some(known) and known == grade_ppb)
@@ -588,13 +592,14 @@ export fn Yard.record_result(edit self, load: LoadId, time: Int, grade_ppb: Int)
 // Makes a load untested again, as when its sample turns out to have been mislabeled. It returns
 // the digs whose estimates changed. Its time is compared as a result's is.
 export fn Yard.withdraw_result(edit self, load: LoadId, time: Int) -> List<Revision> fails Problem {
+  spec is_valid = (old self).was_ever_tipped(load)
   spec is_outdated = (old @issued).get(load) is some(latest) and time < latest
   spec is_conflicting = (old @issued).get(load) == time and (old @grades).has(load)
 
   claim if fails { identical(self, old self) }
-  claim succeeds == ((old @tips).has(load) and not is_outdated and not is_conflicting)
-  claim (fails :outdated_result) == ((old @tips).has(load) and is_outdated)
-  claim (fails :conflicting_result) == ((old @tips).has(load) and is_conflicting)
+  claim succeeds == (is_valid and not is_outdated and not is_conflicting)
+  claim (fails :outdated_result) == (is_valid and is_outdated)
+  claim (fails :conflicting_result) == (is_valid and is_conflicting)
   claim if succeeds { not @grades.has(load) and @issued.get(load) == time }
   claim if succeeds {
     @only_regrades(old self, load) and @is_reported(old self, result)

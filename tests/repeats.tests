@@ -134,6 +134,33 @@ test "a load has the grade that was issued last, however its reports arrive" (
   }
 }
 
+// A step with no report cancels the load's tip, or corrects it if it's cancelled.
+test "cancelling and correcting a tip makes no difference to its laboratory reports" (
+  steps: [(Time, Richness?)?; 12],
+) {
+  var untouched = Yard(), corrected = Yard(), is_cancelled = false
+  untouched.add_pile(1, plan)
+  untouched.record_tip(first_tip)
+  corrected.add_pile(1, plan)
+  corrected.record_tip(first_tip)
+
+  for id, step in steps {
+    if step is some((time, grade)) {
+      report = LabReport { load: 1, time, grade }
+      expect report.is_accepted_by(edit corrected) == report.is_accepted_by(edit untouched)
+    } else if is_cancelled {
+      corrected.record_tip(Tip { ..first_tip, at: Point { ..middle, x_mm: id } })
+      is_cancelled = false
+    } else {
+      _ = corrected.cancel_tip(id, 1)
+      is_cancelled = true
+    }
+
+    expect corrected.pile_estimate(1)
+      == if is_cancelled { Estimate {} } else { untouched.pile_estimate(1) }
+  }
+}
+
 test "another truck with a used number isn't called a repeat" {
   var yard = dug_yard()
   other = each(
