@@ -15,7 +15,7 @@ None.
 6. A report that's refused changes nothing, and one that I send twice isn't counted twice.
 7. A tip goes on top of the ore that's there, and a dig that's been recorded is never rewritten.
 8. A load's grade comes from the latest-issued report that I've had accepted for it, in whatever
-   order they arrived.
+   order they arrived, even one that arrived while its tip was cancelled.
 9. Sending an accepted report again changes nothing, however much later I send it.
 10. A pile, tip, dig, move, write-off or cancellation is called a duplicate only if exactly that
     report is already on record. A cancelled tip's report stays on record, though its ore doesn't.
@@ -48,8 +48,6 @@ None.
 - Ore above a cancelled load sinks within its own cell, and doesn't spread again, however steep that
   leaves it. Layers of one load that then touch become one.
 - A move within one pile stays on record when one of its loads is cancelled.
-- A cancelled load keeps its latest laboratory report, and that report's time, for its next tip. A
-  report that arrives in between is refused, and has to be sent again after that tip.
 - Moved ore lands in the shape of a tip of its weight, on the ground that's left once it's lifted.
 - It lands blended. Cells are served by rising y, then x. With the R kilograms still to land lined
   up by rising load number, a cell that's due D stacks those at places (i + F) × R ÷ D, rounded down,
@@ -62,7 +60,7 @@ None.
   and reach are checked as a dig's are, and then its height.
 - A load's first result or withdrawal, or one with a later time, becomes its latest, even if it
   revises nothing. An unknown load or a bad grade is refused before times are compared.
-- A result for a load that hasn't been tipped is refused, and has to be sent again after the tip.
+- A result for a load that was never tipped is refused, and has to be sent again after the tip.
 - Untested ore gets no guessed grade. Expected gold is that of the tested ore alone.
 - A grade of 0 means tested and barren. Ore that's all untested has no grade.
 - A load may weigh up to a million tonnes, so a pile that's already standing can be entered as one.

@@ -138,8 +138,9 @@ example, with [these answers](hosts/c/correction.expected).
 
 - **The load's layers go,** wherever on its pile they've been moved, and the ore above them sinks
   within its own cell. No account counts the load as tipped, and it's neither mill feed nor a loss.
-- **The corrected tip lands on top,** with the load's latest laboratory report. Until then the load
-  is `unknown_load`, so a result that arrives in between has to be sent again.
+- **The corrected tip lands on top,** with the load's latest laboratory report. A result or a
+  withdrawal that arrives in between is accepted as usual, and revises nothing. But until then the
+  load is `unknown_load` to a balance or another cancellation.
 - **Cancel before any of the load leaves its pile.** Once some is milled or written off, it's refused
   as `ore_already_removed`. Otherwise, once some has been moved to another pile, it's refused as
   `ore_already_moved`, even if that ore has come back.
@@ -190,7 +191,7 @@ for both tips and moves, and the gold in a scoop depends on that.
 
 **Laboratory results**
 - A load's grade comes from the latest-issued result or withdrawal that was accepted for it, in
-  whatever order they arrived. Nothing else changes a grade.
+  whatever order they arrived, even while its tip was cancelled. Nothing else changes a grade.
 - A result moves no ore, and changes only the estimates of ore that contains its load.
 - A result's revisions are just the digs that changed, once each and in the order that they were
   recorded, with the right figures for before and after. For any period, their changes add up to the
@@ -218,7 +219,8 @@ for both tips and moves, and the gold in a scoop depends on that.
   cells, in the same order and with the same grade, and stay in the accounts as they were.
 - No cancellation changes what any pile's account shows as moved in or out.
 - A cancellation answers with the tip's weight, at the load's grade or untested.
-- Neither a cancellation nor the corrected tip changes any laboratory report.
+- Neither a cancellation nor the corrected tip changes any laboratory report. One that arrives in
+  between revises nothing.
 
 **What's accepted and refused**
 - A refused call changes nothing.
@@ -228,9 +230,9 @@ for both tips and moves, and the gold in a scoop depends on that.
   how much is there.
 - A cancellation with a new number is accepted just when its load is tipped and none of it has been
   milled, written off or booked as moved in or out.
-- A result for a tipped load, with a grade that's within its limits, is refused in just two cases:
-  it's earlier than the load's latest report (`outdated_result`), or it has the same time and says
-  something else (`conflicting_result`). The same goes for a withdrawal.
+- A result for a load that was ever tipped, with a grade that's within its limits, is refused in just
+  two cases: it's earlier than the load's latest report (`outdated_result`), or it has the same time
+  and says something else (`conflicting_result`). The same goes for a withdrawal.
 - Any other report whose number is in use is refused. It's called a duplicate if it's exactly one that
   was accepted, and conflicting if not.
 - Sending an accepted report again changes nothing, however much later it's sent. A result or

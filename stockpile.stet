@@ -141,8 +141,9 @@ pub type Yard {
   moves: Map<MoveId, Move> = Map(),
   write_offs: Map<WriteOffId, WriteOff> = Map(),
   cancellations: Map<CancellationId, LoadId> = Map(),
-  // These are no longer in `tips`. They're kept so that a late repeat isn't taken for a correction.
-  cancelled_tips: Set<Tip> = Set(),
+  // These are no longer in `tips`. They're kept so that a late repeat isn't taken for a correction,
+  // and so that the laboratory can still report on their loads.
+  cancelled_tips: Map<LoadId, Set<Tip>> = Map(),
   grades: Grades = Map(),
   // When the laboratory issued each load's latest report. With no grade, that was a withdrawal.
   issued: Map<LoadId, Int> = Map(),
@@ -163,6 +164,7 @@ pub type Yard {
     @ledgers.values().sum(ledger => ledger.written_off.kg_of(id)) == written_off_kg(@write_offs, id)
   }
   claim every load, tip in @tips { tip.load == load }
+  claim every load, _ in @cancelled_tips { @was_cancelled(load) }
   // Only a load that has been tipped has a report, and only one with a report has a grade.
   claim every load, _ in @issued { @was_ever_tipped(load) }
   claim every load, _ in @grades { @issued.has(load) }
@@ -189,12 +191,14 @@ spec fn digs_with(digs: [MapEntry<DigId, Dig>], load: LoadId) -> [DigId] {
   digs.filter(dig => dig.value.mix.has(load)).map(dig => dig.key)
 }
 
-spec fn Yard.was_ever_tipped(self, load: LoadId) -> Bool {
-  @tips.has(load) or was_cancelled(@cancelled_tips, load)
+spec fn Yard.was_ever_tipped(self, load: LoadId) -> Bool { @tips.has(load) or @was_cancelled(load) }
+
+spec fn Yard.was_cancelled(self, load: LoadId) -> Bool {
+  @cancelled_tips.get(load) is some(tips) and any tip in tips { tip.load == load }
 }
 
-spec fn was_cancelled(cancelled: Set<Tip>, load: LoadId) -> Bool {
-  any tip in cancelled { tip.load == load }
+spec fn Yard.has_cancelled(self, tip: Tip) -> Bool {
+  @cancelled_tips.get(tip.load) is some(tips) and tips.has(tip)
 }
 
 spec fn tipped_kg(tips: Map<LoadId, Tip>, id: LoadId) -> Int {
@@ -269,7 +273,7 @@ export fn Yard.add_pile(edit self, id: PileId, plan: PileSpec) fails Problem {
 // Spreads a load over its pile. It's untested until it has a result, unless it corrects a cancelled
 // tip, whose latest laboratory report it keeps. An exact repeat of a cancelled tip is a duplicate.
 export fn Yard.record_tip(edit self, tip: Tip) fails Problem {
-  spec is_repeat = (old @tips).get(tip.load) == tip or (old @cancelled_tips).has(tip)
+  spec is_repeat = (old @tips).get(tip.load) == tip or (old self).has_cancelled(tip)
   spec is_used = (old @tips).has(tip.load)
 
   claim if fails { identical(self, old self) }
@@ -277,7 +281,7 @@ export fn Yard.record_tip(edit self, tip: Tip) fails Problem {
   claim (fails :duplicate_load) == is_repeat
   claim (fails :conflicting_load) == (is_used and not is_repeat)
   claim if succeeds { @tips.get(tip.load) == tip }
-  claim if succeeds and @grades.has(tip.load) { was_cancelled(@cancelled_tips, tip.load) }
+  claim if succeeds and @grades.has(tip.load) { @was_cancelled(tip.load) }
   claim if succeeds {
     @piles[tip.pile].is_topped_with((old @piles)[tip.pile], tip.load)
   }
@@ -286,7 +290,7 @@ export fn Yard.record_tip(edit self, tip: Tip) fails Problem {
   claim identical(@digs, old @digs) and @has_same_results(old self)
   claim every id: LoadId { id == tip.load or @tips.get(id) == (old @tips).get(id) }
 
-  if @cancelled_tips.has(tip) { fail :duplicate_load }
+  if @cancelled_tips.get(tip.load) is some(tips) and tips.has(tip) { fail :duplicate_load }
   if @tips.get(tip.load) is some(known) {
     fail if known == tip { :duplicate_load } else { :conflicting_load }
   }
@@ -347,8 +351,7 @@ export fn Yard.cancel_tip(edit self, id: CancellationId, load: LoadId) -> Estima
 
   claim if succeeds {
     every report: Tip {
-      @cancelled_tips.has(report)
-        == ((old @cancelled_tips).has(report) or report == (old @tips)[load])
+      @has_cancelled(report) == ((old self).has_cancelled(report) or report == (old @tips)[load])
     }
   }
 
@@ -380,7 +383,7 @@ export fn Yard.cancel_tip(edit self, id: CancellationId, load: LoadId) -> Estima
   }
 
   @tips.swap_remove(load)
-  @cancelled_tips.add(tip)
+  @cancelled_tips.get_or_insert(load, Set()).add(tip)
   @cancellations[id] = load
   estimate_load(tip.kg, @grades.get(load))
 }
@@ -559,6 +562,8 @@ export fn Yard.record_write_off(edit self, id: WriteOffId, time: Int, survey: Su
 // `time` is when the laboratory issued the result, and is only compared with that of the load's
 // latest result or withdrawal. An earlier one is refused, and so is the same one unless this is a
 // repeat, which is accepted and changes nothing.
+//
+// If the load's tip is cancelled, this revises nothing, and is kept for the corrected tip.
 export fn Yard.record_result(edit self, load: LoadId, time: Int, grade_ppb: Int) -> List<Revision>
     fails Problem {
   spec is_valid = (old self).was_ever_tipped(load) and 0 <= grade_ppb <= 1_000_000_000
@@ -584,13 +589,13 @@ export fn Yard.record_result(edit self, load: LoadId, time: Int, grade_ppb: Int)
 
   claim cost.steps() <= steps_to_revise(if succeeds { result.size } else { 0 })
 
-  if not @tips.has(load) { fail :unknown_load }
+  if not @knows_load(load) { fail :unknown_load }
   grade = Grade.of(grade_ppb) else fail :bad_grade
   @regrade(load, time, grade)
 }
 
 // Makes a load untested again, as when its sample turns out to have been mislabeled. It returns
-// the digs whose estimates changed. Its time is compared as a result's is.
+// the digs whose estimates changed. Its load and its time are checked as a result's are.
 export fn Yard.withdraw_result(edit self, load: LoadId, time: Int) -> List<Revision> fails Problem {
   spec is_valid = (old self).was_ever_tipped(load)
   spec is_outdated = (old @issued).get(load) is some(latest) and time < latest
@@ -613,7 +618,7 @@ export fn Yard.withdraw_result(edit self, load: LoadId, time: Int) -> List<Revis
 
   claim cost.steps() <= steps_to_revise(if succeeds { result.size } else { 0 })
 
-  if not @tips.has(load) { fail :unknown_load }
+  if not @knows_load(load) { fail :unknown_load }
   @regrade(load, time, none)
 }
 
@@ -908,6 +913,8 @@ spec fn Yard.falls_short(self, scoop: Scoop, kg: Int) -> Bool {
     and kg < scoop.kg
 }
 
+fn Yard.knows_load(self, load: LoadId) -> Bool { @tips.has(load) or @cancelled_tips.has(load) }
+
 fn Yard.check_tip(self, id: PileId, at: Point, kg: Int) fails Problem {
   pile = @piles.get(id) else fail :unknown_pile
   if not pile.pad.has(at) { fail :off_the_pile }
@@ -1000,7 +1007,7 @@ fn Yard.regrade(edit self, load: LoadId, time: Int, grade: Grade?) -> List<Revis
   spec is_outdated = (old @issued).get(load) is some(latest) and time < latest
   spec is_tied = (old @issued).get(load) == time
 
-  proved require @tips.has(load)
+  proved require @was_ever_tipped(load)
   claim fails == (is_outdated or (is_tied and grade != (old @grades).get(load)))
   claim if is_outdated { fails :outdated_result } else { succeeds or fails :conflicting_result }
   claim if fails or is_tied { identical(self, old self) and (fails or result.is_empty()) }

@@ -38,6 +38,23 @@ pub proof fn revisions_keep_the_books(
   changes_add_up(later.digs.entry_list(), earlier.grades, later.grades, revisions, from, until)
 }
 
+// A load whose tip is cancelled is in no dig, so its laboratory report revises nothing.
+pub proof fn cancelled_load_revises_nothing(
+  earlier: Yard,
+  later: Yard,
+  load: LoadId,
+  revisions: [Revision],
+) {
+  require later.only_regrades(earlier, load), later.is_reported(earlier, revisions)
+  require not earlier.tips.has(load)
+  claim revisions.is_empty()
+
+  first = revisions.first() else return
+  prove remaining_kg(later.piles, load) >= 0 and written_off_kg(later.write_offs, load) >= 0
+  prove later.digs[first.dig].mix.kg_of(load) <= milled_kg(later.digs, load)
+  no_revision_is_idle_or_repeated(earlier, later, revisions)
+}
+
 // A move, a write-off or a cancellation leaves the digs and the results as they were, and so every
 // period's feed.
 pub proof fn only_digs_and_results_change_the_feed(

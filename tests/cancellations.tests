@@ -41,9 +41,6 @@ test "cancelled ore is neither mill feed nor a loss" {
 test "the corrected tip has the load's result, and can be cancelled in its turn" {
   var yard = three_loads()
   _ = yard.cancel_tip(1, 3)
-  expect yard.record_result(3, 2, 9000) fails :unknown_load
-  expect yard.withdraw_result(3, 2) fails :unknown_load
-
   yard.record_tip(correction)
   expect yard.pile_estimate(2) == ore(2, 400)
   balance = yard.load_balance(3)

@@ -283,7 +283,7 @@ fn Assay.send(self, edit yard: Yard) -> List<Revision> {
 
 fn Model.assay(edit self, edit yard: Yard, assay: Assay) {
   Assay { load, time, grade } = assay
-  if not @tips.has(load) {
+  if not @tips.has(load) and not @cancellations.any((_, tip) => tip.load == load) {
     expect assay.send(edit yard) fails :unknown_load
     return
   }
