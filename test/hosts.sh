@@ -25,6 +25,32 @@ for journal in week blending correction refusals; do
   diff "hosts/c/$journal.expected" "dist/$journal.out"
 done
 
+# Runs its input as a journal, and expects that to stop at the line that's given. The answers have to
+# be just those that the lines before it get by themselves.
+expect_stop_at() {
+  cat > dist/bad.journal
+  head -n $(($1 - 1)) dist/bad.journal | dist/plant > dist/good.out
+  status=0
+  dist/plant < dist/bad.journal > dist/bad.out 2> dist/bad.err || status=$?
+  diff dist/good.out dist/bad.out
+  echo "can't read line $1" | diff - dist/bad.err
+  test "$status" -eq 1
+}
+
+# A journal ends at a last line with no newline, or at the first line that can't be read.
+start='pile 1 1 1 1000 2000 45
+pile 2 1 1 1000 2000 45
+tip 7 1 500 500 6000
+tip 3 1 500 500 4000
+result 3 1 5000'
+printf "$start\ncancel 1 3" | expect_stop_at 6
+test "$(wc -l < dist/bad.out)" -eq 5
+printf "$start\ntip 5 1 500 500 2,000\ndig 1 5 1 500 500 0 1000\nblast 1\n" | expect_stop_at 6
+test "$(wc -l < dist/bad.out)" -eq 5
+printf "$start\ncancel 1 3\n" | dist/plant > dist/good.out
+test "$(wc -l < dist/good.out)" -eq 6
+dist/plant < /dev/null
+
 # Expects each line of its input to be reported as unreadable, and to make no call.
 expect_unreadable() {
   cat > dist/bad.journal
