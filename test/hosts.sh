@@ -37,6 +37,17 @@ expect_stop_at() {
   test "$status" -eq 1
 }
 
+# Wherever in a line a journal is cut short, even in a comment, that line isn't run. Whichever line is
+# damaged, nothing is run from there on.
+journal=hosts/c/correction.journal
+for number in $(seq $(wc -l < $journal)); do
+  line=$(sed -n "${number}p" $journal)
+  for size in $(seq ${#line}); do
+    { head -n $((number - 1)) $journal; printf "%.${size}s" "$line"; } | expect_stop_at "$number"
+  done
+  sed "${number}s/^/?/" $journal | expect_stop_at "$number"
+done
+
 # A journal ends at a last line with no newline, or at the first line that can't be read.
 start='pile 1 1 1 1000 2000 45
 pile 2 1 1 1000 2000 45
