@@ -28,6 +28,7 @@ None.
 15. A tip can't be cancelled once even a kilogram of it has been milled or written off.
 16. A tip that's exactly a cancelled one is a duplicate, and never brings the ore back.
 17. No cancellation changes what any pile's account shows as moved in or out.
+18. Nothing in a journal is run from its first unreadable or unfinished line onward.
 
 ## Other rules
 - A load has one grade throughout, and a pile has one density and one angle of repose.

@@ -19,6 +19,9 @@ spreads at the ore's angle of repose, and a dig takes from the highest columns i
 [a few days at a plant](hosts/c/week.journal) and prints [these answers](hosts/c/week.expected).
 [Another journal](hosts/c/blending.journal) shows a move, a write-off and the piles' accounts.
 
+At the first line that it can't read, plant.c names that line, runs nothing more and exits with 1. A
+last line with no newline is unreadable, whatever it says. A refused report doesn't stop it.
+
 ## Call it
 
 Build this as you did plant.c. It prints `1 dig revised: 75.6 g of gold, 0 kg untested`.
@@ -263,3 +266,4 @@ a new function that changed a yard without being one of its methods.
   checked at run time.
 - The C callers, which also run a year's ore, the largest grid, and several threads that read one
   yard at once.
+- That plant.c stops at a damaged line, wherever in a line its journal is cut short.

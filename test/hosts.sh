@@ -64,11 +64,10 @@ dist/plant < /dev/null
 
 # Expects each line of its input to be reported as unreadable, and to make no call.
 expect_unreadable() {
-  cat > dist/bad.journal
-  status=0
-  dist/plant < dist/bad.journal > dist/bad.out 2>&1 || status=$?
-  printf "can't read line %s\n" $(seq $(wc -l < dist/bad.journal)) | diff - dist/bad.out
-  test "$status" -eq 1
+  cat > dist/bad.lines
+  for number in $(seq $(wc -l < dist/bad.lines)); do
+    sed -n "${number}p" dist/bad.lines | expect_stop_at 1
+  done
 }
 
 printf 'tip 1 1\nfeed 0 1x\nfeed 0 99999999999999999999\nblast 1\n' | expect_unreadable

@@ -1,8 +1,9 @@
 // A small caller. It reads a plant's journal from standard input, makes the call that each line
 // stands for, and prints the answers. Each command is shown in a journal in this folder.
 //
-// It exits with 1 if a line couldn't be read or an answer couldn't be written. A call that the
-// library refuses is only reported.
+// It stops at the first line that it can't read, since the later ones would be booked to the wrong
+// ore. It then exits with 1, as it does if an answer couldn't be written. A call that the library
+// refuses is only reported.
 
 #define _POSIX_C_SOURCE 200809L
 #include "stockpile.h"
@@ -228,6 +229,7 @@ static const struct {
 static bool run_line(stockpile_Yard *yard, char *line, size_t size) {
   static const char blanks[] = " \t\r\n";
   if (strlen(line) != size) return false;  // A zero byte would hide the rest of the line.
+  if (line[size - 1] != '\n') return false;  // It may have been cut short, even within a number.
 
   line[strcspn(line, "#")] = '\0';
   const char *name = strtok(line, blanks);
@@ -263,10 +265,11 @@ int main(void) {
     if (run_line(&yard, line, (size_t)size)) continue;
     fprintf(stderr, "can't read line %ld\n", number);
     status = 1;
+    break;
   }
 
   // getline can run out of memory without marking the stream, so this asks whether it got to the end.
-  if (ferror(stdin) || !feof(stdin) || fflush(stdout) != 0 || ferror(stdout)) {
+  if (ferror(stdin) || (size == -1 && !feof(stdin)) || fflush(stdout) != 0 || ferror(stdout)) {
     perror("plant");
     status = 1;
   }
