@@ -35,6 +35,7 @@ pub proof fn revisions_keep_the_books(
   claim now.gold_ug - was.gold_ug
     == changes.sum(change => change.after.gold_ug - change.before.gold_ug)
 
+  same_digs_feed_the_same(later.digs, earlier.digs, earlier.grades, from, until)
   changes_add_up(later.digs.entry_list(), earlier.grades, later.grades, revisions, from, until)
 }
 

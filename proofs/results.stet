@@ -31,3 +31,20 @@ proof fn same_digs_are_listed(
     same_digs_are_listed(digs[..digs.size - 1], earlier[..digs.size - 1], load)
   }
 }
+
+proof fn same_digs_feed_the_same(
+  digs: Map<DigId, Dig>,
+  earlier: Map<DigId, Dig>,
+  grades: Grades,
+  from: Int,
+  until: Int,
+) {
+  spec now = digs.values().filter(dig => from <= dig.time < until)
+  spec was = earlier.values().filter(dig => from <= dig.time < until)
+
+  require are_same_digs(digs.entry_list(), earlier.entry_list())
+
+  claim now.sum(dig => tested_kg(dig.mix, grades)) == was.sum(dig => tested_kg(dig.mix, grades))
+  claim now.sum(dig => untested_kg(dig.mix, grades)) == was.sum(dig => untested_kg(dig.mix, grades))
+  claim now.sum(dig => gold_ug(dig.mix, grades)) == was.sum(dig => gold_ug(dig.mix, grades))
+}
