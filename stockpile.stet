@@ -438,6 +438,7 @@ export fn Yard.record_dig(edit self, id: DigId, time: Int, scoop: Scoop) -> Esti
   }
 
   found = estimate(mix, @grades)
+  prove if (old self).preview_dig(scoop) returns shown { shown == found }
   prove every load: LoadId {
     every other in listed(@digs_by_load, load) { @digs.has(other) }
   }
@@ -445,6 +446,11 @@ export fn Yard.record_dig(edit self, id: DigId, time: Int, scoop: Scoop) -> Esti
   list_dig(edit @digs_by_load, id, mix)
   @ledgers[scoop.pile].milled.add_all(mix)
   @digs[id] = Dig { time, scoop, mix, estimate: found }
+  prove every load: LoadId {
+    digs_with(@digs.entry_list(), load)
+      == digs_with((old @digs).entry_list(), load) + if @digs[id].mix.has(load) { [id] } else { [] }
+  }
+
   found
 }
 
