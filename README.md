@@ -158,20 +158,35 @@ example, with [these answers](hosts/c/correction.expected).
 
 | The plant | Time | Memory |
 |-|-|-|
-| A year with tips all over four piles, and no moves | 20 s | 530 MB |
+| A year with tips all over four piles, and no moves | 20 s | 550 MB |
 | That year, with a quarter of the ore moved in 180,000 buckets to all over a blending pile | 40 s | 1.3 GB |
 | That year, with as many buckets moved among the four piles, so some ore is moved many times | 55 s | 2.4 GB |
-| The first year, with 1,000 mistaken tips that are cancelled at once | 20 s | 530 MB |
+| The first year, with 1,000 mistaken tips that are cancelled at once | 20 s | 550 MB |
 | Just 60 days with each pile's tips at one spot, and no moves | 55 s | 1.5 GB |
 
-None of these is an upper bound, since memory grows with the layers. A tip or a move onto a heap's
-peak leaves a layer on all of it. A move can leave a layer of each of its loads on every cell that it
-covers, and its time goes by its loads times those cells. One move of 9,000 t from 100 loads onto
-100 mm cells takes under a second and 240 MB. One of a million tonnes from 10,000 loads onto
+[slow/late_results.sh](slow/late_results.sh) measures a heavier plant, with as many loads a day. Each
+of its two piles is built at one spot for five days and dug for the next five, so a dig holds about
+350 loads. Its 30 days are `dist/late_results 30 5`.
+
+| That plant | Time | Memory |
+|-|-|-|
+| 30 days, with results five days late | 18 s | 2.2 GB |
+| 60 days, with results five days late | 40 s | 4.4 GB |
+| 60 days, with results on time | 34 s | 4.3 GB |
+
+**Memory keeps growing with the digs, though the stock doesn't.** Every dig keeps its loads for good,
+so that a result can revise it. At that plant's rate, a year would need about 26 GB. A replay after a
+restart takes the same time and memory again.
+
+None of these is an upper bound, since memory also grows with the layers. A tip or a move onto a
+heap's peak leaves a layer on all of it. A move can leave a layer of each of its loads on every cell
+that it covers, and its time goes by its loads times those cells. One move of 9,000 t from 100 loads
+onto 100 mm cells takes under a second and 240 MB. One of a million tonnes from 10,000 loads onto
 one-meter cells takes 12 s and 5.5 GB.
 
-A cancellation looks through every layer of the piles that hold its load. That takes about 30 ms
-with 1,000 loads tipped at one spot, 0.1 s on the largest grid, and 1.5 s after that largest move.
+A cancellation looks through every layer of its load's pile. That takes about 30 ms
+with 1,000 loads tipped at one spot, 0.1 s on the largest grid, and a few seconds after a move of a
+million tonnes within the pile.
 
 ## What's proved
 
@@ -244,7 +259,7 @@ for both tips and moves, and the gold in a scoop depends on that.
 
 **Why stockpile.h says "not proved".** `stet build` runs no proofs, so its header says that of every
 claim. That's the one that test/hosts.sh leaves in dist/c. A release's header says it only of `Yard`'s
-three `every method` claims, such as that a dig is never rewritten. Those are proved too, as
+four `every method` claims, such as that a dig is never rewritten. Those are proved too, as
 `stet prove --list-claims` shows, and a release is refused if a new method breaks one. Two of them
 leave out `cancel_tip`, which has its own proof that it rewrites no dig or write-off. None would cover
 a new function that changed a yard without being one of its methods.
@@ -266,4 +281,4 @@ a new function that changed a yard without being one of its methods.
   checked at run time.
 - The C callers, which also run a year's ore, the largest grid, and several threads that read one
   yard at once.
-- That plant.c stops at a damaged line, wherever in a line its journal is cut short.
+- That plant.c stops at a damaged line, and wherever in a line its journal is cut short.

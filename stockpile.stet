@@ -174,7 +174,7 @@ pub type Yard {
   claim every method except [record_tip, cancel_tip] { identical(@tips, old @tips) }
   claim every pub method except [record_result, withdraw_result] { @has_same_results(old self) }
   claim every method except [cancel_tip] { @remembers(old self) }
-  // Only a move changes what an account has as moved in or out.
+  // Only a move changes what an account has as moved in or out. This too is proved of each method.
   claim every method except [record_move] { @books_same_moves(old self) }
   // Only the digs store an estimate, and theirs are never out of date.
   claim every _, dig in @digs { dig.estimate.describes(dig.mix, @grades) }
