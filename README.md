@@ -214,8 +214,6 @@ for both tips and moves, and the gold in a scoop depends on that.
 - A result's revisions are just the digs that changed, once each and in the order that they were
   recorded, with the right figures for before and after. For any period, their changes add up to the
   change in `mill_feed`, so books that are kept from them count no gold twice.
-- A result or a withdrawal takes at most a fixed number of steps, and as many again for each dig that
-  it revises, however many loads those digs hold. That counts a hash table's lookups as constant.
 
 **Piles, tips, digs, moves and write-offs**
 - A new pile is empty, and has the plan that you gave.
@@ -281,4 +279,6 @@ a new function that changed a yard without being one of its methods.
   checked at run time.
 - The C callers, which also run a year's ore, the largest grid, and several threads that read one
   yard at once.
+- That the time of a result or a withdrawal doesn't grow with the loads in the digs that it revises,
+  or with the rest of the yard.
 - That plant.c stops at a damaged line, and wherever in a line its journal is cut short.

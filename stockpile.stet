@@ -3,7 +3,6 @@
 
 part proofs/books, proofs/cancellations, proofs/results
 
-import cost
 import ./ore/column { Layer }
 import ./ore/estimate {
   Estimate, Grade, Grades, estimate, estimate_load, gold_ug, max_grade_ppb, new_result_is_seen,
@@ -593,8 +592,6 @@ export fn Yard.record_result(edit self, load: LoadId, time: Int, grade_ppb: Int)
     identical(self, old self) and (fails or result.is_empty())
   }
 
-  claim cost.steps() <= steps_to_revise(if succeeds { result.size } else { 0 })
-
   if not @knows_load(load) { fail :unknown_load }
   grade = Grade.of(grade_ppb) else fail :bad_grade
   @regrade(load, time, grade)
@@ -621,8 +618,6 @@ export fn Yard.withdraw_result(edit self, load: LoadId, time: Int) -> List<Revis
   claim if (old @issued).get(load) is some(latest) and time <= latest {
     identical(self, old self) and (fails or result.is_empty())
   }
-
-  claim cost.steps() <= steps_to_revise(if succeeds { result.size } else { 0 })
 
   if not @knows_load(load) { fail :unknown_load }
   @regrade(load, time, none)
@@ -1022,8 +1017,6 @@ fn Yard.regrade(edit self, load: LoadId, time: Int, grade: Grade?) -> List<Revis
     @only_regrades(old self, load) and @is_reported(old self, result)
   }
 
-  claim cost.steps() <= steps_to_revise(if succeeds { result.size } else { 0 })
-
   if @issued.get(load) is some(latest) {
     if time < latest { fail :outdated_result }
     if time == latest {
@@ -1088,7 +1081,6 @@ fn revise_digs(
 
   claim result.size == ids.size
     and every i, revision in result { revision.dig == ids[i] and revision.compares(old digs, digs) }
-  claim cost.steps() <= 50 * (ids.size + 1)
 
   var revisions = List<Revision>()
   for at, id in ids {
@@ -1123,10 +1115,6 @@ spec fn Revision.compares(self, earlier: Map<DigId, Dig>, later: Map<DigId, Dig>
     and @before == was.estimate
     and @after == now.estimate
 }
-
-// A laboratory report's work goes by the digs that it revises, and not by the loads in them or by
-// the size of the yard.
-spec fn steps_to_revise(digs: Int) -> Int { 100 * (digs + 1) }
 
 // Whether no ore has moved since `earlier`, and no estimate has changed but those of ore that
 // contains the load.

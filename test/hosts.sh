@@ -106,3 +106,6 @@ for routine in blending anywhere mistakes; do dist/full_size $routine 30; done
 
 compile hosts/c/late_results.c -o dist/late_results
 dist/late_results 8 5
+
+compile hosts/c/result_time.c -o dist/result_time
+dist/result_time
