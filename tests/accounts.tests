@@ -2,7 +2,8 @@
 
 import /ore/ledger { Account }
 import /stockpile { Move, Scoop, Tip }
-import ./two_piles { across, between, empty, first_cell, low_spot, moved_and_dug, ore, two_piles }
+import ./helpers { empty, ore }
+import ./two_piles { across, between, first_cell, low_spot, moved_and_dug, two_piles }
 
 test "an account covers a pile's whole life, by the results so far" {
   var yard = moved_and_dug()

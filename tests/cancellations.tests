@@ -4,7 +4,8 @@ import /ore/estimate { Estimate }
 import /ore/ledger { Account }
 import /ore/pad { PileSpec, Point }
 import /stockpile { Move, Scoop, Survey, Tip, Yard }
-import ./two_piles { across, between, empty, first_cell, layers, ore, second_cell, two_piles }
+import ./helpers { empty, layers, ore }
+import ./two_piles { across, between, first_cell, second_cell, two_piles }
 
 // Pile 1 has 6,000 kg of load 7 at 2 g/t, 4,000 of load 3 at 5 g/t and 2,000 of load 5, untested.
 fn three_loads() -> Yard {

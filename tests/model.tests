@@ -9,6 +9,7 @@ import /ore/ledger { Account }
 import /ore/pad { Pad, PileSpec, Point }
 import /ore/spread { spread }
 import /stockpile { Balance, Move, Origin, Revision, Scoop, Survey, Tip, Yard }
+import ./helpers { LabReport }
 
 // Each of the two piles has four cells by three.
 const plan = PileSpec { cells_x: 4, cells_y: 3, cell_mm: 1000, kg_per_m3: 6, repose_degrees: 37 }
@@ -30,13 +31,12 @@ type Step =
   | dig(ReportNumber, Time, Place, u8, Weight)
   | move(ReportNumber, Place, u8, Weight, Place)
   | write_off(ReportNumber, Time, Place, u8, Height)
-  | assay(LoadNumber, Time, u16?)
+  | lab_report(LoadNumber, Time, u16?)
   | cancel(ReportNumber, LoadNumber)
 
 data Dug { id: Int, time: Int, scoop: Scoop, ore: List<Int> }
 data Moved { move: Move, ore: List<Int> }
 data Lost { time: Int, survey: Survey, ore: List<Int> }
-data Assay { load: Int, time: Int, grade: u16? }
 
 // A kilogram is written as the number of its load.
 type Model {
@@ -47,7 +47,7 @@ type Model {
   write_offs: Map<Int, Lost> = Map(),
   cancellations: Map<Int, Tip> = Map(),
   grades: Map<Int, Int> = Map(),
-  assays: List<Assay> = [],
+  lab_reports: List<LabReport> = [],
 }
 
 fn Place.point(self) -> Point {
@@ -273,32 +273,24 @@ fn Model.write_off(edit self, edit yard: Yard, id: Int, time: Int, survey: Surve
   @write_offs[id] = Lost { time, survey, ore }
 }
 
-fn Assay.send(self, edit yard: Yard) -> List<Revision> {
-  if @grade is some(ppb) {
-    yard.record_result(@load, @time, ppb)
-  } else {
-    yard.withdraw_result(@load, @time)
-  }
-}
-
-fn Model.assay(edit self, edit yard: Yard, assay: Assay) {
-  Assay { load, time, grade } = assay
+fn Model.lab_report(edit self, edit yard: Yard, report: LabReport) {
+  LabReport { load, time, grade } = report
   if not @tips.has(load) and not @cancellations.any((_, tip) => tip.load == load) {
-    expect assay.send(edit yard) fails :unknown_load
+    expect report.send(edit yard) fails :unknown_load
     return
   }
 
-  if @assays.any(other => other.load == load and other.time > time) {
-    expect assay.send(edit yard) fails :outdated_result
+  if @lab_reports.any(other => other.load == load and other.time > time) {
+    expect report.send(edit yard) fails :outdated_result
     return
   }
 
-  if @assays.any(other => other.load == load and other.time == time and other.grade != grade) {
-    expect assay.send(edit yard) fails :conflicting_result
+  if @lab_reports.any(other => other.load == load and other.time == time and other.grade != grade) {
+    expect report.send(edit yard) fails :conflicting_result
     return
   }
 
-  @assays.push(assay)
+  @lab_reports.push(report)
   before = @digs.map(dug => @estimate(dug.ore))
   if grade is some(ppb) { @grades[load] = ppb } else { @grades.swap_remove(load) }
 
@@ -310,7 +302,7 @@ fn Model.assay(edit self, edit yard: Yard, assay: Assay) {
     }
   }
 
-  expect assay.send(edit yard) == changed
+  expect report.send(edit yard) == changed
 }
 
 fn Model.run(edit self, edit yard: Yard, step: Step) {
@@ -324,7 +316,7 @@ fn Model.run(edit self, edit yard: Yard, step: Step) {
       Scoop { pile, at, reach_mm, .. } = place.scoop(reach, 0)
       @write_off(edit yard, id, time, Survey { pile, at, reach_mm, height_mm })
     }
-    :assay(load, time, grade) => @assay(edit yard, Assay { load, time, grade })
+    :lab_report(load, time, grade) => @lab_report(edit yard, LabReport { load, time, grade })
     :cancel(id, load) => @cancel(edit yard, id, load)
   }
 }

@@ -3,9 +3,8 @@
 import /ore/estimate { Estimate }
 import /ore/pad { Point }
 import /stockpile { Balance, Move, Origin, Scoop, Tip }
-import ./two_piles {
-  across, between, first_cell, layers, second_cell, top_half, two_piles, weights, wide,
-}
+import ./helpers { layers, weights, wide }
+import ./two_piles { across, between, first_cell, second_cell, top_half, two_piles }
 
 test "a move lifts what a dig would, and lands it blended" {
   var yard = two_piles()

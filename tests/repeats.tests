@@ -5,46 +5,28 @@ import sim
 import /ore/estimate { Estimate }
 import /ore/pad { PileSpec, Point }
 import /stockpile { Balance, Scoop, Tip, Yard }
-
-const plan = PileSpec {
-  cells_x: 40,
-  cells_y: 20,
-  cell_mm: 1000,
-  kg_per_m3: 1800,
-  repose_degrees: 37,
-}
+import ./helpers { LabReport, wide }
 
 const middle = Point { x_mm: 10_000, y_mm: 10_000 }
 const first_tip = Tip { load: 1, pile: 1, at: middle, kg: 90_000 }
 const first_scoop = Scoop { pile: 1, at: middle, reach_mm: 2000, kg: 18_000 }
 
-fn dug_yard() -> Yard {
+// Load 1 is alone on pile 1, untested, and dig 1 took a fifth of it at time 5.
+fn one_dug_load() -> Yard {
   var yard = Yard()
-  yard.add_pile(1, plan)
+  yard.add_pile(1, wide)
   yard.record_tip(first_tip)
   _ = yard.record_dig(1, 5, first_scoop)
   yard
 }
 
-// One with no grade is a withdrawal.
-data LabReport { load: Int, time: Int, grade: Int? }
-
 fn LabReport.is_accepted_by(self, edit yard: Yard) -> Bool {
-  _ = {
-    if @grade is some(ppb) {
-      yard.record_result(@load, @time, ppb)
-    } else {
-      yard.withdraw_result(@load, @time)
-    }
-  } catch _ {
-    return false
-  }
-
+  _ = @send(edit yard) catch _ { return false }
   true
 }
 
 test "an old result that's sent again doesn't undo its correction" {
-  var yard = dug_yard()
+  var yard = one_dug_load()
   expect yard.record_result(1, 10, 4200).map(revision => revision.after.gold_grams()) == [75.6]
   expect yard.record_result(1, 20, 2100).map(revision => revision.after.gold_grams()) == [37.8]
   expect yard.record_result(1, 10, 4200) fails :outdated_result
@@ -61,7 +43,7 @@ test "a result, its withdrawal and a new result end the same in any order" {
   ]
 
   order = each([0, 1, 2], [0, 2, 1], [1, 0, 2], [1, 2, 0], [2, 0, 1], [2, 1, 0])
-  var yard = dug_yard()
+  var yard = one_dug_load()
   for _ in 0..2 {
     for at in order { _ = reports[at].is_accepted_by(edit yard) }
     expect yard.dig_estimate(1) == Estimate { tested_kg: 18_000, gold_ug: 54_000_000 }
@@ -69,7 +51,7 @@ test "a result, its withdrawal and a new result end the same in any order" {
 }
 
 test "a withdrawal that arrives before its result still withdraws it" {
-  var yard = dug_yard()
+  var yard = one_dug_load()
   expect yard.withdraw_result(1, 20).is_empty()
   expect yard.record_result(1, 10, 4200) fails :outdated_result
   expect yard.record_result(1, 20, 0) fails :conflicting_result
@@ -77,7 +59,7 @@ test "a withdrawal that arrives before its result still withdraws it" {
 }
 
 test "a result that revises nothing still becomes the latest" {
-  var yard = dug_yard()
+  var yard = one_dug_load()
   _ = yard.record_result(1, 10, 4200)
   expect yard.record_result(1, 30, 4200).is_empty()
   expect yard.record_result(1, 20, 2100) fails :outdated_result
@@ -88,7 +70,7 @@ test "a result that revises nothing still becomes the latest" {
 }
 
 test "a refused result leaves no time behind, and each load has its own" {
-  var yard = dug_yard()
+  var yard = one_dug_load()
   expect yard.record_result(1, 99, -1) fails :bad_grade
   expect yard.record_result(2, 99, 4200) fails :unknown_load
   expect yard.record_result(1, -5, 4200).map(revision => revision.dig) == [1]
@@ -99,7 +81,7 @@ test "a refused result leaves no time behind, and each load has its own" {
 
 test "a time can be any whole number, and only a later one corrects it" {
   (first, last) = (Int.min_value(), Int.max_value())
-  var yard = dug_yard()
+  var yard = one_dug_load()
   expect yard.record_result(1, first, 4200).size == 1
   expect yard.record_result(1, last, 2100).size == 1
   expect yard.withdraw_result(1, each(first, last - 1)) fails :outdated_result
@@ -114,7 +96,7 @@ type Richness = Int where 0 <= it <= 2
 test "a load has the grade that was issued last, however its reports arrive" (
   reports: [(LoadNumber, Time, Richness?); 12],
 ) {
-  var yard = dug_yard(), accepted = List<LabReport>()
+  var yard = one_dug_load(), accepted = List<LabReport>()
   yard.record_tip(Tip { ..first_tip, load: 2 })
 
   for (load, time, grade) in reports {
@@ -139,9 +121,9 @@ test "cancelling and correcting a tip makes no difference to its laboratory repo
   steps: [(Time, Richness?)?; 12],
 ) {
   var untouched = Yard(), corrected = Yard(), is_cancelled = false
-  untouched.add_pile(1, plan)
+  untouched.add_pile(1, wide)
   untouched.record_tip(first_tip)
-  corrected.add_pile(1, plan)
+  corrected.add_pile(1, wide)
   corrected.record_tip(first_tip)
 
   for id, step in steps {
@@ -162,7 +144,7 @@ test "cancelling and correcting a tip makes no difference to its laboratory repo
 }
 
 test "another truck with a used number isn't called a repeat" {
-  var yard = dug_yard()
+  var yard = one_dug_load()
   other = each(
     Tip { ..first_tip, at: Point { x_mm: 20_000, y_mm: 10_000 }, kg: 85_000 },
     Tip { ..first_tip, kg: 85_000 },
@@ -184,7 +166,7 @@ test "another truck with a used number isn't called a repeat" {
 }
 
 test "another dig with a used number isn't called a repeat, even once the pile is empty" {
-  var yard = dug_yard()
+  var yard = one_dug_load()
   _ = yard.record_dig(2, 6, Scoop { ..first_scoop, reach_mm: 50_000, kg: 72_000 })
   (time, scoop) = each(
     (6, Scoop { ..first_scoop, kg: 9000 }),
@@ -202,16 +184,16 @@ test "another dig with a used number isn't called a repeat, even once the pile i
 }
 
 test "another plan with a used number isn't called a repeat" {
-  var yard = dug_yard()
+  var yard = one_dug_load()
   other = each(
-    PileSpec { ..plan, repose_degrees: 38 },
-    PileSpec { ..plan, repose_degrees: 90 },
-    PileSpec { ..plan, cells_x: 20, cells_y: 40 },
-    PileSpec { ..plan, cell_mm: 1001 },
-    PileSpec { ..plan, kg_per_m3: 1801 },
+    PileSpec { ..wide, repose_degrees: 38 },
+    PileSpec { ..wide, repose_degrees: 90 },
+    PileSpec { ..wide, cells_x: 20, cells_y: 40 },
+    PileSpec { ..wide, cell_mm: 1001 },
+    PileSpec { ..wide, kg_per_m3: 1801 },
   )
 
   expect yard.add_pile(1, other) fails :conflicting_pile
-  expect yard.add_pile(1, plan) fails :duplicate_pile
+  expect yard.add_pile(1, wide) fails :duplicate_pile
   expect yard.pile_estimate(1) == Estimate { untested_kg: 72_000 }
 }

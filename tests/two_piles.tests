@@ -1,7 +1,6 @@
 // The yard that the tests of moves, write-offs, accounts and cancellations start from.
 
 import /ore/estimate { Estimate }
-import /ore/ledger { Account }
 import /ore/pad { PileSpec, Point }
 import /stockpile { Move, Scoop, Survey, Tip, Yard }
 
@@ -30,30 +29,6 @@ pub fn across(kg: Int) -> Move {
 // The top 5,000 kg of pile 1.
 pub const top_half = Estimate { tested_kg: 1000, untested_kg: 4000, gold_ug: 2_000_000 }
 
-// Returns a core's loads and weights, from the ground up.
-pub fn layers(yard: Yard, pile: Int, at: Point) -> List<(Int, Int)> {
-  yard.core(pile, at).map(stratum => (stratum.load, stratum.kg))
-}
-
-pub const wide = PileSpec {
-  cells_x: 40,
-  cells_y: 20,
-  cell_mm: 1000,
-  kg_per_m3: 1800,
-  repose_degrees: 37,
-}
-
-// Returns the weight on each cell of a `wide` pile.
-pub fn weights(yard: Yard, pile: Int) -> List<Int> {
-  var found = List<Int>()
-  for cell in 0..800 {
-    at = Point { x_mm: cell % 40 * 1000, y_mm: cell / 40 * 1000 }
-    found.push(yard.core(pile, at).sum(stratum => stratum.kg))
-  }
-
-  found
-}
-
 // A survey of pile 2's first cell alone, which leaves it 400 kg.
 pub const low_spot = Survey { pile: 2, at: first_cell, reach_mm: 0, height_mm: 200 }
 
@@ -63,17 +38,4 @@ pub fn moved_and_dug() -> Yard {
   _ = yard.record_move(1, across(5000))
   _ = yard.record_dig(1, 5, Scoop { pile: 2, at: between, reach_mm: 1000, kg: 3000 })
   yard
-}
-
-pub fn ore(grams: Int, tested_kg: Int, untested_kg: Int = 0) -> Estimate {
-  Estimate { tested_kg, untested_kg, gold_ug: i128(grams) * 1_000_000 }
-}
-
-pub const empty = Account {
-  tipped: Estimate {},
-  moved_in: Estimate {},
-  moved_out: Estimate {},
-  milled: Estimate {},
-  written_off: Estimate {},
-  remaining: Estimate {},
 }

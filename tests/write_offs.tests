@@ -3,9 +3,8 @@
 import /ore/estimate { Estimate }
 import /ore/pad { PileSpec, Point }
 import /stockpile { Balance, Problem, Revision, Survey, Tip, Yard }
-import ./two_piles {
-  across, first_cell, low_spot, moved_and_dug, top_half, two_piles, weights, wide,
-}
+import ./helpers { weights, wide }
+import ./two_piles { across, first_cell, low_spot, moved_and_dug, top_half, two_piles }
 
 const bare = Survey { pile: 2, at: first_cell, reach_mm: 5000, height_mm: 0 }
 
