@@ -1,9 +1,9 @@
 // A pile's account says where all its ore came from, and where it went.
 
 import /ore/ledger { Account }
-import /stockpile { Move, Scoop, Tip }
+import /stockpile { Tip }
 import ./helpers { empty, ore }
-import ./two_piles { across, between, first_cell, low_spot, moved_and_dug, two_piles }
+import ./two_piles { across, back, first_cell, in_place, low_spot, moved_and_dug, two_piles }
 
 test "an account covers a pile's whole life, by the results so far" {
   var yard = moved_and_dug()
@@ -36,9 +36,7 @@ test "an account covers a pile's whole life, by the results so far" {
 
 test "a move within a pile is neither in nor out" {
   var yard = two_piles()
-  for id, kg in [1000, 5000] {
-    _ = yard.record_move(id, Move { ..across(kg), to_pile: 1, to: first_cell })
-  }
+  for id, kg in [1000, 5000] { _ = yard.record_move(id, in_place(kg)) }
 
   expect yard.pile_account(1)
     == Account { ..empty, tipped: ore(12, 6000, 4000), remaining: ore(12, 6000, 4000) }
@@ -50,15 +48,9 @@ test "ore that goes back and forth counts each time, even beyond 64 bits of gold
   yard.record_tip(Tip { load: 8, pile: 1, at: first_cell, kg })
   _ = yard.record_result(8, 1, 1_000_000_000)
 
-  back = Move {
-    scoop: Scoop { pile: 2, at: between, reach_mm: 500, kg },
-    to_pile: 1,
-    to: first_cell,
-  }
-
   for trip in 0..20 {
     _ = yard.record_move(2 * trip, across(kg))
-    _ = yard.record_move(2 * trip + 1, back)
+    _ = yard.record_move(2 * trip + 1, back(kg))
   }
 
   carried = ore(20 * kg * 1000, 20 * kg)

@@ -5,7 +5,7 @@ import /ore/ledger { Account }
 import /ore/pad { PileSpec, Point }
 import /stockpile { Move, Scoop, Survey, Tip, Yard }
 import ./helpers { empty, layers, ore }
-import ./two_piles { across, between, first_cell, second_cell, two_piles }
+import ./two_piles { across, back, between, first_cell, in_place, second_cell, two_piles }
 
 // Pile 1 has 6,000 kg of load 7 at 2 g/t, 4,000 of load 3 at 5 g/t and 2,000 of load 5, untested.
 fn three_loads() -> Yard {
@@ -111,45 +111,30 @@ test "one kilogram that's moved to another pile stops a cancellation" {
   expect yard.pile_account(2) == Account { ..empty, moved_in: moved, remaining: moved }
 }
 
-// Each pile is one cell. Pile 1 has 6,000 kg of load 7, untested, under 4,000 of load 3 at 5 g/t.
-fn two_columns() -> Yard {
-  plan = PileSpec { cells_x: 1, cells_y: 1, cell_mm: 1000, kg_per_m3: 2000, repose_degrees: 45 }
-  var yard = Yard()
-  for pile in [1, 2] { yard.add_pile(pile, plan) }
-  yard.record_tip(Tip { load: 7, pile: 1, at: first_cell, kg: 6000 })
-  yard.record_tip(mistake)
-  _ = yard.record_result(3, 1, 5000)
-  yard
-}
-
-fn carry(from: Int, to_pile: Int, kg: Int) -> Move {
-  Move { scoop: Scoop { pile: from, at: first_cell, reach_mm: 0, kg }, to_pile, to: first_cell }
-}
-
 test "a cancellation doesn't erase ore that was weighed onto another pile" {
-  var yard = two_columns()
-  _ = yard.record_move(1, carry(1, 2, 1000))
+  var yard = three_loads()
+  _ = yard.record_move(1, across(3000))
   expect yard.cancel_tip(1, 3) fails :ore_already_moved
-  expect yard.pile_estimate(2) == ore(5, 1000)
+  expect yard.pile_estimate(2) == ore(5, 1000, 2000)
 }
 
 test "ore that has come back was still moved, but ore that's been removed is named first" {
-  var yard = two_columns()
-  _ = yard.record_move(1, carry(1, 2, 1000))
-  _ = yard.record_move(2, carry(2, 1, 1000))
+  var yard = three_loads()
+  _ = yard.record_move(1, across(3000))
+  _ = yard.record_move(2, back(3000))
   expect yard.cancel_tip(1, 3) fails :ore_already_moved
-  expect yard.cancel_tip(1, 7) == ore(0, 0, 6000)
+  expect yard.cancel_tip(1, 7) == ore(12, 6000)
 
-  _ = yard.record_dig(1, 5, Scoop { pile: 1, at: first_cell, reach_mm: 0, kg: 1 })
+  _ = yard.record_dig(1, 5, across(2001).scoop)
   expect yard.cancel_tip(2, 3) fails :ore_already_removed
 }
 
 test "a move within one pile doesn't stop a cancellation" {
-  var yard = two_columns()
-  _ = yard.record_move(1, carry(1, 1, 1000))
+  var yard = three_loads()
+  _ = yard.record_move(1, in_place(3000))
   expect yard.cancel_tip(1, 3) == ore(20, 4000)
-  expect yard.pile_estimate(1) == ore(0, 0, 6000)
-  expect yard.record_move(1, carry(1, 1, 1000)) fails :duplicate_move
+  expect yard.pile_estimate(1) == ore(12, 6000, 2000)
+  expect yard.record_move(1, in_place(3000)) fails :duplicate_move
 }
 
 test "one kilogram that's milled or written off, on any pile, stops a cancellation" {
@@ -192,10 +177,8 @@ test "a tip that was wrongly cancelled can be entered a millimeter away" {
   expect layers(yard, 1, first_cell) == [(7, 6000), (5, 2000), (3, 4000)]
 }
 
-const right_tip = Tip { load: 3, pile: 2, at: first_cell, kg: 400 }
-
 test "a withdrawal that arrives while a tip is cancelled leaves its correction untested" {
-  var yard = two_columns()
+  var yard = three_loads()
   _ = yard.cancel_tip(1, 3)
   expect yard.withdraw_result(3, 2).is_empty()
   expect yard.load_balance(each(3, 9)) fails :unknown_load
@@ -204,17 +187,17 @@ test "a withdrawal that arrives while a tip is cancelled leaves its correction u
   expect yard.record_result(9, 2, 1000) fails :unknown_load
   expect yard.withdraw_result(9, 2) fails :unknown_load
 
-  yard.record_tip(right_tip)
+  yard.record_tip(correction)
   expect yard.pile_estimate(2) == ore(0, 0, 400)
 }
 
 test "a result that arrives while a tip is cancelled grades its correction" {
-  var yard = two_columns()
+  var yard = three_loads()
   _ = yard.cancel_tip(1, 3)
   expect yard.record_result(3, 1, 9000) fails :conflicting_result
   expect yard.record_result(3, 2, -1) fails :bad_grade
   expect yard.record_result(3, 2, 9000).is_empty()
 
-  yard.record_tip(right_tip)
+  yard.record_tip(correction)
   expect yard.pile_estimate(2) == Estimate { tested_kg: 400, gold_ug: 3_600_000 }
 }

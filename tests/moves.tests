@@ -4,7 +4,7 @@ import /ore/estimate { Estimate }
 import /ore/pad { Point }
 import /stockpile { Balance, Move, Origin, Scoop, Tip }
 import ./helpers { layers, weights, wide }
-import ./two_piles { across, between, first_cell, second_cell, top_half, two_piles }
+import ./two_piles { across, between, first_cell, in_place, second_cell, top_half, two_piles }
 
 test "a move lifts what a dig would, and lands it blended" {
   var yard = two_piles()
@@ -53,10 +53,10 @@ test "odd kilograms go by their places in the line" {
 
 test "ore that lands on its own load joins that layer" {
   var yard = two_piles()
-  _ = yard.record_move(1, Move { ..across(1000), to_pile: 1, to: first_cell })
+  _ = yard.record_move(1, in_place(1000))
   expect layers(yard, 1, first_cell) == [(7, 6000), (3, 4000)]
 
-  _ = yard.record_move(2, Move { ..across(5000), to_pile: 1, to: first_cell })
+  _ = yard.record_move(2, in_place(5000))
   expect layers(yard, 1, first_cell) == [(7, 5000), (3, 4000), (7, 1000)]
 }
 

@@ -26,6 +26,14 @@ pub fn across(kg: Int) -> Move {
   Move { scoop: Scoop { pile: 1, at: first_cell, reach_mm: 0, kg }, to_pile: 2, to: between }
 }
 
+// A move from both cells of pile 2 to pile 1.
+pub fn back(kg: Int) -> Move {
+  Move { scoop: Scoop { pile: 2, at: between, reach_mm: 500, kg }, to_pile: 1, to: first_cell }
+}
+
+// A move that puts ore down where it was lifted, on pile 1.
+pub fn in_place(kg: Int) -> Move { Move { ..across(kg), to_pile: 1, to: first_cell } }
+
 // The top 5,000 kg of pile 1.
 pub const top_half = Estimate { tested_kg: 1000, untested_kg: 4000, gold_ug: 2_000_000 }
 
