@@ -166,7 +166,7 @@ example, with [these answers](hosts/c/correction.expected).
 
 [slow/late_results.sh](slow/late_results.sh) measures a heavier plant, with as many loads a day. Each
 of its two piles is built at one spot for five days and dug for the next five, so a dig holds about
-350 loads. Its 30 days are `dist/late_results 30 5`.
+350 loads. Its 30 days are `dist/many_loads_per_dig 30 5`.
 
 | That plant | Time | Memory |
 |-|-|-|

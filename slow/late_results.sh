@@ -4,7 +4,7 @@
 set -eu
 
 for lag in 0 5; do
-  env time -o "dist/lag_$lag.time" -f '  %e s, %M kB' dist/late_results 60 $lag
+  env time -o "dist/lag_$lag.time" -f '  %e s, %M kB' dist/many_loads_per_dig 60 $lag
   cat "dist/lag_$lag.time"
 done
 

@@ -4,5 +4,5 @@
 set -eu
 
 for plant in 'standard 365' 'blending 365' 'anywhere 365' 'one-spot 60' 'mistakes 365'; do
-  env time -f '  %M kB' dist/full_size $plant
+  env time -f '  %M kB' dist/plant_year $plant
 done

@@ -97,15 +97,18 @@ for lines in $(seq 300); do
   test "$status" -eq 1 || { echo "lost $lines answers, and exited with $status"; exit 1; }
 done
 
-compile hosts/c/readers.c -o dist/readers
+compile test/c/readers.c -o dist/readers
 dist/readers
 
-compile hosts/c/full_size.c -o dist/full_size
-dist/full_size
-for routine in blending anywhere mistakes; do dist/full_size $routine 30; done
+compile test/c/plant_year.c -o dist/plant_year
+dist/plant_year standard 365
+for routine in blending anywhere mistakes; do dist/plant_year $routine 30; done
 
-compile hosts/c/late_results.c -o dist/late_results
-dist/late_results 8 5
+compile test/c/largest_grid.c -o dist/largest_grid
+dist/largest_grid
 
-compile hosts/c/result_time.c -o dist/result_time
-dist/result_time
+compile test/c/many_loads_per_dig.c -o dist/many_loads_per_dig
+dist/many_loads_per_dig 8 5
+
+compile test/c/result_scaling.c -o dist/result_scaling
+dist/result_scaling

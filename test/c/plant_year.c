@@ -1,7 +1,7 @@
-// Tests the library from C at full size: a year at a large plant, and then its largest pile. It
-// keeps its own books, as a plant's program would, and checks that the library's agree.
+// Runs up to a year at a large plant. It keeps its own books, as a plant's program would, and checks
+// that the library agrees with them.
 //
-// `full_size ROUTINE DAYS` runs just that plant, with one of the routines below.
+// `plant_year ROUTINE DAYS` follows one of the routines below.
 
 #include "check.h"
 #include "stockpile.h"
@@ -9,7 +9,6 @@
 #include <stdio.h>
 #include <stdlib.h>
 #include <string.h>
-#include <time.h>
 
 enum { max_days = 365, loads_per_day = 274, piles = 4, laboratory_days = 5, scoop_kg = 20000 };
 enum { build_up_days = 15, blending_pile = piles };
@@ -50,12 +49,6 @@ static void book(int64_t day, const stockpile_Estimate *estimate, int sign) {
   fed[day].tested_kg += sign * estimate->tested_kg;
   fed[day].untested_kg += sign * estimate->untested_kg;
   fed[day].gold_ug += sign * gold_ug(estimate);
-}
-
-static void tip_and_cancel(stockpile_Yard *yard, stockpile_Tip tip) {
-  CHECK(stockpile_Yard_record_tip(yard, &tip).kind == stockpile_NothingOrProblem_ok);
-  stockpile_EstimateOrProblem cancelled = stockpile_Yard_cancel_tip(yard, tip.load, tip.load);
-  CHECK(cancelled.kind == stockpile_EstimateOrProblem_ok && cancelled.ok.untested_kg == tip.kg);
 }
 
 static void move_ore(stockpile_Yard *yard, int64_t wanted_kg) {
@@ -197,63 +190,12 @@ static void test_a_plant(void) {
          (long long)days * loads_per_day, (long long)digs, (long long)moves);
 }
 
-// Tips the heaviest load, of pure gold, in a corner of the largest grid, and digs all of it from
-// the opposite corner. Another is moved to that corner, and then written off. A third is cancelled.
-static void test_the_limits(int64_t cell_mm, int64_t kg_per_m3, int64_t repose_degrees) {
-  stockpile_Yard yard;
-  stockpile_Yard_new(&yard);
-  int64_t side = stockpile_max_cells_per_side, far_mm = side * cell_mm - 1;
-  stockpile_PileSpec plan = {.cells_x = side, .cells_y = side, .cell_mm = cell_mm,
-                             .kg_per_m3 = kg_per_m3, .repose_degrees = repose_degrees};
-  CHECK(stockpile_Yard_add_pile(&yard, 1, &plan).kind == stockpile_NothingOrProblem_ok);
-
-  stockpile_Tip tip = {.load = 1, .pile = 1, .at = {far_mm, far_mm}, .kg = stockpile_max_load_kg};
-  CHECK(stockpile_Yard_record_tip(&yard, &tip).kind == stockpile_NothingOrProblem_ok);
-  stockpile_RevisionListOrProblem revised =
-      stockpile_Yard_record_result(&yard, 1, 0, stockpile_max_grade_ppb);
-  CHECK(revised.kind == stockpile_RevisionListOrProblem_ok);
-  stockpile_drop_RevisionList(&revised.ok);
-
-  stockpile_Scoop scoop = {.pile = 1, .at = {0, 0}, .reach_mm = INT64_MAX, .kg = tip.kg};
-  stockpile_EstimateOrProblem dug = stockpile_Yard_record_dig(&yard, 1, 0, &scoop);
-  CHECK(dug.kind == stockpile_EstimateOrProblem_ok);
-  CHECK(gold_ug(&dug.ok) == tip.kg * stockpile_max_grade_ppb);
-
-  tip.load = 2;
-  CHECK(stockpile_Yard_record_tip(&yard, &tip).kind == stockpile_NothingOrProblem_ok);
-  stockpile_Move move = {.scoop = scoop, .to_pile = 1, .to = scoop.at};
-  CHECK(stockpile_Yard_record_move(&yard, 1, &move).kind == stockpile_EstimateOrProblem_ok);
-  stockpile_Survey survey = {.pile = 1, .at = tip.at, .reach_mm = INT64_MAX, .height_mm = 0};
-  stockpile_EstimateOrProblem lost = stockpile_Yard_record_write_off(&yard, 1, 0, &survey);
-  CHECK(lost.kind == stockpile_EstimateOrProblem_ok && lost.ok.untested_kg == tip.kg);
-
-  tip.load = 3;
-  tip_and_cancel(&yard, tip);
-  stockpile_drop_Yard(&yard);
-  printf("the largest grid, with cells of %lld mm", (long long)cell_mm);
-}
-
-static void print_time(void) {
-  static clock_t last;
-  clock_t now = clock();
-  printf(": %.1f s\n", (double)(now - last) / CLOCKS_PER_SEC);
-  last = now;
-}
-
 int main(int argc, char **argv) {
-  CHECK(argc == 1 || argc == 3);
-  if (argc == 3) {
-    while (strcmp(argv[1], routine_names[routine]) != 0) CHECK(routine++ < mistakes);
-    days = atoi(argv[2]);
-    CHECK(1 <= days && days <= max_days);
-  }
+  CHECK(argc == 3);
+  while (strcmp(argv[1], routine_names[routine]) != 0) CHECK(routine++ < mistakes);
+  days = atoi(argv[2]);
+  CHECK(1 <= days && days <= max_days);
 
   test_a_plant();
-  print_time();
-  if (argc == 3) return 0;
-
-  test_the_limits(stockpile_max_cell_mm, stockpile_max_kg_per_m3, 89);
-  print_time();
-  test_the_limits(100, 1800, 37);
   print_time();
 }

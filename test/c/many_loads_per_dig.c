@@ -1,8 +1,8 @@
 // Runs a plant whose digs each hold hundreds of loads. Its two piles take turns: each is built at
-// one spot for five days, and dug for the next five. These are the calls of the journal in
-// REVIEWS.md, with no revisions printed.
+// one spot for five days, and dug for the next five. It checks that the digs' answers and their
+// revisions add up to the mill's feed.
 //
-// `late_results DAYS LAG` has each result arrive LAG days after its tip.
+// `many_loads_per_dig DAYS LAG` has each result arrive LAG days after its tip.
 
 #include "check.h"
 #include "stockpile.h"
