@@ -166,7 +166,7 @@ example, with [these answers](hosts/c/correction.expected).
 
 [slow/late_results.sh](slow/late_results.sh) measures a heavier plant, with as many loads a day. Each
 of its two piles is built at one spot for five days and dug for the next five, so a dig holds about
-350 loads. Its 30 days are `dist/many_loads_per_dig 30 5`.
+350 loads. Its 30 days are test/c/many_loads_per_dig.c, run with `30 5`.
 
 | That plant | Time | Memory |
 |-|-|-|
@@ -256,7 +256,7 @@ for both tips and moves, and the gold in a scoop depends on that.
   since been cancelled.
 
 **Why stockpile.h says "not proved".** `stet build` runs no proofs, so its header says that of every
-claim. That's the one that test/hosts.sh leaves in dist/c. A release's header says it only of `Yard`'s
+claim. A release's header says it only of `Yard`'s
 four `every method` claims, such as that a dig is never rewritten. Those are proved too, as
 `stet prove --list-claims` shows, and a release is refused if a new method breaks one. Two of them
 leave out `cancel_tip`, which has its own proof that it rewrites no dig or write-off. None would cover

@@ -1,0 +1,7 @@
+#!/bin/sh
+# Several threads can read one yard at once.
+set -eu
+. test/c/build.sh
+
+compile test/c/readers.c
+"$scratch/readers"
