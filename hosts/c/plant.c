@@ -1,5 +1,5 @@
 // A small caller. It reads a plant's journal from standard input, makes the call that each line
-// stands for, and prints the answers. Each command is shown in a journal in this folder.
+// stands for, and prints the answers. README.md lists the commands.
 //
 // It stops at the first line that it can't read, since the later ones would be booked to the wrong
 // ore. It then exits with 1, as it does if an answer couldn't be written. A call that the library
@@ -96,6 +96,8 @@ static stockpile_Survey survey_of(const int64_t *n) {
       .pile = n[0], .at = point_of(n + 1), .reach_mm = n[3], .height_mm = n[4]};
 }
 
+// Each command's function gets the numbers on its line. They're in the order of the table below.
+
 static void run_pile(stockpile_Yard *yard, const int64_t *n) {
   stockpile_PileSpec plan = {
       .cells_x = n[1], .cells_y = n[2], .cell_mm = n[3], .kg_per_m3 = n[4], .repose_degrees = n[5]};
@@ -111,11 +113,6 @@ static void run_cancel(stockpile_Yard *yard, const int64_t *n) {
   print_answer(stockpile_Yard_cancel_tip(yard, n[0], n[1]));
 }
 
-static void run_preview(stockpile_Yard *yard, const int64_t *n) {
-  stockpile_Scoop scoop = scoop_of(n);
-  print_answer(stockpile_Yard_preview_dig(yard, &scoop));
-}
-
 static void run_dig(stockpile_Yard *yard, const int64_t *n) {
   stockpile_Scoop scoop = scoop_of(n + 2);
   print_answer(stockpile_Yard_record_dig(yard, n[0], n[1], &scoop));
@@ -124,11 +121,6 @@ static void run_dig(stockpile_Yard *yard, const int64_t *n) {
 static void run_move(stockpile_Yard *yard, const int64_t *n) {
   stockpile_Move move = {.scoop = scoop_of(n + 1), .to_pile = n[6], .to = point_of(n + 7)};
   print_answer(stockpile_Yard_record_move(yard, n[0], &move));
-}
-
-static void run_excess(stockpile_Yard *yard, const int64_t *n) {
-  stockpile_Survey survey = survey_of(n);
-  print_answer(stockpile_Yard_preview_write_off(yard, &survey));
 }
 
 static void run_writeoff(stockpile_Yard *yard, const int64_t *n) {
@@ -144,51 +136,18 @@ static void run_withdraw(stockpile_Yard *yard, const int64_t *n) {
   print_revisions(stockpile_Yard_withdraw_result(yard, n[0], n[1]));
 }
 
+static void run_preview(stockpile_Yard *yard, const int64_t *n) {
+  stockpile_Scoop scoop = scoop_of(n);
+  print_answer(stockpile_Yard_preview_dig(yard, &scoop));
+}
+
+static void run_excess(stockpile_Yard *yard, const int64_t *n) {
+  stockpile_Survey survey = survey_of(n);
+  print_answer(stockpile_Yard_preview_write_off(yard, &survey));
+}
+
 static void run_stock(stockpile_Yard *yard, const int64_t *n) {
   print_answer(stockpile_Yard_pile_estimate(yard, n[0]));
-}
-
-static void run_feed(stockpile_Yard *yard, const int64_t *n) {
-  stockpile_Estimate feed = stockpile_Yard_mill_feed(yard, n[0], n[1]);
-  print_estimate(&feed);
-}
-
-static void run_losses(stockpile_Yard *yard, const int64_t *n) {
-  stockpile_Estimate losses = stockpile_Yard_losses(yard, n[0], n[1]);
-  print_estimate(&losses);
-}
-
-static void run_balance(stockpile_Yard *yard, const int64_t *n) {
-  stockpile_BalanceOrProblem answer = stockpile_Yard_load_balance(yard, n[0]);
-  if (answer.kind != stockpile_BalanceOrProblem_ok) {
-    print_refusal(&answer.failed);
-    return;
-  }
-
-  printf("%" PRId64 " kg tipped, %" PRId64 " kg remaining, %" PRId64 " kg removed",
-         answer.ok.tipped_kg, answer.ok.remaining_kg, answer.ok.removed_kg);
-  printf(" (%" PRId64 " kg milled, %" PRId64 " kg written off)\n", answer.ok.milled_kg,
-         answer.ok.written_off_kg);
-}
-
-static void run_account(stockpile_Yard *yard, const int64_t *n) {
-  stockpile_AccountOrProblem answer = stockpile_Yard_pile_account(yard, n[0]);
-  if (answer.kind != stockpile_AccountOrProblem_ok) {
-    print_refusal(&answer.failed);
-    return;
-  }
-
-  puts("for its whole life");
-  print_figure("tipped", &answer.ok.tipped);
-  print_figure("moved in", &answer.ok.moved_in);
-  print_figure("moved out", &answer.ok.moved_out);
-  print_figure("milled", &answer.ok.milled);
-  print_figure("written off", &answer.ok.written_off);
-  print_figure("remaining", &answer.ok.remaining);
-}
-
-static void run_origins(stockpile_Yard *yard, const int64_t *n) {
-  print_origins(stockpile_Yard_dig_origins(yard, n[0]));
 }
 
 static void run_loads(stockpile_Yard *yard, const int64_t *n) {
@@ -212,17 +171,79 @@ static void run_core(stockpile_Yard *yard, const int64_t *n) {
   stockpile_drop_StratumList(&answer.ok);
 }
 
+static void run_account(stockpile_Yard *yard, const int64_t *n) {
+  stockpile_AccountOrProblem answer = stockpile_Yard_pile_account(yard, n[0]);
+  if (answer.kind != stockpile_AccountOrProblem_ok) {
+    print_refusal(&answer.failed);
+    return;
+  }
+
+  puts("for its whole life");
+  print_figure("tipped", &answer.ok.tipped);
+  print_figure("moved in", &answer.ok.moved_in);
+  print_figure("moved out", &answer.ok.moved_out);
+  print_figure("milled", &answer.ok.milled);
+  print_figure("written off", &answer.ok.written_off);
+  print_figure("remaining", &answer.ok.remaining);
+}
+
+static void run_balance(stockpile_Yard *yard, const int64_t *n) {
+  stockpile_BalanceOrProblem answer = stockpile_Yard_load_balance(yard, n[0]);
+  if (answer.kind != stockpile_BalanceOrProblem_ok) {
+    print_refusal(&answer.failed);
+    return;
+  }
+
+  printf("%" PRId64 " kg tipped, %" PRId64 " kg remaining, %" PRId64 " kg removed",
+         answer.ok.tipped_kg, answer.ok.remaining_kg, answer.ok.removed_kg);
+  printf(" (%" PRId64 " kg milled, %" PRId64 " kg written off)\n", answer.ok.milled_kg,
+         answer.ok.written_off_kg);
+}
+
+static void run_origins(stockpile_Yard *yard, const int64_t *n) {
+  print_origins(stockpile_Yard_dig_origins(yard, n[0]));
+}
+
+static void run_feed(stockpile_Yard *yard, const int64_t *n) {
+  stockpile_Estimate feed = stockpile_Yard_mill_feed(yard, n[0], n[1]);
+  print_estimate(&feed);
+}
+
+static void run_losses(stockpile_Yard *yard, const int64_t *n) {
+  stockpile_Estimate losses = stockpile_Yard_losses(yard, n[0], n[1]);
+  print_estimate(&losses);
+}
+
 static const struct {
   const char *name;
   int number_count;
   void (*run)(stockpile_Yard *yard, const int64_t *numbers);
 } commands[] = {
-    {"pile", 6, run_pile},       {"tip", 5, run_tip},       {"preview", 5, run_preview},
-    {"dig", 7, run_dig},         {"result", 3, run_result}, {"withdraw", 2, run_withdraw},
-    {"stock", 1, run_stock},     {"feed", 2, run_feed},     {"balance", 1, run_balance},
-    {"origins", 1, run_origins}, {"core", 3, run_core},     {"move", 9, run_move},
-    {"excess", 5, run_excess},   {"losses", 2, run_losses}, {"writeoff", 7, run_writeoff},
-    {"account", 1, run_account}, {"loads", 1, run_loads},   {"cancel", 2, run_cancel},
+    // Reports, which change the record.
+    {"pile", 6, run_pile},
+    {"tip", 5, run_tip},
+    {"cancel", 2, run_cancel},
+    {"dig", 7, run_dig},
+    {"move", 9, run_move},
+    {"writeoff", 7, run_writeoff},
+    {"result", 3, run_result},
+    {"withdraw", 2, run_withdraw},
+
+    // Previews of a dig and a write-off.
+    {"preview", 5, run_preview},
+    {"excess", 5, run_excess},
+
+    // Questions about a pile.
+    {"stock", 1, run_stock},
+    {"loads", 1, run_loads},
+    {"core", 3, run_core},
+    {"account", 1, run_account},
+
+    // Questions about a load, a dig or a period.
+    {"balance", 1, run_balance},
+    {"origins", 1, run_origins},
+    {"feed", 2, run_feed},
+    {"losses", 2, run_losses},
 };
 
 // Returns false, having done nothing, if the line isn't a command and the numbers that it takes.
