@@ -6,6 +6,10 @@ move 1: no tested ore, 100 kg untested
 writeoff 1: no tested ore, 0 kg untested
 tip 3: ok
 cancel 1: no tested ore, 50 kg untested
+pile 3: ok
+pile 4: ok
+tip 4: ok
+move 2: no tested ore, 100 kg untested
 pile 1: refused: that pile already exists
 pile 1: refused: that number was used for a different pile
 pile 2: refused: the pile's size, density or angle of repose is out of range
@@ -34,6 +38,8 @@ cancel 1: refused: that cancellation has already been recorded
 cancel 1: refused: that number was used for a different cancellation
 cancel 2: refused: no such load has been tipped
 cancel 2: refused: some of that load has already been milled or written off
+cancel 2: refused: some of that load has already been moved to another pile
 stock 1: no tested ore, 600 kg untested
 feed 0: no tested ore, 400 kg untested
 balance 1: 1000 kg tipped, 600 kg remaining, 400 kg removed (400 kg milled, 0 kg written off)
+balance 4: 200 kg tipped, 200 kg remaining, 0 kg removed (0 kg milled, 0 kg written off)

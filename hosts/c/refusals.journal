@@ -7,6 +7,10 @@ move 1 1 0 0 0 100 1 0 0
 writeoff 1 0 1 0 0 0 1000
 tip 3 1 0 0 50
 cancel 1 3
+pile 3 1 1 1000 1800 37
+pile 4 1 1 1000 1800 37
+tip 4 3 0 0 200
+move 2 3 0 0 0 100 4 0 0
 
 pile 1 1 1 1000 1800 37
 pile 1 1 1 1000 1800 38
@@ -36,7 +40,9 @@ cancel 1 3
 cancel 1 1
 cancel 2 3
 cancel 2 1
+cancel 2 4
 
 stock 1
 feed 0 1
 balance 1
+balance 4
