@@ -47,3 +47,13 @@ printf "$start\ntip 5 1 500 500 2,000\ndig 1 5 1 500 500 0 1000\nblast 1\n" | ex
 printf "$start\n" | expect_answer_count 5
 printf "$start\ncancel 1 3\n" | expect_answer_count 6
 expect_answer_count 0 < /dev/null
+
+# Carriage returns, tabs, leading zeros, plus signs and comments aren't damage, but a capital letter is.
+untidy='pile 1 1 1 1000 2000 45\r\n\r\n\ttip\t007 1 500 500 +6000 # first truck\r\nbalance 7#ok\r\n'
+printf "${untidy}Stock 1\r\nstock 1\r\n" | expect_stop_at 5
+printf "$untidy" | "$scratch/plant" > "$scratch/untidy"
+diff - "$scratch/untidy" << END
+pile 1: ok
+tip 7: ok
+balance 7: 6000 kg tipped, 6000 kg remaining, 0 kg removed (0 kg milled, 0 kg written off)
+END

@@ -4,7 +4,7 @@ set -eu
 . test/c/build.sh
 
 compile hosts/c/plant.c
-for journal in hosts/c/*.journal; do
+for journal in hosts/c/*.journal test/journals/*.journal; do
   "$scratch/plant" < "$journal" > "$scratch/answers"
   diff -u "${journal%.journal}.expected" "$scratch/answers"
 done
