@@ -1,6 +1,7 @@
 // Records the truckloads that are tipped onto ore piles, and the ore that's dug for the mill, moved
 // or written off. It estimates the gold in each from the laboratory's results.
 
+part specs/answers, specs/changes, specs/reports, specs/weights
 part proofs/books, proofs/cancellations, proofs/results
 
 import ./ore/column { Layer }
@@ -181,69 +182,6 @@ pub type Yard {
   claim every load: LoadId {
     listed(@digs_by_load, load) == digs_with(@digs.entry_list(), load)
   }
-
-spec fn listed(index: Map<LoadId, Set<DigId>>, load: LoadId) -> [DigId] {
-  if index.get(load) is some(digs) { digs.keys() } else { [] }
-}
-
-spec fn digs_with(digs: [MapEntry<DigId, Dig>], load: LoadId) -> [DigId] {
-  digs.filter(dig => dig.value.mix.has(load)).map(dig => dig.key)
-}
-
-spec fn Yard.was_ever_tipped(self, load: LoadId) -> Bool { @tips.has(load) or @was_cancelled(load) }
-
-spec fn Yard.was_cancelled(self, load: LoadId) -> Bool {
-  @cancelled_tips.get(load) is some(tips) and any tip in tips { tip.load == load }
-}
-
-spec fn Yard.has_cancelled(self, tip: Tip) -> Bool {
-  @cancelled_tips.get(tip.load) is some(tips) and tips.has(tip)
-}
-
-spec fn tipped_kg(tips: Map<LoadId, Tip>, id: LoadId) -> Int {
-  if tips.get(id) is some(tip) { tip.kg } else { 0 }
-}
-
-// This counts the layers themselves, and not the totals that the piles keep.
-spec fn remaining_kg(piles: Map<PileId, Pile>, id: LoadId) -> Int {
-  piles.values().sum(pile => kg_in(pile.columns, id))
-}
-
-spec fn milled_kg(digs: Map<DigId, Dig>, id: LoadId) -> Int {
-  digs.values().sum(dig => dig.mix.kg_of(id))
-}
-
-spec fn written_off_kg(write_offs: Map<WriteOffId, WriteOff>, id: LoadId) -> Int {
-  write_offs.values().sum(loss => loss.mix.kg_of(id))
-}
-
-spec fn books_tips(ledgers: Map<PileId, Ledger>, tips: Map<LoadId, Tip>) -> Bool {
-  every id: PileId {
-    every load: LoadId {
-      (if ledgers.get(id) is some(ledger) { ledger.tipped.kg_of(load) } else { 0 })
-        == if tips.get(load) is some(tip) and tip.pile == id { tip.kg } else { 0 }
-    }
-  }
-}
-
-spec fn books_digs(ledgers: Map<PileId, Ledger>, digs: Map<DigId, Dig>) -> Bool {
-  every id: PileId {
-    every load: LoadId {
-      (if ledgers.get(id) is some(ledger) { ledger.milled.kg_of(load) } else { 0 })
-        == digs.values().sum(dig => if dig.scoop.pile == id { dig.mix.kg_of(load) } else { 0 })
-    }
-  }
-}
-
-spec fn books_write_offs(ledgers: Map<PileId, Ledger>, losses: Map<WriteOffId, WriteOff>) -> Bool {
-  every id: PileId {
-    every load: LoadId {
-      (if ledgers.get(id) is some(ledger) { ledger.written_off.kg_of(load) } else { 0 })
-        == losses.values()
-          .sum(loss => if loss.survey.pile == id { loss.mix.kg_of(load) } else { 0 })
-    }
-  }
-}
 
 export fn Yard.new() -> Yard { Yard {} }
 
@@ -762,158 +700,6 @@ fn Yard.origins(self, mix: Mix) -> List<Origin> {
   origins
 }
 
-// Whether the origins are just the loads in the mix, once each and in order, with their weights and
-// their grades as of now.
-spec fn Yard.are_origins(self, origins: [Origin], mix: Mix) -> Bool {
-  (every origin in origins {
-    mix.parts.get(origin.load) == origin.kg and origin.grade_ppb == @grades.get(origin.load)
-  })
-    and (every load, _ in mix.parts {
-      any origin in origins { origin.load == load }
-    })
-    and every i in 1..origins.size { origins[i - 1].load < origins[i].load }
-}
-
-// Whether the strata are just the layers, in order, with their grades as of now.
-spec fn Yard.are_strata(self, strata: [Stratum], layers: [Layer], pad: Pad) -> Bool {
-  strata.size == layers.size and every i, layer in layers {
-    strata[i].load == layer.load
-      and strata[i].kg == layer.top - layer.bottom
-      and strata[i].grade_ppb == @grades.get(layer.load)
-      and identical(strata[i].bottom_mm, F64(layer.bottom) / pad.kg_per_mm())
-      and identical(strata[i].top_mm, F64(layer.top) / pad.kg_per_mm())
-  }
-}
-
-// Whether one pile has been cut as a dig cuts it, and the other has only been added to.
-spec fn Yard.is_carried_over(self, earlier: Yard, move: Move) -> Bool {
-  Scoop { pile, at, reach_mm, .. } = move.scoop
-  earlier.piles.get(pile) is some(source)
-    and @piles.get(pile) is some(dug)
-    and earlier.piles.get(move.to_pile) is some(ground)
-    and @piles.get(move.to_pile) is some(built)
-    and dug.is_dug_from(source, at, reach_mm)
-    and dug.is_dug_highest_first(source, at, reach_mm)
-    and built.is_built_on(ground)
-}
-
-// Whether no ore has been booked as moved but out of `from` and into `to`. Since a ledger accounts
-// for what's in its pile, that settles how much.
-spec fn Yard.books_move(self, earlier: Yard, from: PileId, to: PileId) -> Bool {
-  every id, was in earlier.ledgers {
-    @ledgers.get(id) is some(now)
-      and (id == from or identical(now.moved_out, was.moved_out))
-      and (id == to or identical(now.moved_in, was.moved_in))
-  }
-}
-
-spec fn Yard.books_same_moves(self, earlier: Yard) -> Bool {
-  every id, was in earlier.ledgers {
-    @ledgers.get(id) is some(now)
-      and identical(now.moved_out, was.moved_out)
-      and identical(now.moved_in, was.moved_in)
-  }
-}
-
-spec fn piles_are_rid_of(
-  piles: Map<PileId, Pile>,
-  earlier: Map<PileId, Pile>,
-  load: LoadId,
-) -> Bool {
-  piles.keys() == earlier.keys()
-    and every id, was in earlier { piles.get(id) is some(now) and now.is_rid_of(was, load) }
-}
-
-spec fn ledgers_are_rid_of(
-  ledgers: Map<PileId, Ledger>,
-  earlier: Map<PileId, Ledger>,
-  load: LoadId,
-) -> Bool {
-  ledgers.keys() == earlier.keys()
-    and every id, was in earlier { ledgers.get(id) is some(now) and now.is_rid_of(was, load) }
-}
-
-spec fn Yard.only_changes_pile(self, earlier: Yard, pile: PileId) -> Bool {
-  differs_only_at(@piles, earlier.piles, pile)
-}
-
-spec fn differs_only_at(
-  piles: Map<PileId, Pile>,
-  earlier: Map<PileId, Pile>,
-  pile: PileId,
-) -> Bool {
-  every id: PileId { id == pile or identical(piles.get(id), earlier.get(id)) }
-}
-
-// Whether every pile's plan and every tip, dig, move and write-off is as it was in `earlier`, and
-// so is each load's latest laboratory report, unless it has one that was issued later. The
-// cancellations are just the same.
-spec fn Yard.remembers(self, earlier: Yard) -> Bool {
-  (every id, pile in earlier.piles { @has_pile(id, pile.pad.plan) })
-    and (every load, tip in earlier.tips { @tips.get(load) == tip })
-    and (every id, dig in earlier.digs { @digs.get(id) is some(now) and now.is_same_dig(dig) })
-    and (every id, move in earlier.moves { @moves.get(id) == move })
-    and (every id, loss in earlier.write_offs { identical(@write_offs.get(id), loss) })
-    and identical(@cancellations, earlier.cancellations)
-    and identical(@cancelled_tips, earlier.cancelled_tips)
-    and every load, time in earlier.issued {
-      @issued.get(load) is some(latest)
-        and (latest > time or (latest == time and @grades.get(load) == earlier.grades.get(load)))
-    }
-}
-
-// Whether nothing differs but the estimate, which follows from the ore and the results.
-spec fn Dig.is_same_dig(self, earlier: Dig) -> Bool {
-  @time == earlier.time and @scoop == earlier.scoop and identical(@mix, earlier.mix)
-}
-
-spec fn are_same_digs(digs: [MapEntry<DigId, Dig>], earlier: [MapEntry<DigId, Dig>]) -> Bool {
-  digs.size == earlier.size and every i, dig in digs {
-    dig.key == earlier[i].key and dig.value.is_same_dig(earlier[i].value)
-  }
-}
-
-spec fn Yard.has_same_results(self, earlier: Yard) -> Bool {
-  identical(@grades, earlier.grades) and identical(@issued, earlier.issued)
-}
-
-spec fn Yard.has_pile(self, id: PileId, plan: PileSpec) -> Bool {
-  @piles.get(id) is some(pile) and pile.pad.plan == plan
-}
-
-spec fn Yard.has_dig(self, id: DigId, time: Int, scoop: Scoop) -> Bool {
-  @digs.get(id) is some(dig) and dig.time == time and dig.scoop == scoop
-}
-
-spec fn Yard.has_write_off(self, id: WriteOffId, time: Int, survey: Survey) -> Bool {
-  @write_offs.get(id) is some(loss) and loss.time == time and loss.survey == survey
-}
-
-spec fn Yard.can_write_off(self, survey: Survey) -> Bool {
-  @piles.get(survey.pile) is some(pile)
-    and pile.pad.has(survey.at)
-    and survey.reach_mm >= 0
-    and survey.height_mm >= 0
-}
-
-spec fn Yard.can_tip(self, id: PileId, at: Point, kg: Int) -> Bool {
-  1 <= kg <= 1_000_000_000 and @piles.get(id) is some(pile) and pile.pad.has(at)
-}
-
-spec fn Yard.can_dig(self, scoop: Scoop) -> Bool {
-  @piles.get(scoop.pile) is some(pile)
-    and pile.pad.has(scoop.at)
-    and scoop.reach_mm >= 0
-    and 1 <= scoop.kg <= pile.kg_reached(scoop.at, scoop.reach_mm)
-}
-
-// Whether `kg` is all the ore in the scoop's reach, and is too little.
-spec fn Yard.falls_short(self, scoop: Scoop, kg: Int) -> Bool {
-  @piles.get(scoop.pile) is some(pile)
-    and kg == pile.kg_reached(scoop.at, scoop.reach_mm)
-    and kg < scoop.kg
-}
-
 fn Yard.knows_load(self, load: LoadId) -> Bool { @tips.has(load) or @cancelled_tips.has(load) }
 
 fn Yard.check_tip(self, id: PileId, at: Point, kg: Int) fails Problem {
@@ -1106,40 +892,4 @@ fn revise_digs(
   }
 
   revisions
-}
-
-spec fn Revision.compares(self, earlier: Map<DigId, Dig>, later: Map<DigId, Dig>) -> Bool {
-  earlier.get(@dig) is some(was)
-    and later.get(@dig) is some(now)
-    and @time == now.time
-    and @before == was.estimate
-    and @after == now.estimate
-}
-
-// Whether no ore has moved since `earlier`, and no estimate has changed but those of ore that
-// contains the load.
-spec fn Yard.only_regrades(self, earlier: Yard, load: LoadId) -> Bool {
-  identical(@piles, earlier.piles)
-    and identical(@tips, earlier.tips)
-    and are_same_digs(@digs.entry_list(), earlier.digs.entry_list())
-    and identical(@write_offs, earlier.write_offs)
-    and identical(@ledgers, earlier.ledgers)
-    and (every id: LoadId { id == load or @grades.get(id) == earlier.grades.get(id) })
-    and (every id: LoadId { id == load or @issued.get(id) == earlier.issued.get(id) })
-    and every mix: Mix { mix.has(load) or same_estimate(mix, earlier.grades, @grades) }
-}
-
-// Whether the revisions are right, and are of just the digs whose estimates have changed since
-// `earlier`, once each and in the order that they were recorded.
-spec fn Yard.is_reported(self, earlier: Yard, revisions: [Revision]) -> Bool {
-  (every revision in revisions {
-    @digs.get(revision.dig) is some(dig)
-      and revision.time == dig.time
-      and revision.before.describes(dig.mix, earlier.grades)
-      and revision.after.describes(dig.mix, @grades)
-  })
-    and revisions.map(revision => revision.dig)
-      == @digs.entry_list()
-        .filter(dig => not same_estimate(dig.value.mix, earlier.grades, @grades))
-        .map(dig => dig.key)
 }
