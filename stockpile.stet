@@ -1,6 +1,7 @@
 // Records the truckloads that are tipped onto ore piles, and the ore that's dug for the mill, moved
 // or written off. It estimates the gold in each from the laboratory's results.
 
+part yard/tips, yard/cancellations, yard/results
 part specs/answers, specs/changes, specs/reports, specs/weights
 part proofs/books, proofs/cancellations, proofs/results
 
@@ -207,124 +208,6 @@ export fn Yard.add_pile(edit self, id: PileId, plan: PileSpec) fails Problem {
   @ledgers[id] = Ledger {}
 }
 
-// Spreads a load over its pile. It's untested until it has a result, unless it corrects a cancelled
-// tip, whose latest laboratory report it keeps. An exact repeat of a cancelled tip is a duplicate.
-export fn Yard.record_tip(edit self, tip: Tip) fails Problem {
-  spec is_repeat = (old @tips).get(tip.load) == tip or (old self).has_cancelled(tip)
-  spec is_used = (old @tips).has(tip.load)
-
-  claim if fails { identical(self, old self) }
-  claim succeeds == (not is_repeat and not is_used and (old self).can_tip(tip.pile, tip.at, tip.kg))
-  claim (fails :duplicate_load) == is_repeat
-  claim (fails :conflicting_load) == (is_used and not is_repeat)
-  claim if succeeds { @tips.get(tip.load) == tip }
-  claim if succeeds and @grades.has(tip.load) { @was_cancelled(tip.load) }
-  claim if succeeds {
-    @piles[tip.pile].is_topped_with((old @piles)[tip.pile], tip.load)
-  }
-
-  claim @only_changes_pile(old self, tip.pile) and @remembers(old self)
-  claim identical(@digs, old @digs) and @has_same_results(old self)
-  claim every id: LoadId { id == tip.load or @tips.get(id) == (old @tips).get(id) }
-
-  if @cancelled_tips.get(tip.load) is some(tips) and tips.has(tip) { fail :duplicate_load }
-  if @tips.get(tip.load) is some(known) {
-    fail if known == tip { :duplicate_load } else { :conflicting_load }
-  }
-
-  @check_tip(tip.pile, tip.at, tip.kg)
-
-  // A new load has no ore anywhere, so it joins no layer that's already there.
-  prove milled_kg(@digs, tip.load) >= 0 and written_off_kg(@write_offs, tip.load) >= 0
-  prove remaining_kg(@piles, tip.load) == 0
-  prove kg_in(@piles[tip.pile].columns, tip.load) <= remaining_kg(@piles, tip.load)
-  @piles[tip.pile].tip(tip.load, tip.at, tip.kg)
-  @ledgers[tip.pile].tipped.add(tip.load, tip.kg)
-  @tips[tip.load] = tip
-}
-
-// Takes a tip that was entered by mistake out of its pile and account, and returns what was known
-// of its ore. The ore above it sinks within its own cell. The load's number is then free for the
-// corrected tip.
-//
-// It's too late once any of the load has been milled, written off or moved to another pile, since
-// none of those is ever rewritten.
-export fn Yard.cancel_tip(edit self, id: CancellationId, load: LoadId) -> Estimate fails Problem {
-  spec is_new = not (old @cancellations).has(id)
-  spec is_tipped = (old @tips).has(load)
-  spec is_whole = milled_kg(old @digs, load) == 0 and written_off_kg(old @write_offs, load) == 0
-  spec is_moved = any _, ledger in old @ledgers {
-    ledger.moved_in.kg_of(load) > 0 or ledger.moved_out.kg_of(load) > 0
-  }
-
-  claim if fails { identical(self, old self) }
-  claim succeeds == (is_new and is_tipped and is_whole and not is_moved)
-  claim (fails :duplicate_cancellation) == ((old @cancellations).get(id) == load)
-  claim (fails :conflicting_cancellation) == (not is_new and (old @cancellations).get(id) != load)
-  claim (fails :unknown_load) == (is_new and not is_tipped)
-  claim (fails :ore_already_removed) == (is_new and is_tipped and not is_whole)
-  claim (fails :ore_already_moved) == (is_new and is_tipped and is_whole and is_moved)
-  claim if succeeds {
-    kg = (old @tips)[load].kg
-    if @grades.get(load) is some(grade) {
-      result.tested_kg == kg and result.untested_kg == 0 and result.gold_ug == kg * grade
-    } else {
-      result == Estimate { untested_kg: kg }
-    }
-  }
-
-  // None of the load is left, and all other ore keeps its cell, its order and its grade.
-  claim if succeeds { remaining_kg(@piles, load) == 0 }
-  claim if succeeds { piles_are_rid_of(@piles, old @piles, load) }
-  claim if succeeds { ledgers_are_rid_of(@ledgers, old @ledgers, load) }
-  claim @has_same_results(old self)
-
-  // No report is forgotten, not even the tip's.
-  claim if succeeds {
-    every other: LoadId {
-      @tips.get(other) == if other == load { none } else { (old @tips).get(other) }
-    }
-  }
-
-  claim if succeeds {
-    every report: Tip {
-      @has_cancelled(report) == ((old self).has_cancelled(report) or report == (old @tips)[load])
-    }
-  }
-
-  claim if succeeds {
-    @cancellations.get(id) == load and every other: CancellationId {
-      other == id or @cancellations.get(other) == (old @cancellations).get(other)
-    }
-  }
-
-  claim identical(@digs, old @digs) and identical(@write_offs, old @write_offs)
-  claim identical(@moves, old @moves)
-
-  if @cancellations.get(id) is some(known) {
-    fail if known == load { :duplicate_cancellation } else { :conflicting_cancellation }
-  }
-
-  tip = @tips.get(load) else fail :unknown_load
-  prove milled_kg(@digs, load) >= 0 and written_off_kg(@write_offs, load) >= 0
-  if @load_balance(load).removed_kg > 0 { fail :ore_already_removed }
-  if @ledgers.any((_, ledger) => ledger.has_moved(load)) { fail :ore_already_moved }
-
-  remove_from_piles(edit @piles, load)
-  @ledgers[tip.pile].tipped.remove_load(load)
-  prove every key, pile in @piles {
-    @ledgers.get(key) is some(ledger) and ledger.leaves(pile.mix)
-  } by {
-    prove (old @piles).has(key)
-    account_balances_without(old self, load, key, pile, @ledgers[key])
-  }
-
-  @tips.swap_remove(load)
-  @cancelled_tips.get_or_insert(load, Set()).add(tip)
-  @cancellations[id] = load
-  estimate_load(tip.kg, @grades.get(load))
-}
-
 // Returns what a dig would contain if it were made now.
 export fn Yard.preview_dig(self, scoop: Scoop) -> Estimate fails Problem {
   claim succeeds == @can_dig(scoop)
@@ -499,68 +382,6 @@ export fn Yard.record_write_off(edit self, id: WriteOffId, time: Int, survey: Su
   found
 }
 
-// Records a load's grade, in place of any that was issued earlier. 2500 parts per billion is
-// 2.5 g/t. It returns the digs whose estimates changed, in the order that they were recorded.
-//
-// `time` is when the laboratory issued the result, and is only compared with that of the load's
-// latest result or withdrawal. An earlier one is refused, and so is the same one unless this is a
-// repeat, which is accepted and changes nothing.
-//
-// If the load's tip is cancelled, this revises nothing, and is kept for the corrected tip.
-export fn Yard.record_result(edit self, load: LoadId, time: Int, grade_ppb: Int) -> List<Revision>
-    fails Problem {
-  spec is_valid = (old self).was_ever_tipped(load) and 0 <= grade_ppb <= 1_000_000_000
-  spec is_outdated = (old @issued).get(load) is some(latest) and time < latest
-  spec is_conflicting = (old @issued).get(load) == time
-    and not ((old @grades).get(load) is some(known) and known == grade_ppb)
-
-  claim if fails { identical(self, old self) }
-  claim succeeds == (is_valid and not is_outdated and not is_conflicting)
-  claim (fails :outdated_result) == (is_valid and is_outdated)
-  claim (fails :conflicting_result) == (is_valid and is_conflicting)
-  claim if succeeds { @grades.get(load) is some(grade) and grade == grade_ppb }
-  claim if succeeds { @issued.get(load) == time }
-  claim if succeeds {
-    @only_regrades(old self, load) and @is_reported(old self, result)
-  }
-
-  // A report that was accepted before is no later than the latest, so it changes nothing now.
-  claim @remembers(old self)
-  claim if (old @issued).get(load) is some(latest) and time <= latest {
-    identical(self, old self) and (fails or result.is_empty())
-  }
-
-  if not @knows_load(load) { fail :unknown_load }
-  grade = Grade.of(grade_ppb) else fail :bad_grade
-  @regrade(load, time, grade)
-}
-
-// Makes a load untested again, as when its sample turns out to have been mislabeled. It returns
-// the digs whose estimates changed. Its load and its time are checked as a result's are.
-export fn Yard.withdraw_result(edit self, load: LoadId, time: Int) -> List<Revision> fails Problem {
-  spec is_valid = (old self).was_ever_tipped(load)
-  spec is_outdated = (old @issued).get(load) is some(latest) and time < latest
-  spec is_conflicting = (old @issued).get(load) == time and (old @grades).has(load)
-
-  claim if fails { identical(self, old self) }
-  claim succeeds == (is_valid and not is_outdated and not is_conflicting)
-  claim (fails :outdated_result) == (is_valid and is_outdated)
-  claim (fails :conflicting_result) == (is_valid and is_conflicting)
-  claim if succeeds { not @grades.has(load) and @issued.get(load) == time }
-  claim if succeeds {
-    @only_regrades(old self, load) and @is_reported(old self, result)
-  }
-
-  // A report that was accepted before is no later than the latest, so it changes nothing now.
-  claim @remembers(old self)
-  claim if (old @issued).get(load) is some(latest) and time <= latest {
-    identical(self, old self) and (fails or result.is_empty())
-  }
-
-  if not @knows_load(load) { fail :unknown_load }
-  @regrade(load, time, none)
-}
-
 // Returns what's known of the ore that's in a pile now.
 export fn Yard.pile_estimate(self, id: PileId) -> Estimate fails Problem {
   claim succeeds == @piles.has(id)
@@ -700,14 +521,6 @@ fn Yard.origins(self, mix: Mix) -> List<Origin> {
   origins
 }
 
-fn Yard.knows_load(self, load: LoadId) -> Bool { @tips.has(load) or @cancelled_tips.has(load) }
-
-fn Yard.check_tip(self, id: PileId, at: Point, kg: Int) fails Problem {
-  pile = @piles.get(id) else fail :unknown_pile
-  if not pile.pad.has(at) { fail :off_the_pile }
-  if not 1 <= kg <= max_load_kg { fail :bad_weight }
-}
-
 fn Yard.check(self, scoop: Scoop) fails Problem {
   @check_reach(scoop.pile, scoop.at, scoop.reach_mm)
   if scoop.kg < 1 { fail :bad_weight }
@@ -760,15 +573,6 @@ fn land(edit piles: Map<PileId, Pile>, mix: Mix, id: PileId, at: Point) {
   piles[id].land(mix, at)
 }
 
-fn remove_from_piles(edit piles: Map<PileId, Pile>, load: LoadId) {
-  claim piles_are_rid_of(piles, old piles, load)
-  claim every id: LoadId {
-    remaining_kg(piles, id) == if id == load { 0 } else { remaining_kg(old piles, id) }
-  }
-
-  for _, edit pile in piles { pile.remove_load(load) }
-}
-
 fn list_dig(edit index: Map<LoadId, Set<DigId>>, id: DigId, mix: Mix) {
   proved require every load: LoadId { not listed(index, load).has(id) }
   claim every load: LoadId {
@@ -788,108 +592,4 @@ fn list_dig(edit index: Map<LoadId, Set<DigId>>, id: DigId, mix: Mix) {
 
     index.get_or_insert(load, Set()).add(id)
   }
-}
-
-fn Yard.regrade(edit self, load: LoadId, time: Int, grade: Grade?) -> List<Revision> fails Problem {
-  spec is_outdated = (old @issued).get(load) is some(latest) and time < latest
-  spec is_tied = (old @issued).get(load) == time
-
-  proved require @was_ever_tipped(load)
-  claim fails == (is_outdated or (is_tied and grade != (old @grades).get(load)))
-  claim if is_outdated { fails :outdated_result } else { succeeds or fails :conflicting_result }
-  claim if fails or is_tied { identical(self, old self) and (fails or result.is_empty()) }
-  claim if succeeds { @grades.get(load) == grade and @issued.get(load) == time }
-  claim if succeeds {
-    @only_regrades(old self, load) and @is_reported(old self, result)
-  }
-
-  if @issued.get(load) is some(latest) {
-    if time < latest { fail :outdated_result }
-    if time == latest {
-      if grade != @grades.get(load) { fail :conflicting_result }
-      return []
-    }
-  }
-
-  @issued[load] = time
-  was = @grades.get(load)
-  if was == grade { return [] }
-
-  if grade is some(ppb) { @grades[load] = ppb } else { @grades.swap_remove(load) }
-  ids = if @digs_by_load.get(load) is some(digs) { digs.keys() } else { List<DigId>() }
-  revisions = revise_digs(edit @digs, ids, load, was, grade)
-
-  proof same_digs_hold_same_ore(@digs, old @digs)
-  prove every id, dig in @digs { dig.estimate.describes(dig.mix, @grades) } by {
-    regrading_is_exact((old @digs)[id].estimate, dig.estimate, dig.mix, old @grades, @grades, load)
-  }
-
-  prove every mix: Mix {
-    if not mix.has(load) { same_estimate(mix, old @grades, @grades) }
-  } by {
-    other_results_are_ignored(mix, old @grades, @grades, load)
-  }
-
-  prove every mix: Mix {
-    if mix.has(load) { not same_estimate(mix, old @grades, @grades) }
-  } by {
-    new_result_is_seen(mix, old @grades, @grades, load)
-  }
-
-  prove revisions.map(revision => revision.dig) == ids
-
-  revisions
-}
-
-// Brings the estimates up to date with a load's new grade. `ids` are the digs that contain it.
-fn revise_digs(
-  edit digs: Map<DigId, Dig>,
-  ids: [DigId],
-  load: LoadId,
-  was: Grade?,
-  now: Grade?,
-) -> List<Revision> {
-  proved require every id in ids { digs.has(id) }
-  proved require every id, dig in digs {
-    if dig.mix.has(load) { ids.has(id) }
-  }
-
-  proved require every i in 0..ids.size {
-    every j in 0..i { ids[j] != ids[i] }
-  }
-
-  claim are_same_digs(digs.entry_list(), (old digs).entry_list())
-  claim every id, dig in digs {
-    (old digs).get(id) is some(earlier)
-      and dig.is_same_dig(earlier)
-      and dig.estimate.is_regraded(earlier.estimate, dig.mix.kg_of(load), was, now)
-  }
-
-  claim result.size == ids.size
-    and every i, revision in result { revision.dig == ids[i] and revision.compares(old digs, digs) }
-
-  var revisions = List<Revision>()
-  for at, id in ids {
-    invariant are_same_digs(digs.entry_list(), (old digs).entry_list())
-    invariant every key, dig in digs {
-      (old digs).get(key) is some(earlier)
-        and dig.is_same_dig(earlier)
-        and if ids[..at].has(key) {
-          dig.estimate.is_regraded(earlier.estimate, dig.mix.kg_of(load), was, now)
-        } else {
-          dig.estimate == earlier.estimate
-        }
-    }
-
-    invariant revisions.size == at and every i, revision in revisions {
-      revision.dig == ids[i] and revision.compares(old digs, digs)
-    }
-
-    edit dig = digs[id]
-    before = dig.estimate
-    dig.estimate = before.regraded(dig.mix.kg_of(load), was, now)
-    revisions.push(Revision { dig: id, time: dig.time, before, after: dig.estimate })
-  }
-
-  revisions
 }
