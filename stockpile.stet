@@ -1,7 +1,7 @@
 // Records the truckloads that are tipped onto ore piles, and the ore that's dug for the mill, moved
 // or written off. It estimates the gold in each from the laboratory's results.
 
-part yard/tips, yard/cancellations, yard/results
+part yard/tips, yard/cancellations, yard/digs, yard/moves, yard/write_offs, yard/results
 part specs/answers, specs/changes, specs/reports, specs/weights
 part proofs/books, proofs/cancellations, proofs/results
 
@@ -208,180 +208,6 @@ export fn Yard.add_pile(edit self, id: PileId, plan: PileSpec) fails Problem {
   @ledgers[id] = Ledger {}
 }
 
-// Returns what a dig would contain if it were made now.
-export fn Yard.preview_dig(self, scoop: Scoop) -> Estimate fails Problem {
-  claim succeeds == @can_dig(scoop)
-  claim if fails :not_enough_ore(kg) { @falls_short(scoop, kg) }
-  claim if succeeds { result.tested_kg + result.untested_kg == scoop.kg }
-
-  @check(scoop)
-  estimate(@piles[scoop.pile].preview(scoop.at, scoop.reach_mm, scoop.kg), @grades)
-}
-
-// Takes ore from a pile to the mill, and returns what's known of it so far. The time is in any unit
-// that the plant likes, such as Unix seconds.
-export fn Yard.record_dig(edit self, id: DigId, time: Int, scoop: Scoop) -> Estimate fails Problem {
-  claim if fails { identical(self, old self) }
-  claim succeeds == (not (old @digs).has(id) and (old self).can_dig(scoop))
-  claim (fails :duplicate_dig) == (old self).has_dig(id, time, scoop)
-  claim (fails :conflicting_dig)
-    == ((old @digs).has(id) and not (old self).has_dig(id, time, scoop))
-  claim if fails :not_enough_ore(kg) { @falls_short(scoop, kg) }
-  claim @only_changes_pile(old self, scoop.pile) and @remembers(old self)
-  claim identical(@tips, old @tips) and @has_same_results(old self)
-  claim if succeeds {
-    @piles[scoop.pile].is_dug_from((old @piles)[scoop.pile], scoop.at, scoop.reach_mm)
-  }
-
-  claim if succeeds {
-    @piles[scoop.pile].is_dug_highest_first((old @piles)[scoop.pile], scoop.at, scoop.reach_mm)
-  }
-
-  claim if succeeds {
-    @has_dig(id, time, scoop) and @digs[id].mix.total_kg() == scoop.kg
-  }
-
-  // The digs are kept in the order that they were recorded, whatever their numbers and times.
-  claim if succeeds { @digs.keys() == (old @digs).keys() + [id] }
-  claim if succeeds { result.describes(@digs[id].mix, @grades) }
-  claim if succeeds { (old self).preview_dig(scoop) == result }
-
-  if @digs.get(id) is some(known) {
-    fail if known.time == time and known.scoop == scoop { :duplicate_dig } else { :conflicting_dig }
-  }
-
-  @check(scoop)
-
-  mix = @piles[scoop.pile].dig(scoop.at, scoop.reach_mm, scoop.kg)
-  prove every load: LoadId {
-    remaining_kg(@piles, load) + mix.kg_of(load) == remaining_kg(old @piles, load)
-  }
-
-  found = estimate(mix, @grades)
-  prove if (old self).preview_dig(scoop) returns shown { shown == found }
-  prove every load: LoadId {
-    every other in listed(@digs_by_load, load) { @digs.has(other) }
-  }
-
-  list_dig(edit @digs_by_load, id, mix)
-  @ledgers[scoop.pile].milled.add_all(mix)
-  @digs[id] = Dig { time, scoop, mix, estimate: found }
-  prove every load: LoadId {
-    digs_with(@digs.entry_list(), load)
-      == digs_with((old @digs).entry_list(), load) + if @digs[id].mix.has(load) { [id] } else { [] }
-  }
-
-  found
-}
-
-// Lifts just what a dig of the scoop would, and returns what's known of it so far. It lands
-// blended, in the shape of a tip of its weight. It keeps its loads, and isn't mill feed.
-//
-// After its number, it's checked as that dig and then as that tip.
-export fn Yard.record_move(edit self, id: MoveId, move: Move) -> Estimate fails Problem {
-  spec from = move.scoop.pile
-
-  claim if fails { identical(self, old self) }
-  claim succeeds
-    == (not (old @moves).has(id)
-      and (old self).can_dig(move.scoop)
-      and (old self).can_tip(move.to_pile, move.to, move.scoop.kg))
-  claim (fails :duplicate_move) == ((old @moves).get(id) == move)
-  claim (fails :conflicting_move) == ((old @moves).get(id) is some(known) and known != move)
-  claim if fails :not_enough_ore(kg) { @falls_short(move.scoop, kg) }
-  claim if succeeds { @moves.get(id) == move }
-  claim if succeeds {
-    if (old self).preview_dig(move.scoop) returns shown { shown == result }
-  }
-
-  claim if succeeds {
-    lifted = (old @piles)[from].preview(move.scoop.at, move.scoop.reach_mm, move.scoop.kg)
-    result.describes(lifted, @grades) and every load: LoadId {
-      (old @piles)[from].mix.kg_of(load) - @piles[from].mix.kg_of(load)
-        == if from == move.to_pile { 0 } else { lifted.kg_of(load) }
-    }
-  }
-
-  claim if succeeds and from != move.to_pile { @is_carried_over(old self, move) }
-  claim if succeeds and from != move.to_pile { @books_move(old self, from, move.to_pile) }
-  claim if from == move.to_pile { identical(@ledgers, old @ledgers) }
-  claim every other: PileId {
-    other == from or other == move.to_pile or identical(@piles.get(other), (old @piles).get(other))
-  }
-
-  claim identical(@tips, old @tips) and identical(@digs, old @digs) and @has_same_results(old self)
-  claim @remembers(old self)
-
-  if @moves.get(id) is some(known) {
-    fail if known == move { :duplicate_move } else { :conflicting_move }
-  }
-
-  scoop = move.scoop
-  @check(scoop)
-  @check_tip(move.to_pile, move.to, scoop.kg)
-
-  mix = lift(edit @piles, scoop)
-  found = estimate(mix, @grades)
-  land(edit @piles, mix, move.to_pile, move.to)
-  if move.to_pile != scoop.pile {
-    @ledgers[scoop.pile].moved_out.add_all(mix)
-    @ledgers[move.to_pile].moved_in.add_all(mix)
-  }
-
-  @moves[id] = move
-  found
-}
-
-// Returns what a write-off would contain if it were made now.
-export fn Yard.preview_write_off(self, survey: Survey) -> Estimate fails Problem {
-  claim succeeds == @can_write_off(survey)
-
-  @check_survey(survey)
-  estimate(@piles[survey.pile].excess(survey.at, survey.reach_mm, survey.height_mm), @grades)
-}
-
-// Takes the ore that a survey didn't find out of its pile, and returns what's known of it so far.
-// It isn't mill feed. A write-off that finds nothing is still recorded. The time is as a dig's.
-export fn Yard.record_write_off(edit self, id: WriteOffId, time: Int, survey: Survey) -> Estimate
-    fails Problem {
-  claim if fails { identical(self, old self) }
-  claim succeeds == (not (old @write_offs).has(id) and (old self).can_write_off(survey))
-  claim (fails :duplicate_write_off) == (old self).has_write_off(id, time, survey)
-  claim (fails :conflicting_write_off)
-    == ((old @write_offs).has(id) and not (old self).has_write_off(id, time, survey))
-  claim @only_changes_pile(old self, survey.pile) and @remembers(old self)
-  claim identical(@tips, old @tips) and identical(@digs, old @digs) and @has_same_results(old self)
-  claim if succeeds {
-    @piles[survey.pile].is_dug_from((old @piles)[survey.pile], survey.at, survey.reach_mm)
-  }
-
-  claim if succeeds {
-    @piles[survey.pile].is_cut_to_height(
-      (old @piles)[survey.pile],
-      survey.at,
-      survey.reach_mm,
-      survey.height_mm,
-    )
-  }
-
-  claim if succeeds { @has_write_off(id, time, survey) }
-  claim if succeeds { result.describes(@write_offs[id].mix, @grades) }
-  claim if succeeds { (old self).preview_write_off(survey) == result }
-
-  if @write_offs.get(id) is some(known) {
-    is_repeat = known.time == time and known.survey == survey
-    fail if is_repeat { :duplicate_write_off } else { :conflicting_write_off }
-  }
-
-  @check_survey(survey)
-
-  mix = @piles[survey.pile].write_off(survey.at, survey.reach_mm, survey.height_mm)
-  found = estimate(mix, @grades)
-  @ledgers[survey.pile].written_off.add_all(mix)
-  @write_offs[id] = WriteOff { time, survey, mix }
-  found
-}
-
 // Returns what's known of the ore that's in a pile now.
 export fn Yard.pile_estimate(self, id: PileId) -> Estimate fails Problem {
   claim succeeds == @piles.has(id)
@@ -400,49 +226,6 @@ export fn Yard.pile_account(self, id: PileId) -> Account fails Problem {
 
   pile = @piles.get(id) else fail :unknown_pile
   @ledgers[id].account(pile.mix, @grades)
-}
-
-// Returns what's known of an earlier dig, by all the results so far.
-export fn Yard.dig_estimate(self, id: DigId) -> Estimate fails Problem {
-  claim succeeds == @digs.has(id)
-  claim if succeeds { result.describes(@digs[id].mix, @grades) }
-
-  dig = @digs.get(id) else fail :unknown_dig
-  dig.estimate
-}
-
-// Returns what's known of the ore that went to the mill at or after `from` and before `until`, by
-// all the results so far.
-export fn Yard.mill_feed(self, from: Int, until: Int) -> Estimate {
-  spec digs = @digs.values().filter(dig => from <= dig.time < until)
-
-  claim result.tested_kg == digs.sum(dig => tested_kg(dig.mix, @grades))
-  claim result.untested_kg == digs.sum(dig => untested_kg(dig.mix, @grades))
-  claim result.gold_ug == digs.sum(dig => gold_ug(dig.mix, @grades))
-
-  var total = Estimate {}
-  for _, dig in @digs {
-    if from <= dig.time < until { total = total.plus(dig.estimate) }
-  }
-
-  total
-}
-
-// Returns what's known of the ore that was written off at or after `from` and before `until`, by
-// all the results so far.
-export fn Yard.losses(self, from: Int, until: Int) -> Estimate {
-  spec write_offs = @write_offs.values().filter(loss => from <= loss.time < until)
-
-  claim result.tested_kg == write_offs.sum(loss => tested_kg(loss.mix, @grades))
-  claim result.untested_kg == write_offs.sum(loss => untested_kg(loss.mix, @grades))
-  claim result.gold_ug == write_offs.sum(loss => gold_ug(loss.mix, @grades))
-
-  var total = Estimate {}
-  for _, loss in @write_offs {
-    if from <= loss.time < until { total = total.plus(estimate(loss.mix, @grades)) }
-  }
-
-  total
 }
 
 // Returns where a load's ore is now.
@@ -519,77 +302,4 @@ fn Yard.origins(self, mix: Mix) -> List<Origin> {
   var origins = mix.parts.map((load, kg) => Origin { load, kg, grade_ppb: @grades.get(load) })
   origins.sort_by(origin => origin.load)
   origins
-}
-
-fn Yard.check(self, scoop: Scoop) fails Problem {
-  @check_reach(scoop.pile, scoop.at, scoop.reach_mm)
-  if scoop.kg < 1 { fail :bad_weight }
-
-  available = @piles[scoop.pile].kg_in_reach(scoop.at, scoop.reach_mm)
-  if scoop.kg > available { fail :not_enough_ore(available) }
-}
-
-fn Yard.check_survey(self, survey: Survey) fails Problem {
-  @check_reach(survey.pile, survey.at, survey.reach_mm)
-  if survey.height_mm < 0 { fail :bad_height }
-}
-
-fn Yard.check_reach(self, id: PileId, at: Point, reach_mm: Int) fails Problem {
-  pile = @piles.get(id) else fail :unknown_pile
-  if not pile.pad.has(at) { fail :off_the_pile }
-  if reach_mm < 0 { fail :bad_reach }
-}
-
-fn lift(edit piles: Map<PileId, Pile>, scoop: Scoop) -> Mix {
-  require piles.has(scoop.pile)
-  claim piles.has(scoop.pile) and differs_only_at(piles, old piles, scoop.pile)
-  claim identical(result, (old piles)[scoop.pile].preview(scoop.at, scoop.reach_mm, scoop.kg))
-  claim piles[scoop.pile].is_dug_from((old piles)[scoop.pile], scoop.at, scoop.reach_mm)
-  claim piles[scoop.pile].is_dug_highest_first((old piles)[scoop.pile], scoop.at, scoop.reach_mm)
-  claim every load: LoadId {
-    piles[scoop.pile].mix.kg_of(load)
-      == (old piles)[scoop.pile].mix.kg_of(load) - result.kg_of(load)
-  }
-
-  claim every load: LoadId {
-    remaining_kg(piles, load) == remaining_kg(old piles, load) - result.kg_of(load)
-  }
-
-  piles[scoop.pile].dig(scoop.at, scoop.reach_mm, scoop.kg)
-}
-
-fn land(edit piles: Map<PileId, Pile>, mix: Mix, id: PileId, at: Point) {
-  require piles.has(id)
-  claim piles.has(id) and differs_only_at(piles, old piles, id)
-  claim piles[id].is_built_on((old piles)[id])
-  claim every load: LoadId {
-    piles[id].mix.kg_of(load) == (old piles)[id].mix.kg_of(load) + mix.kg_of(load)
-  }
-
-  claim every load: LoadId {
-    remaining_kg(piles, load) == remaining_kg(old piles, load) + mix.kg_of(load)
-  }
-
-  piles[id].land(mix, at)
-}
-
-fn list_dig(edit index: Map<LoadId, Set<DigId>>, id: DigId, mix: Mix) {
-  proved require every load: LoadId { not listed(index, load).has(id) }
-  claim every load: LoadId {
-    listed(index, load)
-      == if mix.has(load) { listed(old index, load) + [id] } else { listed(old index, load) }
-  }
-
-  for load, _ in mix.parts {
-    invariant every other: LoadId {
-      listed(index, other)
-        == if mix.has(other) and not _rest.has(other) {
-          listed(old index, other) + [id]
-        } else {
-          listed(old index, other)
-        }
-    }
-
-    index.get_or_insert(load, Set()).add(id)
-  }
 }
