@@ -5,8 +5,7 @@
 part yard/piles, yard/tips, yard/cancellations, yard/digs, yard/moves, yard/write_offs
 part yard/results, yard/accounts, yard/origins, yard/problems
 
-// The terms that the claims use. They never run, and are written apart from the code that they
-// check.
+// The terms that the claims use. They're kept apart from the code that they check.
 part specs/answers, specs/changes, specs/reports, specs/weights
 
 // The laws that follow from the claims, and the lemmas that the proofs need.

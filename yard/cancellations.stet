@@ -58,7 +58,7 @@ export fn Yard.cancel_tip(edit self, id: CancellationId, load: LoadId) -> Estima
   }
 
   claim identical(@digs, old @digs) and identical(@write_offs, old @write_offs)
-  claim identical(@moves, old @moves)
+  claim identical(@moves, old @moves) and @books_same_moves(old self)
 
   if @cancellations.get(id) is some(known) {
     fail if known == load { :duplicate_cancellation } else { :conflicting_cancellation }
