@@ -93,14 +93,14 @@ pub type Yard {
   // Each pile has a ledger, which accounts for what's in it and agrees with the reports on record.
   claim every id, _ in @ledgers { @piles.has(id) }
   claim every id, pile in @piles { @ledgers.get(id) is some(ledger) and ledger.leaves(pile.mix) }
-  claim books_tips(@ledgers, @tips)
-  claim books_digs(@ledgers, @digs)
-  claim books_write_offs(@ledgers, @write_offs)
+  claim ledgers_match_tips(@ledgers, @tips)
+  claim ledgers_match_digs(@ledgers, @digs)
+  claim ledgers_match_write_offs(@ledgers, @write_offs)
   claim every id: LoadId {
     @ledgers.values().sum(ledger => ledger.written_off.kg_of(id)) == written_off_kg(@write_offs, id)
   }
   claim every load, tip in @tips { tip.load == load }
-  claim every load, _ in @cancelled_tips { @was_cancelled(load) }
+  claim every load, _ in @cancelled_tips { @has_cancellation_for(load) }
   // Only a load that has been tipped has a report, and only one with a report has a grade.
   claim every load, _ in @issued { @was_ever_tipped(load) }
   claim every load, _ in @grades { @issued.has(load) }
@@ -111,7 +111,7 @@ pub type Yard {
   claim every pub method except [record_result, withdraw_result] { @has_same_results(old self) }
   claim every method except [cancel_tip] { @remembers(old self) }
   // Only a move changes what an account has as moved in or out. This too is proved of each method.
-  claim every method except [record_move] { @books_same_moves(old self) }
+  claim every method except [record_move] { @has_same_moved_totals(old self) }
   // Only the digs store an estimate, and theirs are never out of date.
   claim every _, dig in @digs { dig.estimate.describes(dig.mix, @grades) }
   // The index lists just the digs that contain each load, in the order that they were recorded.

@@ -1,4 +1,4 @@
-// Why revising the digs' estimates leaves all that the yard has booked of their ore.
+// Why revising the digs' estimates changes no total of their ore, and leaves the index right.
 
 part of stockpile
 

@@ -71,9 +71,9 @@ spec fn Yard.is_carried_over(self, earlier: Yard, move: Move) -> Bool {
     and built.is_built_on(ground)
 }
 
-// Whether no ore has been booked as moved but out of `from` and into `to`. Since a ledger accounts
-// for what's in its pile, that settles how much.
-spec fn Yard.books_move(self, earlier: Yard, from: PileId, to: PileId) -> Bool {
+// Whether the ledgers have no more ore as moved but out of `from` and into `to`. Since a ledger
+// accounts for what's in its pile, that settles how much.
+spec fn Yard.only_moves_between(self, earlier: Yard, from: PileId, to: PileId) -> Bool {
   every id, was in earlier.ledgers {
     @ledgers.get(id) is some(now)
       and (id == from or identical(now.moved_out, was.moved_out))
@@ -81,7 +81,8 @@ spec fn Yard.books_move(self, earlier: Yard, from: PileId, to: PileId) -> Bool {
   }
 }
 
-spec fn Yard.books_same_moves(self, earlier: Yard) -> Bool {
+// Whether each ledger has just the ore as moved in and out that it had in `earlier`.
+spec fn Yard.has_same_moved_totals(self, earlier: Yard) -> Bool {
   every id, was in earlier.ledgers {
     @ledgers.get(id) is some(now)
       and identical(now.moved_out, was.moved_out)

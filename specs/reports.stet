@@ -14,15 +14,19 @@ spec fn Yard.has_write_off(self, id: WriteOffId, time: Int, survey: Survey) -> B
   @write_offs.get(id) is some(loss) and loss.time == time and loss.survey == survey
 }
 
-spec fn Yard.has_cancelled(self, tip: Tip) -> Bool {
+// Whether exactly this report was accepted and then cancelled.
+spec fn Yard.is_cancelled_tip(self, tip: Tip) -> Bool {
   @cancelled_tips.get(tip.load) is some(tips) and tips.has(tip)
 }
 
-spec fn Yard.was_cancelled(self, load: LoadId) -> Bool {
+// Whether any tip of the load has been cancelled, even one that has since been corrected.
+spec fn Yard.has_cancellation_for(self, load: LoadId) -> Bool {
   @cancelled_tips.get(load) is some(tips) and any tip in tips { tip.load == load }
 }
 
-spec fn Yard.was_ever_tipped(self, load: LoadId) -> Bool { @tips.has(load) or @was_cancelled(load) }
+spec fn Yard.was_ever_tipped(self, load: LoadId) -> Bool {
+  @tips.has(load) or @has_cancellation_for(load)
+}
 
 spec fn Yard.can_tip(self, id: PileId, at: Point, kg: Int) -> Bool {
   1 <= kg <= 1_000_000_000 and @piles.get(id) is some(pile) and pile.pad.has(at)

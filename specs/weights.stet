@@ -19,7 +19,7 @@ spec fn written_off_kg(write_offs: Map<WriteOffId, WriteOff>, id: LoadId) -> Int
   write_offs.values().sum(loss => loss.mix.kg_of(id))
 }
 
-spec fn books_tips(ledgers: Map<PileId, Ledger>, tips: Map<LoadId, Tip>) -> Bool {
+spec fn ledgers_match_tips(ledgers: Map<PileId, Ledger>, tips: Map<LoadId, Tip>) -> Bool {
   every id: PileId {
     every load: LoadId {
       (if ledgers.get(id) is some(ledger) { ledger.tipped.kg_of(load) } else { 0 })
@@ -28,7 +28,7 @@ spec fn books_tips(ledgers: Map<PileId, Ledger>, tips: Map<LoadId, Tip>) -> Bool
   }
 }
 
-spec fn books_digs(ledgers: Map<PileId, Ledger>, digs: Map<DigId, Dig>) -> Bool {
+spec fn ledgers_match_digs(ledgers: Map<PileId, Ledger>, digs: Map<DigId, Dig>) -> Bool {
   every id: PileId {
     every load: LoadId {
       (if ledgers.get(id) is some(ledger) { ledger.milled.kg_of(load) } else { 0 })
@@ -37,7 +37,10 @@ spec fn books_digs(ledgers: Map<PileId, Ledger>, digs: Map<DigId, Dig>) -> Bool 
   }
 }
 
-spec fn books_write_offs(ledgers: Map<PileId, Ledger>, losses: Map<WriteOffId, WriteOff>) -> Bool {
+spec fn ledgers_match_write_offs(
+  ledgers: Map<PileId, Ledger>,
+  losses: Map<WriteOffId, WriteOff>,
+) -> Bool {
   every id: PileId {
     every load: LoadId {
       (if ledgers.get(id) is some(ledger) { ledger.written_off.kg_of(load) } else { 0 })

@@ -47,7 +47,8 @@ export fn Yard.cancel_tip(edit self, id: CancellationId, load: LoadId) -> Estima
 
   claim if succeeds {
     every report: Tip {
-      @has_cancelled(report) == ((old self).has_cancelled(report) or report == (old @tips)[load])
+      @is_cancelled_tip(report)
+        == ((old self).is_cancelled_tip(report) or report == (old @tips)[load])
     }
   }
 
@@ -58,7 +59,7 @@ export fn Yard.cancel_tip(edit self, id: CancellationId, load: LoadId) -> Estima
   }
 
   claim identical(@digs, old @digs) and identical(@write_offs, old @write_offs)
-  claim identical(@moves, old @moves) and @books_same_moves(old self)
+  claim identical(@moves, old @moves) and @has_same_moved_totals(old self)
 
   if @cancellations.get(id) is some(known) {
     fail if known == load { :duplicate_cancellation } else { :conflicting_cancellation }

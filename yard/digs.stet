@@ -8,7 +8,7 @@ export fn Yard.preview_dig(self, scoop: Scoop) -> Estimate fails Problem {
   claim if fails :not_enough_ore(kg) { @falls_short(scoop, kg) }
   claim if succeeds { result.tested_kg + result.untested_kg == scoop.kg }
 
-  @check(scoop)
+  @check_scoop(scoop)
   estimate(@piles[scoop.pile].preview(scoop.at, scoop.reach_mm, scoop.kg), @grades)
 }
 
@@ -44,7 +44,7 @@ export fn Yard.record_dig(edit self, id: DigId, time: Int, scoop: Scoop) -> Esti
     fail if known.time == time and known.scoop == scoop { :duplicate_dig } else { :conflicting_dig }
   }
 
-  @check(scoop)
+  @check_scoop(scoop)
 
   mix = @piles[scoop.pile].dig(scoop.at, scoop.reach_mm, scoop.kg)
   prove every load: LoadId {
@@ -94,7 +94,7 @@ export fn Yard.mill_feed(self, from: Int, until: Int) -> Estimate {
   total
 }
 
-fn Yard.check(self, scoop: Scoop) fails Problem {
+fn Yard.check_scoop(self, scoop: Scoop) fails Problem {
   @check_reach(scoop.pile, scoop.at, scoop.reach_mm)
   if scoop.kg < 1 { fail :bad_weight }
 

@@ -31,7 +31,7 @@ export fn Yard.record_move(edit self, id: MoveId, move: Move) -> Estimate fails 
   }
 
   claim if succeeds and from != move.to_pile { @is_carried_over(old self, move) }
-  claim if succeeds and from != move.to_pile { @books_move(old self, from, move.to_pile) }
+  claim if succeeds and from != move.to_pile { @only_moves_between(old self, from, move.to_pile) }
   claim if from == move.to_pile { identical(@ledgers, old @ledgers) }
   claim every other: PileId {
     other == from or other == move.to_pile or identical(@piles.get(other), (old @piles).get(other))
@@ -45,7 +45,7 @@ export fn Yard.record_move(edit self, id: MoveId, move: Move) -> Estimate fails 
   }
 
   scoop = move.scoop
-  @check(scoop)
+  @check_scoop(scoop)
   @check_tip(move.to_pile, move.to, scoop.kg)
 
   mix = lift(edit @piles, scoop)

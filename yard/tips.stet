@@ -5,7 +5,7 @@ part of stockpile
 // Spreads a load over its pile. It's untested until it has a result, unless it corrects a cancelled
 // tip, whose latest laboratory report it keeps. An exact repeat of a cancelled tip is a duplicate.
 export fn Yard.record_tip(edit self, tip: Tip) fails Problem {
-  spec is_repeat = (old @tips).get(tip.load) == tip or (old self).has_cancelled(tip)
+  spec is_repeat = (old @tips).get(tip.load) == tip or (old self).is_cancelled_tip(tip)
   spec is_used = (old @tips).has(tip.load)
 
   claim if fails { identical(self, old self) }
@@ -13,7 +13,7 @@ export fn Yard.record_tip(edit self, tip: Tip) fails Problem {
   claim (fails :duplicate_load) == is_repeat
   claim (fails :conflicting_load) == (is_used and not is_repeat)
   claim if succeeds { @tips.get(tip.load) == tip }
-  claim if succeeds and @grades.has(tip.load) { @was_cancelled(tip.load) }
+  claim if succeeds and @grades.has(tip.load) { @has_cancellation_for(tip.load) }
   claim if succeeds {
     @piles[tip.pile].is_topped_with((old @piles)[tip.pile], tip.load)
   }
