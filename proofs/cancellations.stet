@@ -26,9 +26,7 @@ proof fn ledger_has_no_removal(yard: Yard, pile: PileId, load: LoadId) {
   claim yard.ledgers[pile].milled.kg_of(load) == 0
   claim yard.ledgers[pile].written_off.kg_of(load) == 0
 
-  prove yard.digs.values().sum(dig => if dig.scoop.pile == pile { dig.mix.kg_of(load) } else { 0 })
-    <= milled_kg(yard.digs, load)
-  prove yard.write_offs.values()
-      .sum(loss => if loss.survey.pile == pile { loss.mix.kg_of(load) } else { 0 })
+  prove milled_from_pile_kg(yard.digs, pile, load) <= milled_kg(yard.digs, load)
+  prove written_off_from_pile_kg(yard.write_offs, pile, load)
     <= written_off_kg(yard.write_offs, load)
 }

@@ -7,8 +7,7 @@ proof fn same_digs_hold_same_ore(digs: Map<DigId, Dig>, earlier: Map<DigId, Dig>
   claim every load: LoadId { milled_kg(digs, load) == milled_kg(earlier, load) }
   claim every id: PileId {
     every load: LoadId {
-      digs.values().sum(dig => if dig.scoop.pile == id { dig.mix.kg_of(load) } else { 0 })
-        == earlier.values().sum(dig => if dig.scoop.pile == id { dig.mix.kg_of(load) } else { 0 })
+      milled_from_pile_kg(digs, id, load) == milled_from_pile_kg(earlier, id, load)
     }
   }
 

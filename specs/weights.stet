@@ -15,8 +15,20 @@ spec fn milled_kg(digs: Map<DigId, Dig>, id: LoadId) -> Int {
   digs.values().sum(dig => dig.mix.kg_of(id))
 }
 
+spec fn milled_from_pile_kg(digs: Map<DigId, Dig>, pile: PileId, load: LoadId) -> Int {
+  digs.values().sum(dig => if dig.scoop.pile == pile { dig.mix.kg_of(load) } else { 0 })
+}
+
 spec fn written_off_kg(write_offs: Map<WriteOffId, WriteOff>, id: LoadId) -> Int {
   write_offs.values().sum(loss => loss.mix.kg_of(id))
+}
+
+spec fn written_off_from_pile_kg(
+  write_offs: Map<WriteOffId, WriteOff>,
+  pile: PileId,
+  load: LoadId,
+) -> Int {
+  write_offs.values().sum(loss => if loss.survey.pile == pile { loss.mix.kg_of(load) } else { 0 })
 }
 
 spec fn ledgers_match_tips(ledgers: Map<PileId, Ledger>, tips: Map<LoadId, Tip>) -> Bool {
@@ -32,7 +44,7 @@ spec fn ledgers_match_digs(ledgers: Map<PileId, Ledger>, digs: Map<DigId, Dig>) 
   every id: PileId {
     every load: LoadId {
       (if ledgers.get(id) is some(ledger) { ledger.milled.kg_of(load) } else { 0 })
-        == digs.values().sum(dig => if dig.scoop.pile == id { dig.mix.kg_of(load) } else { 0 })
+        == milled_from_pile_kg(digs, id, load)
     }
   }
 }
@@ -44,8 +56,7 @@ spec fn ledgers_match_write_offs(
   every id: PileId {
     every load: LoadId {
       (if ledgers.get(id) is some(ledger) { ledger.written_off.kg_of(load) } else { 0 })
-        == losses.values()
-          .sum(loss => if loss.survey.pile == id { loss.mix.kg_of(load) } else { 0 })
+        == written_off_from_pile_kg(losses, id, load)
     }
   }
 }
