@@ -114,19 +114,19 @@ pub fn Pile.kg_in_reach(self, point: Point, reach_mm: Int) -> Int {
 }
 
 // Returns what `dig` would take.
-pub fn Pile.preview(self, point: Point, reach_mm: Int, kg: Int) -> Mix {
+pub fn Pile.preview_dig(self, point: Point, reach_mm: Int, kg: Int) -> Mix {
   claim result.total_kg() == kg
 
-  @ore_above(@plan(point, reach_mm, kg))
+  @ore_above(@dig_cuts(point, reach_mm, kg))
 }
 
 pub fn Pile.dig(edit self, point: Point, reach_mm: Int, kg: Int) -> Mix {
-  claim identical(result, (old self).preview(point, reach_mm, kg)) and result.total_kg() == kg
+  claim identical(result, (old self).preview_dig(point, reach_mm, kg)) and result.total_kg() == kg
   claim every id: LoadId { @mix.kg_of(id) + result.kg_of(id) == (old @mix).kg_of(id) }
   claim @is_dug_from(old self, point, reach_mm)
   claim @is_dug_highest_first(old self, point, reach_mm)
 
-  cuts = @plan(point, reach_mm, kg)
+  cuts = @dig_cuts(point, reach_mm, kg)
   taken = @ore_above(cuts)
   make_cuts(edit @columns, cuts)
   @mix.subtract(taken)
@@ -134,18 +134,18 @@ pub fn Pile.dig(edit self, point: Point, reach_mm: Int, kg: Int) -> Mix {
 }
 
 // Returns what `write_off` would take.
-pub fn Pile.excess(self, point: Point, reach_mm: Int, height_mm: Int) -> Mix {
-  @ore_above(@plan_write_off(point, reach_mm, height_mm))
+pub fn Pile.preview_write_off(self, point: Point, reach_mm: Int, height_mm: Int) -> Mix {
+  @ore_above(@write_off_cuts(point, reach_mm, height_mm))
 }
 
 // Takes the ore that's above a height, from the cells that a dig would reach.
 pub fn Pile.write_off(edit self, point: Point, reach_mm: Int, height_mm: Int) -> Mix {
-  claim identical(result, (old self).excess(point, reach_mm, height_mm))
+  claim identical(result, (old self).preview_write_off(point, reach_mm, height_mm))
   claim every id: LoadId { @mix.kg_of(id) + result.kg_of(id) == (old @mix).kg_of(id) }
   claim @is_dug_from(old self, point, reach_mm)
   claim @is_cut_to_height(old self, point, reach_mm, height_mm)
 
-  cuts = @plan_write_off(point, reach_mm, height_mm)
+  cuts = @write_off_cuts(point, reach_mm, height_mm)
   taken = @ore_above(cuts)
   make_cuts(edit @columns, cuts)
   @mix.subtract(taken)
@@ -212,7 +212,7 @@ pub spec fn Pile.is_rid_of(self, earlier: Pile, load: LoadId) -> Bool {
 
 fn Pile.heights(self, cells: [Cell]) -> List<Int> { cells.map(cell => @columns[cell].height()) }
 
-fn Pile.plan(self, point: Point, reach_mm: Int, kg: Int) -> List<Cut> {
+fn Pile.dig_cuts(self, point: Point, reach_mm: Int, kg: Int) -> List<Cut> {
   claim fits(result, @columns)
   claim every cut in result { @pad.reaches(point, reach_mm, cut.cell) }
   claim result.sum(cut => depth(cut, @columns)) == kg
@@ -242,7 +242,7 @@ fn Pile.plan(self, point: Point, reach_mm: Int, kg: Int) -> List<Cut> {
   cuts
 }
 
-fn Pile.plan_write_off(self, point: Point, reach_mm: Int, height_mm: Int) -> List<Cut> {
+fn Pile.write_off_cuts(self, point: Point, reach_mm: Int, height_mm: Int) -> List<Cut> {
   require height_mm >= 0
   claim fits(result, @columns)
 

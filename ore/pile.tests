@@ -33,7 +33,7 @@ test "a dig levels the columns in its reach, and leaves the others" {
 test "a preview shows what the dig then takes" {
   var pile = two_loads()
   kg = each(1, 11, 40, 70)
-  shown = pile.preview(middle, 1000, kg)
+  shown = pile.preview_dig(middle, 1000, kg)
   expect pile.dig(middle, 1000, kg).parts == shown.parts
 }
 

@@ -9,7 +9,7 @@ export fn Yard.preview_dig(self, scoop: Scoop) -> Estimate fails Problem {
   claim if succeeds { result.tested_kg + result.untested_kg == scoop.kg }
 
   @check_scoop(scoop)
-  estimate(@piles[scoop.pile].preview(scoop.at, scoop.reach_mm, scoop.kg), @grades)
+  estimate(@piles[scoop.pile].preview_dig(scoop.at, scoop.reach_mm, scoop.kg), @grades)
 }
 
 // Takes ore from a pile to the mill, and returns what's known of it so far. The time is in any unit
@@ -111,7 +111,7 @@ fn Yard.check_reach(self, id: PileId, at: Point, reach_mm: Int) fails Problem {
 fn lift(edit piles: Map<PileId, Pile>, scoop: Scoop) -> Mix {
   require piles.has(scoop.pile)
   claim piles.has(scoop.pile) and differs_only_at(piles, old piles, scoop.pile)
-  claim identical(result, (old piles)[scoop.pile].preview(scoop.at, scoop.reach_mm, scoop.kg))
+  claim identical(result, (old piles)[scoop.pile].preview_dig(scoop.at, scoop.reach_mm, scoop.kg))
   claim piles[scoop.pile].is_dug_from((old piles)[scoop.pile], scoop.at, scoop.reach_mm)
   claim piles[scoop.pile].is_dug_highest_first((old piles)[scoop.pile], scoop.at, scoop.reach_mm)
   claim every load: LoadId {

@@ -23,7 +23,7 @@ export fn Yard.record_move(edit self, id: MoveId, move: Move) -> Estimate fails 
   }
 
   claim if succeeds {
-    lifted = (old @piles)[from].preview(move.scoop.at, move.scoop.reach_mm, move.scoop.kg)
+    lifted = (old @piles)[from].preview_dig(move.scoop.at, move.scoop.reach_mm, move.scoop.kg)
     result.describes(lifted, @grades) and every load: LoadId {
       (old @piles)[from].mix.kg_of(load) - @piles[from].mix.kg_of(load)
         == if from == move.to_pile { 0 } else { lifted.kg_of(load) }

@@ -7,7 +7,10 @@ export fn Yard.preview_write_off(self, survey: Survey) -> Estimate fails Problem
   claim succeeds == @can_write_off(survey)
 
   @check_survey(survey)
-  estimate(@piles[survey.pile].excess(survey.at, survey.reach_mm, survey.height_mm), @grades)
+  estimate(
+    @piles[survey.pile].preview_write_off(survey.at, survey.reach_mm, survey.height_mm),
+    @grades,
+  )
 }
 
 // Takes the ore that a survey didn't find out of its pile, and returns what's known of it so far.
