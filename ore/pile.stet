@@ -126,11 +126,7 @@ pub fn Pile.dig(edit self, point: Point, reach_mm: Int, kg: Int) -> Mix {
   claim @is_dug_from(old self, point, reach_mm)
   claim @is_dug_highest_first(old self, point, reach_mm)
 
-  cuts = @dig_cuts(point, reach_mm, kg)
-  taken = @ore_above(cuts)
-  make_cuts(edit @columns, cuts)
-  @mix.subtract(taken)
-  taken
+  @take_ore_above(@dig_cuts(point, reach_mm, kg))
 }
 
 // Returns what `write_off` would take.
@@ -145,11 +141,7 @@ pub fn Pile.write_off(edit self, point: Point, reach_mm: Int, height_mm: Int) ->
   claim @is_dug_from(old self, point, reach_mm)
   claim @is_cut_to_height(old self, point, reach_mm, height_mm)
 
-  cuts = @write_off_cuts(point, reach_mm, height_mm)
-  taken = @ore_above(cuts)
-  make_cuts(edit @columns, cuts)
-  @mix.subtract(taken)
-  taken
+  @take_ore_above(@write_off_cuts(point, reach_mm, height_mm))
 }
 
 // Whether each column in reach has kept just the ore that's no higher than `height_mm`.
@@ -264,6 +256,15 @@ fn Pile.ore_above(self, cuts: [Cut]) -> Mix {
   }
 
   found
+}
+
+fn Pile.take_ore_above(edit self, cuts: [Cut]) -> Mix {
+  proved require fits(cuts, @columns)
+
+  taken = @ore_above(cuts)
+  make_cuts(edit @columns, cuts)
+  @mix.subtract(taken)
+  taken
 }
 
 fn make_cuts(edit columns: List<Column>, cuts: [Cut]) {
