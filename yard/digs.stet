@@ -46,11 +46,7 @@ export fn Yard.record_dig(edit self, id: DigId, time: Int, scoop: Scoop) -> Esti
 
   @check_scoop(scoop)
 
-  mix = @piles[scoop.pile].dig(scoop.at, scoop.reach_mm, scoop.kg)
-  prove every load: LoadId {
-    remaining_kg(@piles, load) + mix.kg_of(load) == remaining_kg(old @piles, load)
-  }
-
+  mix = lift(edit @piles, scoop)
   found = estimate(mix, @grades)
   prove if (old self).preview_dig(scoop) returns shown { shown == found }
   prove every load: LoadId {
@@ -108,6 +104,7 @@ fn Yard.check_reach(self, id: PileId, at: Point, reach_mm: Int) fails Problem {
   if reach_mm < 0 { fail :bad_reach }
 }
 
+// Takes a scoop's ore out of its pile, for a dig or a move.
 fn lift(edit piles: Map<PileId, Pile>, scoop: Scoop) -> Mix {
   require piles.has(scoop.pile)
   claim piles.has(scoop.pile) and differs_only_at(piles, old piles, scoop.pile)
