@@ -50,6 +50,9 @@ pub fn Blend.serve(edit self, due: Int, edit column: Column) {
   // Each weight counts its own turns. Heavier and lighter cells alternate in a regular pattern,
   // which could fall into step with a single count.
   edit earlier = @cells_by_due.get_or_insert(due, 0)
+
+  // The turns start from `due`, since turn 0 always rounds in favor of the lowest load. On rough
+  // ground nearly every cell is the first of its weight, so the first cells would use that load up.
   offset = golden_offset(due + earlier, @kg)
   earlier += 1
 

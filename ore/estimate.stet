@@ -65,6 +65,8 @@ pub fn estimate_load(kg: Int, grade: Grade?) -> Estimate {
 pub fn Estimate.regraded(self, kg: Int, was: Grade?, now: Grade?) -> Estimate {
   claim result.is_regraded(self, kg, was, now)
 
+  // Each figure is in proportion to the weight, so a negative weight takes out just what this ore
+  // added at its old grade.
   @plus(estimate_load(-kg, was)).plus(estimate_load(kg, now))
 }
 
