@@ -38,10 +38,9 @@ None.
 - A face that a loader leaves doesn't slump, however steep it is. Later loads run down it.
 - Kilograms that are too few to go round are spaced evenly over the cells that tie for them, in a
   tip or a dig. A bump of one kilogram doesn't hold a load back.
-- A very fine grid is accepted, though a kilogram of ore stands over 5 m high on a cell of 10 mm, so
-  loads spread too far and a core's heights mean little.
 
 ### Digs and write-offs
+- All of a dig goes to the mill.
 - A loader always reaches the cell that it digs at, even with a reach of 0.
 - The center of a cell whose width is odd is rounded down to a whole millimeter.
 - A write-off leaves each cell that a dig would reach with at most height × cell width² × density
@@ -67,12 +66,3 @@ None.
 - A cancellation is checked for its number, then for its load, then for ore that's been removed, and
   then for ore that's been moved to another pile.
 - A laboratory report with an unknown load or a bad grade is refused before times are compared.
-
-### The order of reports
-- Tips, digs, moves and write-offs take effect in the order that they arrive, so a late dig or
-  write-off takes ore that was tipped since. Its time only decides which period's total it's in, and
-  a period includes its start and not its end.
-- All of a dig goes to the mill. A dig, move, write-off or cancellation can't be taken back.
-- The same calls in the same order rebuild the same record. A version that places ore differently
-  rebuilds a different one, and could refuse a dig that was accepted.
-- Ore above a cancelled load doesn't spread again, however steep that leaves it.

@@ -1,30 +1,96 @@
 # stockpile
 
-A three-dimensional record of the truckloads tipped onto ore piles, as a library for a C program.
-You tell it where each load was tipped and where the loaders dug. It tells you the gold in a pile, a
-proposed dig or a shift's mill feed, and revises those as the laboratory's results arrive. It also
-accounts for ore that's moved between piles, or written off after a survey, and lets you cancel a
-tip that was entered by mistake.
+Ore reaches a gold plant's stockpiles days before the laboratory says how rich it is. This library,
+which a C program calls, keeps track of that ore in the meantime. You tell it where each truckload
+was tipped and where the loaders dug. It tells you the gold in a pile, a proposed dig or a shift's
+mill feed, and revises those figures as the laboratory's results arrive. Ore that has no result yet
+is reported separately, and is never counted as barren.
 
 Each pile is a grid of columns, and each column is a stack of layers from different loads. A load
-spreads at the ore's angle of repose, and a dig takes from the highest columns in its reach.
+spreads at the ore's angle of repose, and a dig takes from the highest columns in its reach. You can
+also move ore between piles, write off ore that a survey didn't find, and cancel a mistaken tip.
 
 ## Try it
 
-    stet release stockpile.stet --lib c -o dist/c
-    cc -O2 -iquote dist/c hosts/c/plant.c dist/c/libstockpile.a -pthread -lm -o dist/plant
-    dist/plant < hosts/c/week.journal
+[plant.c](hosts/c/plant.c) is a small caller. It reads a *journal*, in which each line stands for one
+call. In this one, two trucks tip side by side, and the laboratory finds 4.2 g/t in the first. At hour
+32, a loader digs 18 t from between them. The second load's result doesn't come until hour 80.
 
-[plant.c](hosts/c/plant.c) is a small caller, which runs a journal of
-[a few days at a plant](hosts/c/week.journal) and prints [these answers](hosts/c/week.expected).
-[Another journal](hosts/c/blending.journal) shows a move, a write-off and the piles' accounts.
+```sh
+stet release stockpile.stet --lib c -o dist/c
+cc -O2 -iquote dist/c hosts/c/plant.c dist/c/libstockpile.a -pthread -lm -o dist/plant
+dist/plant << END
+pile 1 40 20 1000 1800 37
+tip 101 1 10000 10000 90000
+tip 102 1 13000 10000 85000
+result 101 20 4200
+dig 1 32 1 12000 10000 2000 18000
+result 102 80 1100
+feed 24 48
+preview 1 9000 10000 2000 15000
+END
+```
+
+It prints these answers:
+
+```text
+pile 1: ok
+tip 101: ok
+tip 102: ok
+result 101: digs revised: 0
+dig 1: 17.84 g of gold in 4248 kg (4.20 g/t), 13752 kg untested
+result 102: digs revised: 1
+  dig 1 is now 32.97 g of gold in 18000 kg (1.83 g/t), 0 kg untested
+feed 24: 32.97 g of gold in 18000 kg (1.83 g/t), 0 kg untested
+preview 1: 63.00 g of gold in 15000 kg (4.20 g/t), 0 kg untested
+```
+
+Most of the dig was untested when it went to the mill. The late result revises it, and with it the
+mill feed from hour 24 to hour 48. The last line shows what the next scoop would hold, if it were
+taken from the first load's side.
+
+## The journal's commands
+
+A line is a command and its whole numbers, and `#` starts a comment. Weights are in kilograms, and
+grades are in parts per billion, so 4200 is 4.2 g/t. Lengths are in millimeters, and a point is
+measured from its pile's corner. You choose the unit of time, and the numbers of the piles, loads,
+digs, moves, write-offs and cancellations.
+
+| Command | Its call, `stockpile_Yard_…` | What it does |
+|-|-|-|
+| `pile PILE CELLS_X CELLS_Y CELL_MM KG_PER_M3 REPOSE_DEGREES` | `add_pile` | Adds an empty pile with this *plan*: its grid, density and angle of repose |
+| `tip LOAD PILE X Y KG` | `record_tip` | Spreads a weighed load over a pile |
+| `cancel NUMBER LOAD` | `cancel_tip` | Takes a mistaken tip out of its pile and account, and estimates its ore |
+| `dig DIG TIME PILE X Y REACH KG` | `record_dig` | Takes a weighed dig to the mill, and estimates it |
+| `move MOVE PILE X Y REACH KG TO_PILE TO_X TO_Y` | `record_move` | Lifts what a dig would, lands it blended on the same pile or another, and estimates it |
+| `writeoff NUMBER TIME PILE X Y REACH HEIGHT` | `record_write_off` | Writes off the ore above a surveyed height, and estimates it |
+| `result LOAD TIME PARTS_PER_BILLION` | `record_result` | Sets a load's grade, and lists the earlier digs that this revises |
+| `withdraw LOAD TIME` | `withdraw_result` | Makes a load untested again, and lists the digs that this revises |
+| `preview PILE X Y REACH KG` | `preview_dig` | Estimates a proposed dig |
+| `excess PILE X Y REACH HEIGHT` | `preview_write_off` | Estimates a proposed write-off |
+| `stock PILE` | `pile_estimate` | Estimates the ore that's in a pile now |
+| `loads PILE` | `pile_loads` | Lists the loads in a pile |
+| `core PILE X Y` | `core` | Lists the layers under a point |
+| `account PILE` | `pile_account` | Estimates a pile's ore for its whole life: tipped, moved in, moved out, milled, written off and remaining |
+| `balance LOAD` | `load_balance` | Says how much of a load remains in all piles, and how much was milled or written off |
+| `origins DIG` | `dig_origins` | Lists the loads in a dig |
+| `feed FROM UNTIL` | `mill_feed` | Estimates the digs of a period, which includes its start and not its end |
+| `losses FROM UNTIL` | `losses` | Estimates the write-offs of such a period |
+
+The first eight are *reports*, which change the record, and the others only read it. One more call,
+`dig_estimate`, estimates an earlier dig and has no command.
 
 At the first line that it can't read, plant.c names that line, runs nothing more and exits with 1. A
 last line with no newline is unreadable, whatever it says. A refused report doesn't stop it.
 
-## Call it
+Longer journals show [a few days at a plant](hosts/c/week.journal),
+[a move and a write-off](hosts/c/blending.journal), [a corrected tip](hosts/c/correction.journal) and
+[each refusal](hosts/c/refusals.journal). Each has its answers in the .expected file beside it.
 
-Build this as you did plant.c. It prints `1 dig revised: 75.6 g of gold, 0 kg untested`.
+## Call it from C
+
+A *yard* holds a plant's whole record. Build this program as you did plant.c. It prints
+`1 dig revised: 75.6 g of gold, 0 kg untested`.
 
 ```c
 #include "stockpile.h"
@@ -72,42 +138,21 @@ int main(void) {
 }
 ```
 
-| `stockpile_Yard_…` | What it does |
-|-|-|
-| `add_pile` | Adds an empty pile, with its grid, density and angle of repose |
-| `record_tip` | Spreads a weighed load over a pile |
-| `cancel_tip` | Takes a mistaken tip out of its pile and account, and estimates its ore |
-| `preview_dig` | Estimates a proposed dig, and changes nothing |
-| `record_dig` | Takes a weighed dig to the mill, and estimates it |
-| `record_move` | Lifts what a dig would, lands it blended on the same pile or another, and estimates it |
-| `preview_write_off`, `record_write_off` | Estimates the ore above a surveyed height, or writes it off |
-| `record_result`, `withdraw_result` | Sets or clears a load's grade, and lists the earlier digs that this revises |
-| `pile_estimate`, `dig_estimate`, `mill_feed` | Estimates a pile, an earlier dig, or the digs of a period |
-| `losses` | Estimates the write-offs of a period |
-| `pile_account` | Estimates a pile's ore for its whole life: tipped, moved in, moved out, milled, written off and remaining |
-| `load_balance` | Says how much of a load remains in all piles, and how much was removed: milled or written off |
-| `dig_origins`, `pile_loads`, `core` | Lists the loads in a dig or a pile, or the layers under a point |
+The calls have the journal's units, and dist/c/stockpile.h documents each call and its limits.
 
-- **Units** are whole kilograms, millimeters from the pile's corner, and parts per billion. You choose
-  the numbers of piles, loads, digs, moves, write-offs and cancellations, and the unit of time.
-- **Make cells at least 100 mm wide.** A column holds whole kilograms, which are too coarse to give
-  a finer grid its shape.
-- **Spreading has two limits,** both beside dug faces. Slopes are measured in a straight line from
-  the tipping point, so ore that gets round the end of a thin rib heaps up behind it, higher than
-  real ore could. And a load fills one hollow before it looks for the next, so a load on a peak
-  between two pits can all go into one.
-- **A blend is only as even as whole kilograms allow.** Each cell gets its share of what's still to
-  land, to within a kilogram of each load, so a cell that gets one kilogram gets just one load. That
-  evens out over an area, but can leave a load a few kilograms out for each row of cells. So trust a
-  thin landing's grade only over hundreds of cells. With half of a bucket barren and half at 10 g/t,
-  and a kilogram on each 250 mm cell, the moved ore is 2.7 to 7.5 g/t within a reach of 1 m, and 4.2
-  to 5.9 within 2 m. A load with only tens of kilograms in the bucket can still favor one side.
-- **Moved ore's order within a cell is only a convention.** Real ore lands mixed, but each cell's
-  share is stacked with the lowest load number at the bottom. So a dig or a write-off that takes
-  only part of that share gets the higher numbers first.
-- **A survey can't add ore.** If it finds more than is on record, those cells stay as they are.
 - **An estimate** has `tested_kg`, `untested_kg` and the exact gold in the tested part. Read that with
   `stockpile_Estimate_gold_grams` or `stockpile_Estimate_grams_per_tonne`.
+- **A call that's refused** gets a `Problem` back, which says why.
+- **Free** each list and message that you're given. Several threads may read a yard at once, but
+  nothing else may use it while a call changes it.
+- **Running out of memory** aborts the process. To survive it, make every call in `stockpile_TRY`
+  with one heap, from `stockpile_Yard_new` on. The yard is still lost, so replay into a new one.
+- **Nothing is saved.** After a restart, replay your journal in the same order. Keep every accepted
+  report in it, even a result that revised nothing, or a tip that was cancelled. A version of the
+  library that places ore differently rebuilds a different record, and could refuse an accepted dig.
+
+## Repeated and late reports
+
 - **Send a report again** if you aren't sure that it arrived. A used number is refused before
   anything else is checked. It's `duplicate_pile`, `duplicate_load`, `duplicate_dig`,
   `duplicate_move`, `duplicate_write_off` or `duplicate_cancellation` if the report is exactly one
@@ -118,26 +163,20 @@ int main(void) {
   repeat is accepted and revises nothing, and anything else is `conflicting_result`.
 - **A report that's dated too late can only be corrected by a later one.** Until then the load's
   rightly dated reports are all refused, so check a time before you send it.
-- **A bad number** gets a `Problem` back. dist/c/stockpile.h documents each call and its limits.
-- **Free** each list and message that you're given. Several threads may read a yard at once, but
-  nothing else may use it while a call changes it.
-- **Running out of memory** aborts the process. To survive it, make every call in `stockpile_TRY`
-  with one heap, from `stockpile_Yard_new` on. The yard is still lost, so replay into a new one.
-- **Nothing is saved.** After a restart, replay your journal in the same order. Keep every accepted
-  report in it, even a result that revised nothing, or a tip that was cancelled.
+- **Ore is added and removed in the order that its reports arrive.** So a late dig or write-off takes
+  ore that was tipped since. Its time only decides which period's total it's in.
 
-## Correct a tip
+## Correct a mistake
 
-Cancel it, under a number of the cancellation's own, and enter the right tip with the same load
-number. Here a 90 t truck for pile 2 was keyed in as 900 t on pile 1:
+To correct a tip, cancel it under a number of the cancellation's own, and enter the right tip with the
+same load number. Here a 90 t truck for pile 2 was keyed in as 900 t on pile 1:
 
     tip 101 1 10000 10000 900000
     cancel 1 101
     tip 101 2 10000 10000 90000
 
 In C, the middle line is `stockpile_Yard_cancel_tip(yard, 1, 101)`, which answers with the estimate
-of the ore that it takes off the record. [correction.journal](hosts/c/correction.journal) is a whole
-example, with [these answers](hosts/c/correction.expected).
+of the ore that it takes off the record.
 
 - **The load's layers go,** wherever on its pile they've been moved, and the ore above them sinks
   within its own cell. No account counts the load as tipped, and it's neither mill feed nor a loss.
@@ -150,6 +189,50 @@ example, with [these answers](hosts/c/correction.expected).
 - **The corrected tip has to differ from each cancelled one.** An exact repeat is `duplicate_load`
   and adds no ore, so sending the mistake again does no harm. If you cancelled a tip that was right,
   enter it again a millimeter away.
+
+Some mistakes can't be undone, so check a report before you send it.
+
+- **Once it's too late to cancel an overweight tip, only a write-off removes the excess,** which is
+  then booked as a loss. If 400 kg was keyed in as 4,000, the load still shows 4,000 kg tipped, and the
+  period's losses include 3,600 kg, and its gold, that never existed.
+- **A mistyped dig or pile is permanent.** An 18 t dig that's keyed in as 180 t stays in the mill
+  feed, and its ore is missing from the pile. A pile keeps a wrong density, angle or grid even once
+  it's empty, and the right plan is `conflicting_pile`. Nor can a move, a write-off or a cancellation
+  be taken back.
+
+## How far to trust an estimate
+
+The sums are exact, but the gold in a scoop depends on where the library thinks that each load lies.
+That comes from a simple model, which hasn't been compared with a survey of a real pile. It has these
+known limits, and no answer warns you of them.
+
+**Where a load lands**
+- **One dug hole can draw in a whole load from a heap's peak, and 50 mm can decide that.** A load
+  fills one hollow before it looks for the next. In [this journal](test/journals/dug_hole.journal),
+  a rich load is tipped on a peak, 20 m from a hole, and a 20 t scoop of the hole then has 200 g of
+  gold. With the load tipped 50 mm farther away, it has 20 g. In the same way, a load on a peak
+  between two pits can all go into one.
+- **Ore heaps up too high behind a thin rib** between dug faces, once it has got round the rib's end.
+  That's because slopes are measured in a straight line from the tipping point.
+- **A cancelled tip has still displaced the loads that were tipped after it.** They ran down its
+  slopes, and don't spread again when it goes, however steep that leaves them. In
+  [this journal](test/journals/displaced_load.journal), a 90 t load is left with 8,571 kg within 2 m
+  of where it was tipped. Without the mistake, it would have 43,777 kg there.
+- **Make cells at least 100 mm wide.** A finer grid is accepted, but whole kilograms are too coarse
+  to give it a shape. One kilogram stands over 5 m high on a cell of 10 mm, so loads spread too far
+  and a core's heights mean little.
+
+**Moves and surveys**
+- **A blend is only as even as whole kilograms allow.** Each cell gets its share of what's still to
+  land, to within a kilogram of each load, so a cell that gets one kilogram gets just one load. That
+  evens out over an area, but can leave a load a few kilograms out for each row of cells. So trust a
+  thin landing's grade only over hundreds of cells. With half of a bucket barren and half at 10 g/t,
+  and a kilogram on each 250 mm cell, the moved ore is 2.7 to 7.5 g/t within a reach of 1 m, and 4.2
+  to 5.9 within 2 m. A load with only tens of kilograms in the bucket can still favor one side.
+- **Moved ore's order within a cell is only a convention.** Real ore lands mixed, but each cell's
+  share is stacked with the lowest load number at the bottom. So a dig or a write-off that takes
+  only part of that share gets the higher numbers first.
+- **A survey can't add ore.** If it finds more than is on record, those cells stay as they are.
 
 ## Time and memory
 
@@ -166,7 +249,7 @@ example, with [these answers](hosts/c/correction.expected).
 
 [slow/late_results.sh](slow/late_results.sh) measures a heavier plant, with as many loads a day. Each
 of its two piles is built at one spot for five days and dug for the next five, so a dig holds about
-350 loads. Its 30 days are test/c/many_loads_per_dig.c, run with `30 5`.
+350 loads. For the first row, run [its program](test/c/many_loads_per_dig.c) with the arguments `30 5`.
 
 | That plant | Time | Memory |
 |-|-|-|
@@ -222,7 +305,7 @@ for both tips and moves, and the gold in a scoop depends on that.
 - A dig takes exactly its weight, from the tops of the columns in its reach. It cuts no column while
   another in reach stands more than a kilogram higher.
 - A move answers with the estimate of what a dig of the same scoop would take. Between two piles, it
-  carries just that ore, from the top of one to the top of the other, and books it as moved out and
+  carries just that ore, from the top of one to the top of the other, and counts it as moved out and
   moved in. Within one pile, it changes no account, but what it does to the layers is only tested.
 - A write-off cuts each column in reach down to the surveyed height, in whole kilograms, and leaves
   the other columns alone.
@@ -245,7 +328,7 @@ for both tips and moves, and the gold in a scoop depends on that.
   cancelled one. A dig or a move also needs enough ore in reach, and `not_enough_ore` says exactly
   how much is there.
 - A cancellation with a new number is accepted just when its load is tipped and none of it has been
-  milled, written off or booked as moved in or out.
+  milled, written off or counted as moved in or out.
 - A result for a load that was ever tipped, with a grade that's within its limits, is refused in just
   two cases: it's earlier than the load's latest report (`outdated_result`), or it has the same time
   and says something else (`conflicting_result`). The same goes for a withdrawal.
@@ -264,21 +347,39 @@ a new function that changed a yard without being one of its methods.
 
 ## What's only tested
 
-- Where a load lands and the shape that it takes, and which of several equal columns gives a dig's
-  last kilograms, against slow models that follow the same rules. Other tests check that ore rests
-  no steeper than its angle of repose, and that a thin layer favors no side of a heap or a floor.
-  None of it has been compared with a survey of a real pile.
-- Where moved ore lands, just which kilograms each cell gets and in what order, and the layers that a
-  move within one pile leaves, against a model that follows every kilogram. That model also checks
-  that nothing but a move is counted as moved in or out. Other tests check that no side of a landing
-  is favored with any load.
-- The conversions to grams, to grams per tonne, and from a layer's weight to a core's millimeters.
-- Which `Problem` a refused call gives, if it isn't a duplicate, conflicting or outdated, and each
-  problem's message.
-- That every call returns, and no input stops one. The indexes and sums that aren't proved safe are
-  checked at run time.
-- The C callers, which also run a year's ore, the largest grid, and several threads that read one
-  yard at once.
-- That the time of a result or a withdrawal doesn't grow with the loads in the digs that it revises,
-  or with the rest of the yard.
-- That plant.c stops at a damaged line, and wherever in a line its journal is cut short.
+- Slow models that follow the same rules check where a load lands, the shape that it takes, and which
+  of several equal columns gives a dig's last kilograms. Other tests check that ore rests no steeper
+  than its angle of repose, and that a thin layer favors no side of a heap or a floor.
+- A model that follows every kilogram checks where moved ore lands, just which kilograms each cell
+  gets and in what order, and the layers that a move within one pile leaves. It also checks that
+  nothing but a move is counted as moved in or out. Other tests check that no side of a landing is
+  favored with any load.
+- Examples check the conversions to grams, to grams per tonne, and from a layer's weight to a core's
+  millimeters.
+- Examples also check each problem's message, and which `Problem` a refused call gives if it isn't a
+  duplicate, conflicting or outdated.
+- Tests with odd and extreme numbers check that every call returns, and that no input stops one. The
+  indexes and sums that aren't proved safe are checked at run time.
+- C programs run a year's ore, the largest grid, and several threads that read one yard at once.
+  Another checks that the time of a result or a withdrawal doesn't grow with the loads in the digs
+  that it revises, or with the rest of the yard.
+- Scripts check plant.c's answers, and that it stops at a damaged line, and wherever in a line its
+  journal is cut short.
+
+## Work on it
+
+[NOTES.md](NOTES.md) has the rules that must always hold, and the finer ones that this page leaves out.
+A change has to pass `stet prove --thorough`, and then `stet test --thorough --scripts`. Each script
+in test/ and slow/ also runs alone, from this folder.
+
+| Place | What's there |
+|-|-|
+| stockpile.stet | The types of reports and answers, and the yard with the claims that always hold of it |
+| yard/ | The calls, a file for each subject, and the problems that they can give |
+| specs/ | The spec functions, which define the terms of the yard's claims and never run |
+| proofs/ | The laws and lemmas about the yard, and the proofs that `stet prove` has saved |
+| ore/ | One pile's grid, layers and ledger, the estimates, and their tests |
+| stockpile.tests, tests/ | The yard's tests in Stet, with the helpers and the starting yard that they share |
+| hosts/c/ | The sample caller and its journals |
+| test/ | The scripts that test the built library, with their C programs and journals |
+| slow/ | The scripts that measure time and memory |
