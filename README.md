@@ -161,8 +161,8 @@ The calls have the journal's units, and dist/c/stockpile.h documents each call a
 - **A result or a withdrawal has the time at which the laboratory issued it,** which is compared only
   with that load's latest. An earlier one is refused as `outdated_result`. With the same time, a
   repeat is accepted and revises nothing, and anything else is `conflicting_result`.
-- **A report that's dated too late can only be corrected by a later one.** Until then the load's
-  rightly dated reports are all refused, so check a time before you send it.
+- **A laboratory report that's dated too late can only be corrected by a later one.** Until then the
+  load's rightly dated reports are all refused, so check a time before you send it.
 - **Ore is added and removed in the order that its reports arrive.** So a late dig or write-off takes
   ore that was tipped since. Its time only decides which period's total it's in.
 
